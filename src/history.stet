@@ -1,0 +1,52 @@
+// What one person remembers, and what it means for that to be true.
+import ./calendar { Span, first_day, last_day }
+import ./ordering { Event, Order }
+
+// An event happened on one of these days. `phrase` is how the person put it.
+pub data VagueDate { event: Event, span: Span, phrase: Text }
+
+// Of two events that are ordered, the earlier happened first, though perhaps on the same day.
+pub type Statement = dated(VagueDate) | ordered(Order)
+
+pub fn Statement.order(self) -> Order? {
+  match self {
+    :dated(_) => none
+    :ordered(order) => order
+  }
+}
+
+fn Statement.names_events_below(self, count: Int) -> Bool {
+  match self {
+    :dated(date) => date.event < count
+    :ordered(order) => order.earlier < count and order.later < count
+  }
+}
+
+// `events` holds each event's name. An event may have any number of vague dates.
+pub data History { events: List<Text>, statements: List<Statement> }
+  where every statement in statements { statement.names_events_below(events.size) }
+
+// A reading gives each event one exact day, in a way that agrees with every statement.
+pub spec fn History.is_reading(self, days: [Int]) -> Bool {
+  days.size == @events.size
+    and (every day in days { first_day <= day <= last_day })
+    and (every statement in @statements {
+      if statement is :dated(date) { date.span.first <= days[date.event] <= date.span.last }
+    })
+    and every statement in @statements {
+      if statement.order() is some(order) { days[order.earlier] <= days[order.later] }
+    }
+}
+
+// A sequence gives each event a place in line. There's none if the orders go around in a circle.
+pub spec fn History.is_sequence(self, places: [Int]) -> Bool {
+  places.size == @events.size
+    and (every place in places { 1 <= place <= places.size })
+    and every statement in @statements {
+      if statement.order() is some(order) { places[order.earlier] < places[order.later] }
+    }
+}
+
+pub spec fn History.is_consistent(self) -> Bool {
+  (any days: List<Int> { @is_reading(days) }) and any places: List<Int> { @is_sequence(places) }
+}

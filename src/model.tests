@@ -1,0 +1,83 @@
+// Small histories, and a slow model that lists all their readings. It calls none of the solver.
+import random
+import ./calendar { Span }
+import ./history { History, Statement, VagueDate }
+import ./ordering { Order }
+
+pub fn dated(event: Int, first: Int, last: Int) -> Statement {
+  :dated(VagueDate { event, span: Span { first, last }, phrase: "" })
+}
+
+pub fn before(earlier: Int, later: Int) -> Statement { :ordered(Order { earlier, later }) }
+
+pub fn history_of(event_count: Int, statements: [Statement]) -> History {
+  History { events: List.filled_by(event_count, event => "e{event}"), statements: copy statements }
+}
+
+// A random history's dates are all in the days from 0 up to this one.
+pub const horizon = 9
+
+pub fn random_span(edit rng: random.Rng, end: Int = horizon) -> Span {
+  (a, b) = (rng.below(end), rng.below(end))
+  Span { first: min(a, b), last: max(a, b) }
+}
+
+// It may contradict itself.
+pub fn random_history(edit rng: random.Rng, end: Int = horizon) -> History {
+  count = 2 + rng.below(5)
+  var statements = List<Statement>()
+  for at in 0..count + rng.below(2) {
+    span = random_span(edit rng, end)
+    statements.push(dated(at % count, span.first, span.last))
+  }
+
+  for _ in 0..rng.below(6) {
+    earlier = rng.below(count)
+    later = (earlier + 1 + rng.below(count - 1)) % count
+    statements.push(before(earlier, later))
+  }
+
+  rng.shuffle(edit statements)
+  history_of(count, statements)
+}
+
+// Lists every reading that's within the horizon.
+pub fn readings(history: History) -> List<List<Int>> {
+  pairs = ordered_pairs(history)
+  if has_circle(pairs) { return [] }
+
+  var found: List<List<Int>> = [[]]
+  for event in 0..history.events.size {
+    var longer = List<List<Int>>()
+    for day in 0..horizon {
+      is_ruled_out = history.statements.any(statement => {
+        statement is :dated(date)
+          and date.event == event
+          and (day < date.span.first or day > date.span.last)
+      })
+
+      if not is_ruled_out {
+        for days in found { longer.push(days + [day]) }
+      }
+    }
+
+    found = longer
+  }
+
+  found.filter(days => pairs.all(((a, b)) => days[a] <= days[b]))
+}
+
+fn ordered_pairs(history: History) -> List<(Int, Int)> {
+  var pairs = List<(Int, Int)>()
+  for statement in history.statements {
+    if statement is :ordered(order) { pairs.push((order.earlier, order.later)) }
+  }
+
+  pairs
+}
+
+// Keeps dropping the pairs whose first event has nothing before it. Only circles leave any behind.
+fn has_circle(pairs: [(Int, Int)]) -> Bool {
+  rest = pairs.filter(pair => pairs.any(other => other.1 == pair.0))
+  if rest.size == pairs.size { not rest.is_empty() } else { has_circle(rest) }
+}

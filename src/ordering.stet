@@ -1,0 +1,84 @@
+// Finds the lowest and highest values that events can take while they stay in a known order.
+
+// A position in a history's list of events.
+pub type Event = Size
+
+pub data Order { earlier: Event, later: Event }
+
+// Says that each later event's value is at least `gap` above the earlier one's.
+pub spec fn keeps(values: [Int], orders: [Order], gap: Int) -> Bool {
+  every order in orders {
+    order.earlier < values.size
+      and order.later < values.size
+      and values[order.earlier] + gap <= values[order.later]
+  }
+}
+
+pub spec fn at_most(low: [Int], high: [Int]) -> Bool {
+  low.size == high.size and every event in 0..low.size { low[event] <= high[event] }
+}
+
+// Returns the lowest values between the floor and the ceiling that keep the orders, if any do.
+pub fn lowest(floor: [Int], ceiling: [Int], orders: [Order], gap: Int) -> List<Int>? {
+  proved require floor.size == ceiling.size
+
+  claim if result is some(found) {
+    at_most(floor, found) and at_most(found, ceiling) and keeps(found, orders, gap)
+  }
+
+  claim every other: List<Int> {
+    if at_most(floor, other) and at_most(other, ceiling) and keeps(other, orders, gap) {
+      result is some(found) and at_most(found, other)
+    }
+  }
+
+  var values = copy floor
+  loop {
+    invariant at_most(floor, values)
+    invariant every other: List<Int> {
+      if at_most(floor, other) and keeps(other, orders, gap) { at_most(values, other) }
+    }
+
+    for event, value in values {
+      if value > ceiling[event] { return none }
+    }
+
+    if orders.all(order => values[order.earlier] + gap <= values[order.later]) { return values }
+
+    for order in orders {
+      invariant at_most(floor, values)
+      invariant every other: List<Int> {
+        if at_most(floor, other) and keeps(other, orders, gap) { at_most(values, other) }
+      }
+
+      values[order.later] = max(values[order.later], values[order.earlier] + gap)
+    }
+  }
+}
+
+// Returns the highest values up to the ceiling that keep the orders, with no gap.
+pub fn highest(ceiling: [Int], orders: [Order]) -> List<Int> {
+  claim at_most(result, ceiling) and keeps(result, orders, 0)
+  claim every other: List<Int> {
+    if at_most(other, ceiling) and keeps(other, orders, 0) { at_most(other, result) }
+  }
+
+  var values = copy ceiling
+  while orders.any(order => values[order.earlier] > values[order.later]) {
+    invariant at_most(values, ceiling)
+    invariant every other: List<Int> {
+      if at_most(other, ceiling) and keeps(other, orders, 0) { at_most(other, values) }
+    }
+
+    for order in reverse orders {
+      invariant at_most(values, ceiling)
+      invariant every other: List<Int> {
+        if at_most(other, ceiling) and keeps(other, orders, 0) { at_most(other, values) }
+      }
+
+      values[order.earlier] = min(values[order.earlier], values[order.later])
+    }
+  }
+
+  values
+}

@@ -1,0 +1,61 @@
+// Narrows a history's vague dates by what's known of their order.
+import ./calendar { Span, first_day, last_day }
+import ./history { History }
+import ./ordering { Event, Order, at_most, keeps }
+
+// All the readings of a consistent history. `earliest` and `latest` are readings themselves.
+pub type Timeline {
+  pub readonly earliest: List<Int>,
+  pub readonly latest: List<Int>,
+  pub readonly orders: List<Order>,
+  pub readonly places: List<Int>,
+}
+  claim at_most(@earliest, @latest) and keeps(@earliest, @orders, 0) and keeps(@latest, @orders, 0)
+  claim @places.size == @earliest.size and keeps(@places, @orders, 1)
+
+pub spec fn Timeline.allows(self, days: [Int]) -> Bool {
+  at_most(@earliest, days) and at_most(days, @latest) and keeps(days, @orders, 0)
+}
+
+// Returns none if the history contradicts itself.
+pub fn narrow(history: History) -> Timeline? {
+  claim (result is not none) == history.is_consistent()
+
+  // No reading is lost, and none is made up.
+  claim if result is some(timeline) {
+    every days: List<Int> { timeline.allows(days) == history.is_reading(days) }
+  }
+
+  count = history.events.size
+  var floor = List<Int>.filled(count, first_day), ceiling = List<Int>.filled(count, last_day)
+  for at, statement in history.statements {
+    invariant floor.size == count and ceiling.size == count
+    invariant every days: List<Int> {
+      if history.is_reading(days) { at_most(floor, days) and at_most(days, ceiling) }
+    }
+
+    invariant every event in 0..count { first_day <= floor[event] and ceiling[event] <= last_day }
+    invariant every done in history.statements[..at] {
+      if done is :dated(date) {
+        date.span.first <= floor[date.event] and ceiling[date.event] <= date.span.last
+      }
+    }
+
+    :dated(date) = statement else continue
+    floor[date.event] = max(floor[date.event], date.span.first)
+    ceiling[date.event] = min(ceiling[date.event], date.span.last)
+  }
+
+  var orders = history.statements.filter_map(statement => statement.order())
+  places = try ordering.lowest(List.filled(count, 1), List<Int>.filled(count, count), orders, 1)
+
+  // Once they're sorted, one pass over the orders carries a change along a whole chain.
+  orders.sort_by(order => places[order.earlier])
+  earliest = try ordering.lowest(floor, ceiling, orders, 0)
+  Timeline { earliest, latest: ordering.highest(ceiling, orders), orders, places }
+}
+
+// Returns the days on which the event could have happened.
+pub fn Timeline.window(self, event: Event) -> Span {
+  Span { first: @earliest[event], last: @latest[event] }
+}
