@@ -50,3 +50,18 @@ pub spec fn History.is_sequence(self, places: [Int]) -> Bool {
 pub spec fn History.is_consistent(self) -> Bool {
   (any days: List<Int> { @is_reading(days) }) and any places: List<Int> { @is_sequence(places) }
 }
+
+// Returns the history with one statement taken back.
+pub fn History.without(self, at: Size) -> History {
+  require at < @statements.size
+  claim result.events == @events and result.statements == @statements.without(at)
+
+  var statements = @statements
+  _ = statements.remove(at)
+  History { events: @events, statements }
+}
+
+// Says that `longer` is about the same events, and has all of this history's statements.
+pub spec fn History.is_part_of(self, longer: History) -> Bool {
+  @events == longer.events and every statement in @statements { longer.statements.has(statement) }
+}

@@ -1,0 +1,47 @@
+// Finds the statements that make a history contradict itself.
+import ./history { History }
+import ./timeline { narrow }
+
+// Returns the history with only the statements of one clash left in it.
+pub fn isolate(history: History) -> History {
+  proved require not history.is_consistent()
+
+  // The statements were all made, and they can't all be true.
+  claim result.is_part_of(history) and not result.is_consistent()
+
+  // None of them is a bystander: without any one, the others agree.
+  claim every at in 0..result.statements.size { result.without(at).is_consistent() }
+
+  var clash = history, needed = 0
+  while needed < clash.statements.size {
+    invariant 0 <= needed <= clash.statements.size
+    invariant clash.is_part_of(history) and not clash.is_consistent()
+    invariant every at in 0..needed { clash.without(at).is_consistent() }
+
+    shorter = clash.without(needed)
+    if narrow(shorter) is none {
+      prove every at in 0..needed { shorter.without(at).is_consistent() } by {
+        part_is_consistent(shorter.without(at), clash.without(at))
+      }
+
+      clash = shorter
+    } else {
+      needed += 1
+    }
+  }
+
+  clash
+}
+
+proof fn part_is_consistent(shorter: History, longer: History) {
+  require shorter.is_part_of(longer), longer.is_consistent()
+  claim shorter.is_consistent()
+
+  prove every days: List<Int> {
+    if longer.is_reading(days) { shorter.is_reading(days) }
+  }
+
+  prove every places: List<Int> {
+    if longer.is_sequence(places) { shorter.is_sequence(places) }
+  }
+}
