@@ -1,17 +1,19 @@
 // What one person remembers, and what it means for that to be true.
 import ./calendar { Span, first_day, last_day }
 import ./ordering { Event, Order }
+import ./spells { Spell }
 
 // An event happened on one of these days. `phrase` is how the person put it.
 pub data VagueDate { event: Event, span: Span, phrase: Text }
 
 // Of two events that are ordered, the earlier happened first, though perhaps on the same day.
-pub type Statement = dated(VagueDate) | ordered(Order)
+pub type Statement = dated(VagueDate) | ordered(Order) | spell(Spell)
 
 pub fn Statement.order(self) -> Order? {
   match self {
     :dated(_) => none
     :ordered(order) => order
+    :spell(spell) => spell.order()
   }
 }
 
@@ -19,12 +21,29 @@ fn Statement.names_events_below(self, count: Int) -> Bool {
   match self {
     :dated(date) => date.event < count
     :ordered(order) => order.earlier < count and order.later < count
+    :spell(spell) => {
+      if spell.start is some(start) and start >= count { return false }
+      (spell.end else return true).event < count
+    }
   }
 }
 
 // `events` holds each event's name. An event may have any number of vague dates.
 pub data History { events: List<Text>, statements: List<Statement> }
   where every statement in statements { statement.names_events_below(events.size) }
+
+pub fn History.spells_of(self, kinds: [Text]) -> List<Spell> {
+  claim every spell: Spell {
+    result.has(spell) == (@statements.has(:spell(spell)) and kinds.has(spell.kind))
+  }
+
+  var found = List<Spell>()
+  for statement in @statements {
+    if statement is :spell(spell) and kinds.has(spell.kind) { found.push(spell) }
+  }
+
+  found
+}
 
 // A reading gives each event one exact day, in a way that agrees with every statement.
 pub spec fn History.is_reading(self, days: [Int]) -> Bool {

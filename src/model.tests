@@ -3,12 +3,23 @@ import random
 import ./calendar { Span }
 import ./history { History, Statement, VagueDate }
 import ./ordering { Order }
+import ./spells { End, Spell }
 
 pub fn dated(event: Int, first: Int, last: Int) -> Statement {
   :dated(VagueDate { event, span: Span { first, last }, phrase: "" })
 }
 
 pub fn before(earlier: Int, later: Int) -> Statement { :ordered(Order { earlier, later }) }
+
+// A spell of work that includes the day of its end.
+pub fn job(start: Int, end: Int) -> Statement {
+  :spell(Spell { kind: "work", start, end: End { event: end, is_included: true } })
+}
+
+// A spell at home that stops the day before its end.
+pub fn stay(start: Size?, end: Size?) -> Statement {
+  :spell(Spell { kind: "home", start, end: end.map(event => End { event, is_included: false }) })
+}
 
 pub fn history_of(event_count: Int, statements: [Statement]) -> History {
   History { events: List.filled_by(event_count, event => "e{event}"), statements: copy statements }
@@ -34,7 +45,19 @@ pub fn random_history(edit rng: random.Rng, end: Int = horizon) -> History {
   for _ in 0..rng.below(6) {
     earlier = rng.below(count)
     later = (earlier + 1 + rng.below(count - 1)) % count
-    statements.push(before(earlier, later))
+    if rng.below(3) == 0 {
+      statements.push(before(earlier, later))
+    } else {
+      statements.push(:spell(Spell {
+        kind: if rng.below(6) == 0 { "home" } else { "work" },
+        start: if rng.below(8) == 0 { none } else { earlier },
+        end: if rng.below(8) == 0 {
+          none
+        } else {
+          End { event: later, is_included: rng.below(2) == 0 }
+        },
+      }))
+    }
   }
 
   rng.shuffle(edit statements)
@@ -71,6 +94,9 @@ fn ordered_pairs(history: History) -> List<(Int, Int)> {
   var pairs = List<(Int, Int)>()
   for statement in history.statements {
     if statement is :ordered(order) { pairs.push((order.earlier, order.later)) }
+    if statement is :spell(spell) and spell.start is some(start) and spell.end is some(end) {
+      pairs.push((start, end.event))
+    }
   }
 
   pairs
@@ -80,4 +106,20 @@ fn ordered_pairs(history: History) -> List<(Int, Int)> {
 fn has_circle(pairs: [(Int, Int)]) -> Bool {
   rest = pairs.filter(pair => pairs.any(other => other.1 == pair.0))
   if rest.size == pairs.size { not rest.is_empty() } else { has_circle(rest) }
+}
+
+// Counts the days of the period that are worked in one reading.
+pub fn days_worked(history: History, days: [Int], period: Span) -> Int {
+  var worked = Set<Int>()
+  for statement in history.statements {
+    :spell(spell) = statement else continue
+    if spell.kind != "work" { continue }
+
+    var first: Int = period.first, last: Int = period.last
+    if spell.start is some(start) { first = max(first, days[start]) }
+    if spell.end is some(end) { last = min(last, days[end.event] - Int(not end.is_included)) }
+    for day in first..=last { worked.add(day) }
+  }
+
+  worked.size
 }

@@ -2,19 +2,27 @@
 import ./calendar { Span, first_day, last_day }
 import ./history { History }
 import ./ordering { Event, Order, at_most, keeps }
+import ./spells { Spell }
 
 // All the readings of a consistent history. `earliest` and `latest` are readings themselves.
 pub type Timeline {
   pub readonly earliest: List<Int>,
   pub readonly latest: List<Int>,
   pub readonly orders: List<Order>,
-  pub readonly places: List<Int>,
+  pub readonly places: List<Int>,  // These rise along every order, so there's no circle.
 }
   claim at_most(@earliest, @latest) and keeps(@earliest, @orders, 0) and keeps(@latest, @orders, 0)
   claim @places.size == @earliest.size and keeps(@places, @orders, 1)
 
 pub spec fn Timeline.allows(self, days: [Int]) -> Bool {
   at_most(@earliest, days) and at_most(days, @latest) and keeps(days, @orders, 0)
+}
+
+// Says that the spell's events are on this timeline, and that it keeps them in order.
+pub spec fn Timeline.knows(self, spell: Spell) -> Bool {
+  (if spell.start is some(start) { start < @earliest.size })
+    and (if spell.end is some(end) { end.event < @earliest.size })
+    and if spell.order() is some(order) { @orders.has(order) }
 }
 
 // Returns none if the history contradicts itself.
@@ -24,6 +32,12 @@ pub fn narrow(history: History) -> Timeline? {
   // No reading is lost, and none is made up.
   claim if result is some(timeline) {
     every days: List<Int> { timeline.allows(days) == history.is_reading(days) }
+  }
+
+  claim if result is some(timeline) {
+    every statement in history.statements {
+      if statement is :spell(spell) { timeline.knows(spell) }
+    }
   }
 
   count = history.events.size
