@@ -1,7 +1,7 @@
 // Finds the fewest and the most days of a period that some spells could cover.
 part counting_proofs
 
-import ./calendar { Span }
+import ./calendar { Day, Span }
 import ./spells { End, Spell, covered_between, days_covered, is_covered }
 import ./timeline { Timeline }
 
@@ -35,4 +35,96 @@ pub fn most(timeline: Timeline, counted: [Spell], period: Span) -> Int {
   }
 
   count
+}
+
+// Counting the days that every reading covers would give too few: a job "sometime last week" has no
+// such day, but takes at least one. So this walks through the period, and frees each day that it
+// can by putting spells off. When it can't, every reading covers that day, or one since the last
+// day that was counted.
+pub fn fewest(timeline: Timeline, counted: [Spell], period: Span) -> Int {
+  proved require every spell in counted { timeline.knows(spell) }
+
+  claim every days: List<Int> {
+    if timeline.allows(days) { result <= days_covered(counted, days, period) }
+  }
+
+  claim any days: List<Int> {
+    timeline.allows(days) and days_covered(counted, days, period) == result
+  }
+
+  var reading = timeline.earliest, count = 0
+  for day in period.first..period.last + 1 {
+    invariant timeline.allows(reading) and at_most_above(day, reading, timeline.earliest)
+    invariant covered_between(counted, reading, period.first, day) <= count
+
+    // A reading can only have got ahead of this one by covering an extra day.
+    invariant every other: List<Int> {
+      if timeline.allows(other) {
+        count + Int(not at_most_above(day - 1, reading, other))
+          <= covered_between(counted, other, period.first, day)
+      }
+    }
+
+    if not any_under_way(counted, reading, day) { continue }
+
+    if free_day(timeline, counted, reading, day) is some(delayed) {
+      proof covers_no_more(counted, delayed, reading, period.first, day)
+      reading = delayed
+    } else {
+      count += 1
+    }
+  }
+
+  count
+}
+
+// Puts off to the next day just those events that have to wait for this day to be free of spells.
+// Returns none if one of them can't wait.
+fn free_day(timeline: Timeline, counted: [Spell], days: [Int], day: Day) -> List<Int>? {
+  proved require timeline.allows(days) and every spell in counted { timeline.knows(spell) }
+
+  claim if result is some(delayed) {
+    timeline.allows(delayed)
+      and not is_covered(counted, delayed, day)
+      and is_put_off(days, delayed, day + 1)
+  }
+
+  claim every other: List<Int> {
+    if is_rival(timeline, counted, days, other, day) {
+      result is some(delayed) and at_most_above(day - 1, delayed, other)
+    }
+  }
+
+  var reading = copy days
+  loop {
+    invariant is_put_off(days, reading, day + 1)
+      and is_forced(timeline, counted, days, reading, day)
+
+    for spell in counted {
+      invariant is_put_off(days, reading, day + 1)
+        and is_forced(timeline, counted, days, reading, day)
+
+      if spell.is_under_way(reading, day) { reading[try spell.start] = day + 1 }
+    }
+
+    for order in timeline.orders {
+      invariant is_put_off(days, reading, day + 1)
+        and is_forced(timeline, counted, days, reading, day)
+
+      if reading[order.later] < reading[order.earlier] { reading[order.later] = day + 1 }
+    }
+
+    for event, latest in timeline.latest {
+      if reading[event] > latest { return none }
+    }
+
+    is_in_order = timeline.orders.all(order => reading[order.earlier] <= reading[order.later])
+    if is_in_order and not any_under_way(counted, reading, day) { return reading }
+  }
+}
+
+fn any_under_way(counted: [Spell], days: [Int], day: Int) -> Bool {
+  claim result == is_covered(counted, days, day)
+
+  counted.any(spell => spell.is_under_way(days, day))
 }

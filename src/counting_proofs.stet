@@ -1,4 +1,4 @@
-// Why one reading can cover every day that any reading covers.
+// Why `most` and `fewest` are exact.
 part of counting
 
 spec fn could_cover(timeline: Timeline, spell: Spell, day: Int) -> Bool {
@@ -84,5 +84,55 @@ proof fn fullest_covers_all(timeline: Timeline, counted: [Spell], first: Int, en
       days = fullest_reading(timeline, counted, first, end - 1)
       stretching_loses_no_day(timeline, counted, days, spell, end - 1)
     }
+  }
+}
+
+// Says that `low` is nowhere above `high`, apart from its values that are at or below the level.
+spec fn at_most_above(level: Int, low: [Int], high: [Int]) -> Bool {
+  low.size == high.size and every event in 0..low.size { low[event] <= max(level, high[event]) }
+}
+
+// Says that each event has either stayed where it was, or been put off to the given day.
+spec fn is_put_off(days: [Int], delayed: [Int], day: Int) -> Bool {
+  days.size == delayed.size and every event in 0..days.size {
+    delayed[event] == days[event] or (days[event] < day and delayed[event] == day)
+  }
+}
+
+// Says that `other` is a reading that has the day free, and hadn't got ahead of `days` before it.
+spec fn is_rival(
+  timeline: Timeline,
+  counted: [Spell],
+  days: [Int],
+  other: [Int],
+  day: Int,
+) -> Bool {
+  timeline.allows(other)
+    and at_most_above(day - 1, days, other)
+    and not is_covered(counted, other, day)
+}
+
+// Says that every rival puts off all that `delayed` does.
+spec fn is_forced(
+  timeline: Timeline,
+  counted: [Spell],
+  days: [Int],
+  delayed: [Int],
+  day: Int,
+) -> Bool {
+  every other: List<Int> {
+    if is_rival(timeline, counted, days, other, day) { at_most_above(day - 1, delayed, other) }
+  }
+}
+
+// Freeing a day covers no new day before it, since a spell whose end is put off moves as a whole.
+proof fn covers_no_more(counted: [Spell], delayed: [Int], days: [Int], first: Int, day: Int) {
+  require is_put_off(days, delayed, day + 1), not is_covered(counted, delayed, day)
+  claim every end in first..=day {
+    covered_between(counted, delayed, first, end) <= covered_between(counted, days, first, end)
+  }
+
+  prove every past in first..day {
+    if is_covered(counted, delayed, past) { is_covered(counted, days, past) }
   }
 }

@@ -19,6 +19,10 @@ pub fn Spell.is_over(self, days: [Int], day: Int) -> Bool {
   if end.is_included { days[end.event] < day } else { days[end.event] <= day }
 }
 
+pub fn Spell.is_under_way(self, days: [Int], day: Int) -> Bool {
+  @has_begun(days, day) and not @is_over(days, day)
+}
+
 pub spec fn Spell.covers(self, days: [Int], day: Int) -> Bool {
   (if @start is some(start) { start < days.size and days[start] <= day })
     and if @end is some(end) {
