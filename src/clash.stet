@@ -2,15 +2,19 @@
 import ./history { History }
 import ./timeline { narrow }
 
+// The statements of a clash were all made, and they can't all be true. None of them is a bystander:
+// without any one, the others agree.
+pub spec fn is_clash_of(clash: History, history: History) -> Bool {
+  clash.is_part_of(history)
+    and not clash.is_consistent()
+    and every at in 0..clash.statements.size { clash.without(at).is_consistent() }
+}
+
 // Returns the history with only the statements of one clash left in it.
 pub fn isolate(history: History) -> History {
   proved require not history.is_consistent()
 
-  // The statements were all made, and they can't all be true.
-  claim result.is_part_of(history) and not result.is_consistent()
-
-  // None of them is a bystander: without any one, the others agree.
-  claim every at in 0..result.statements.size { result.without(at).is_consistent() }
+  claim is_clash_of(result, history)
 
   var clash = history, needed = 0
   while needed < clash.statements.size {

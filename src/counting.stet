@@ -2,11 +2,18 @@
 part counting_proofs
 
 import ./calendar { Day, Span }
+import ./definition { DayRange }
 import ./spells { End, Spell, covered_between, days_covered, is_covered }
 import ./timeline { Timeline }
 
+pub fn day_range(timeline: Timeline, counted: [Spell], period: Span) -> DayRange {
+  proved require every spell in counted { timeline.knows(spell) }
+
+  DayRange { fewest: fewest(timeline, counted, period), most: most(timeline, counted, period) }
+}
+
 // Counts each day that some reading covers. One reading covers them all (see `fullest_reading`).
-pub fn most(timeline: Timeline, counted: [Spell], period: Span) -> Int {
+fn most(timeline: Timeline, counted: [Spell], period: Span) -> Int {
   proved require every spell in counted { timeline.knows(spell) }
 
   claim every days: List<Int> {
@@ -41,7 +48,7 @@ pub fn most(timeline: Timeline, counted: [Spell], period: Span) -> Int {
 // such day, but takes at least one. So this walks through the period, and frees each day that it
 // can by putting spells off. When it can't, every reading covers that day, or one since the last
 // day that was counted.
-pub fn fewest(timeline: Timeline, counted: [Spell], period: Span) -> Int {
+fn fewest(timeline: Timeline, counted: [Spell], period: Span) -> Int {
   proved require every spell in counted { timeline.knows(spell) }
 
   claim every days: List<Int> {

@@ -1,0 +1,117 @@
+// The library's entry point, which assesses one history against a census's definitions.
+import ./calendar { Span }
+import ./clash
+import ./counting
+import ./definition { Answer, DayRange, Definition }
+import ./history { History }
+import ./spells { days_covered }
+import ./timeline { Timeline, narrow }
+
+pub data Finding { range: DayRange, answer: Answer }
+
+// It has a narrowed window for each event, and a finding for each definition.
+pub data Classification { windows: List<Span>, findings: List<Finding> }
+
+// A contradictory history is cut down to statements that clash.
+pub type Assessment = classified(Classification) | contradictory(History)
+
+pub fn assess(history: History, definitions: [Definition]) -> Assessment {
+  claim (result is :classified(_)) == history.is_consistent()
+  claim if result is :contradictory(found) { clash.is_clash_of(found, history) }
+  claim if result is :classified(found) {
+    found.windows.size == history.events.size
+      and every event, window in found.windows { is_exact_window(history, event, window) }
+  }
+
+  claim if result is :classified(found) {
+    found.findings.size == definitions.size and every at, finding in found.findings {
+      is_exact_range(history, definitions[at], finding.range)
+        and is_right_answer(history, definitions[at], finding.answer)
+    }
+  }
+
+  timeline = narrow(history) else return :contradictory(clash.isolate(history))
+  prove history.is_reading(timeline.earliest) and history.is_reading(timeline.latest)
+  :classified(Classification {
+    windows: List.filled_by(history.events.size, event => timeline.window(event)),
+    findings: definitions.map(definition => find(history, timeline, definition)),
+  })
+}
+
+fn find(history: History, timeline: Timeline, definition: Definition) -> Finding {
+  proved require narrow(history) == timeline
+
+  claim is_exact_range(history, definition, result.range)
+  claim is_right_answer(history, definition, result.answer)
+
+  range = counting.day_range(timeline, history.spells_of(definition.kinds), definition.period)
+  Finding { range, answer: definition.answer(range) }
+}
+
+// Every reading puts the event inside its window, and some reading puts it on each end.
+spec fn is_exact_window(history: History, event: Int, window: Span) -> Bool {
+  0 <= event < history.events.size
+    and (every days: List<Int> {
+      if history.is_reading(days) { window.first <= days[event] <= window.last }
+    })
+    and (any days: List<Int> { history.is_reading(days) and days[event] == window.first })
+    and any days: List<Int> { history.is_reading(days) and days[event] == window.last }
+}
+
+spec fn days_counted(history: History, definition: Definition, days: [Int]) -> Int {
+  days_covered(history.spells_of(definition.kinds), days, definition.period)
+}
+
+// Every reading's count is inside the range, and some reading reaches each end.
+spec fn is_exact_range(history: History, definition: Definition, range: DayRange) -> Bool {
+  (every days: List<Int> {
+    if history.is_reading(days) {
+      range.fewest <= days_counted(history, definition, days) <= range.most
+    }
+  })
+    and (any days: List<Int> {
+      history.is_reading(days) and days_counted(history, definition, days) == range.fewest
+    })
+    and any days: List<Int> {
+      history.is_reading(days) and days_counted(history, definition, days) == range.most
+    }
+}
+
+// A yes or a no holds for every reading, and an answer is uncertain only if two readings disagree.
+spec fn is_right_answer(history: History, definition: Definition, answer: Answer) -> Bool {
+  may_meet = any days: List<Int> {
+    history.is_reading(days) and days_counted(history, definition, days) >= definition.days_needed
+  }
+
+  may_miss = any days: List<Int> {
+    history.is_reading(days) and days_counted(history, definition, days) < definition.days_needed
+  }
+
+  match answer {
+    :yes => not may_miss
+    :no => not may_meet
+    :uncertain => may_meet and may_miss
+  }
+}
+
+// A history is more precise if it allows no new reading, as when a date is tightened or an order is
+// added.
+pub proof fn precision_never_widens(
+  vague: History,
+  precise: History,
+  definitions: [Definition],
+  at: Size,
+) {
+  require at < definitions.size
+  require every days: List<Int> {
+    if precise.is_reading(days) { vague.is_reading(days) }
+  }
+
+  require precise.spells_of(definitions[at].kinds) == vague.spells_of(definitions[at].kinds)
+
+  claim if assess(vague, definitions) is :classified(wide)
+      and assess(precise, definitions) is :classified(tight) {
+    wide.findings[at].range.fewest <= tight.findings[at].range.fewest
+      and tight.findings[at].range.most <= wide.findings[at].range.most
+  }
+}

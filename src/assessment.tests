@@ -1,0 +1,46 @@
+import random
+import ./model { before, dated, history_of, job, stay }
+
+fn needing(days_needed: Int, kind: Str, period: Span = Span { first: 1, last: 100 }) -> Definition {
+  Definition { name: "", kinds: [kind], period, days_needed }
+}
+
+fn finding_of(history: History, definition: Definition) -> Finding? {
+  :classified(found) = assess(history, [definition]) else return none
+  found.findings[0]
+}
+
+test "the answer changes exactly at the ends of the range" {
+  history = history_of(1, [dated(0, 41, 61), stay(0, none)])
+  expect finding_of(history, needing(40, "home"))?.range == DayRange { fewest: 40, most: 60 }
+  expect finding_of(history, needing(40, "home"))?.answer == :yes
+  expect finding_of(history, needing(each(41, 60), "home"))?.answer == :uncertain
+  expect finding_of(history, needing(61, "home"))?.answer == :no
+}
+
+test "a spell of another kind isn't counted, but still orders its dates" {
+  history = history_of(2, [dated(1, 1, 31), stay(0, none), job(0, 1)])
+  expect finding_of(history, needing(70, "home"))?.answer == :yes
+  expect finding_of(history, needing(32, "work"))?.answer == :no
+}
+
+test "a clash stops classification, even if it has nothing to do with the question" {
+  circle = [before(0, 1), job(1, 0)]
+  history = history_of(2, circle + [stay(none, none)])
+  expect assess(history, [needing(1, "home")]) == :contradictory(history_of(2, circle))
+}
+
+test "one more date never widens the range" {
+  var rng = random.new(4)
+  for _ in 0..2000 {
+    vague = model.random_history(edit rng, 60)
+    definition = needing(10, "work", model.random_span(edit rng, 60))
+    span = model.random_span(edit rng, 60)
+    reply = dated(rng.below(vague.events.size), span.first, span.last)
+    precise = history_of(vague.events.size, vague.statements + [reply])
+
+    tight = finding_of(precise, definition) else continue
+    wide = finding_of(vague, definition) else panic("part of a consistent history is consistent")
+    expect wide.range.fewest <= tight.range.fewest <= tight.range.most <= wide.range.most
+  }
+}
