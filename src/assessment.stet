@@ -3,11 +3,12 @@ import ./calendar { Span }
 import ./clash
 import ./counting
 import ./definition { Answer, DayRange, Definition }
+import ./follow_up { FollowUp }
 import ./history { History }
-import ./spells { days_covered }
+import ./spells { Spell, covered_between, days_covered, is_covered }
 import ./timeline { Timeline, narrow }
 
-pub data Finding { range: DayRange, answer: Answer }
+pub data Finding { range: DayRange, answer: Answer, follow_up: FollowUp? }
 
 // It has a narrowed window for each event, and a finding for each definition.
 pub data Classification { windows: List<Span>, findings: List<Finding> }
@@ -30,6 +31,14 @@ pub fn assess(history: History, definitions: [Definition]) -> Assessment {
     }
   }
 
+  // Every uncertain answer, and no other, names a date. It's one that isn't known to the day.
+  claim if result is :classified(found) {
+    every finding in found.findings {
+      (finding.follow_up is not none) == (finding.answer == :uncertain)
+        and if finding.follow_up is some(asked) { found.windows[asked.event].size() > 1 }
+    }
+  }
+
   timeline = narrow(history) else return :contradictory(clash.isolate(history))
   prove history.is_reading(timeline.earliest) and history.is_reading(timeline.latest)
   :classified(Classification {
@@ -43,9 +52,19 @@ fn find(history: History, timeline: Timeline, definition: Definition) -> Finding
 
   claim is_exact_range(history, definition, result.range)
   claim is_right_answer(history, definition, result.answer)
+  claim (result.follow_up is not none) == (result.answer == :uncertain)
+  claim if result.follow_up is some(asked) {
+    asked.event < timeline.earliest.size
+      and timeline.earliest[asked.event] < timeline.latest[asked.event]
+  }
 
-  range = counting.day_range(timeline, history.spells_of(definition.kinds), definition.period)
-  Finding { range, answer: definition.answer(range) }
+  counted = history.spells_of(definition.kinds)
+  range = counting.day_range(timeline, counted, definition.period)
+  answer = definition.answer(range)
+  if answer != :uncertain { return Finding { range, answer, follow_up: none } }
+
+  proof readings_agree_unless_askable(timeline, counted, definition.period)
+  Finding { range, answer, follow_up: follow_up.choose(timeline, counted, definition) }
 }
 
 // Every reading puts the event inside its window, and some reading puts it on each end.
@@ -109,9 +128,33 @@ pub proof fn precision_never_widens(
 
   require precise.spells_of(definitions[at].kinds) == vague.spells_of(definitions[at].kinds)
 
-  claim if assess(vague, definitions) is :classified(wide)
-      and assess(precise, definitions) is :classified(tight) {
-    wide.findings[at].range.fewest <= tight.findings[at].range.fewest
-      and tight.findings[at].range.most <= wide.findings[at].range.most
+  claim if assess(vague, definitions) returns first
+      and assess(precise, definitions) returns second {
+    if first is :classified(wide) and second is :classified(tight) {
+      wide.findings[at].range.fewest <= tight.findings[at].range.fewest
+        and tight.findings[at].range.most <= wide.findings[at].range.most
+    }
+  }
+}
+
+// If there's no date to ask about, every reading gives the same count.
+proof fn readings_agree_unless_askable(timeline: Timeline, counted: [Spell], period: Span) {
+  spec is_fixed = every event in 0..timeline.earliest.size {
+    not follow_up.is_askable(timeline, event, period)
+  }
+
+  claim every days: List<Int> {
+    if is_fixed and timeline.allows(days) {
+      days_covered(counted, days, period) == days_covered(counted, timeline.earliest, period)
+    }
+  } by {
+    prove every day in period.first..=period.last {
+      is_covered(counted, days, day) == is_covered(counted, timeline.earliest, day)
+    }
+
+    prove every end in period.first..=period.last + 1 {
+      covered_between(counted, days, period.first, end)
+        == covered_between(counted, timeline.earliest, period.first, end)
+    }
   }
 }

@@ -12,6 +12,16 @@ pub fn day_range(timeline: Timeline, counted: [Spell], period: Span) -> DayRange
   DayRange { fewest: fewest(timeline, counted, period), most: most(timeline, counted, period) }
 }
 
+// Counts the covered days of the period in one reading.
+pub fn in_reading(days: [Int], counted: [Spell], period: Span) -> Int {
+  var count = 0
+  for day in period.first..=period.last {
+    if any_under_way(counted, days, day) { count += 1 }
+  }
+
+  count
+}
+
 // Counts each day that some reading covers. One reading covers them all (see `fullest_reading`).
 fn most(timeline: Timeline, counted: [Spell], period: Span) -> Int {
   proved require every spell in counted { timeline.knows(spell) }

@@ -73,3 +73,25 @@ pub fn narrow(history: History) -> Timeline? {
 pub fn Timeline.window(self, event: Event) -> Span {
   Span { first: @earliest[event], last: @latest[event] }
 }
+
+// Returns the timeline that's left if the event is known to be in this part of its window.
+pub fn Timeline.restricted(self, event: Event, span: Span) -> Timeline {
+  claim result.orders == @orders
+    and result.earliest.size == @earliest.size
+    and event < @earliest.size
+  claim every days: List<Int> {
+    result.allows(days) == (@allows(days) and span.first <= days[event] <= span.last)
+  }
+
+  var floor = @earliest, ceiling = @latest
+  floor[event] = max(floor[event], span.first)
+  ceiling[event] = min(ceiling[event], span.last)
+  earliest =
+    ordering.lowest(floor, ceiling, @orders, 0) else panic("each day of a window has a reading")
+  Timeline {
+    earliest,
+    latest: ordering.highest(ceiling, @orders),
+    orders: @orders,
+    places: @places,
+  }
+}

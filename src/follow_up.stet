@@ -1,0 +1,124 @@
+// Picks the date that's most worth asking about, by trying each reply that could be given.
+import ./calendar { Span, first_day, last_day }
+import ./counting
+import ./definition { DayRange, Definition }
+import ./ordering { Event }
+import ./spells { Spell }
+import ./timeline { Timeline }
+
+pub data FollowUp { event: Event }
+
+// Says that the event isn't known to the day, and may be in the period.
+pub fn is_askable(timeline: Timeline, event: Event, period: Span) -> Bool {
+  (first, last) = (timeline.earliest[event], timeline.latest[event])
+  first < last and first <= period.last and period.first <= last
+}
+
+// Of dates that are worth the same, it picks the first.
+pub fn choose(timeline: Timeline, counted: [Spell], definition: Definition) -> FollowUp? {
+  proved require every spell in counted { timeline.knows(spell) }
+
+  claim if result is some(chosen) {
+    chosen.event < timeline.earliest.size and is_askable(timeline, chosen.event, definition.period)
+  } else {
+    every event in 0..timeline.earliest.size { not is_askable(timeline, event, definition.period) }
+  }
+
+  var best: (Event, Worth)? = none
+  for event in 0..timeline.earliest.size {
+    if not is_askable(timeline, event, definition.period) { continue }
+
+    worth = worth_of(timeline, counted, definition, event)
+    if best is some((_, highest)) and worth <= highest { continue }
+    best = (event, worth)
+  }
+
+  (event, _) = try best
+  FollowUp { event }
+}
+
+// In order of importance: the share of replies that settle the question, how narrow a range they
+// leave on average (its width, negated), and the date's swing.
+type Worth = (F64, F64, Int)
+
+fn worth_of(timeline: Timeline, counted: [Spell], definition: Definition, event: Event) -> Worth {
+  proved require every spell in counted { timeline.knows(spell) }
+
+  replies = likely_replies(timeline.window(event), definition.period)
+  ranges = range_after_each(timeline, counted, definition.period, event, replies)
+  settled = ranges.count(range => definition.answer(range) != :uncertain)
+  doubt = ranges.sum(range => range.most - range.fewest)
+  (
+    F64(settled) / F64(ranges.size),
+    -F64(doubt) / F64(ranges.size),
+    swing(timeline, counted, definition.period, event),
+  )
+}
+
+// An open end would outweigh every other reply with its thousands of years, so it only gets as many
+// days as the period has.
+fn likely_replies(window: Span, period: Span) -> Span {
+  var first: Int = window.first, last: Int = window.last
+  if first == first_day {
+    first = max(first, min(period.first, window.last) - period.size())
+  }
+
+  if last == last_day {
+    last = min(last, max(period.last, window.first) + period.size())
+  }
+
+  Span { first, last }
+}
+
+// Returns the range that would be left if the event were on each day of `replies`. Between the days
+// on which a window or the period starts or ends, each end of the range moves at a steady 1, 0 or
+// -1 a day. So this only counts next to those days, and fills in the rest.
+fn range_after_each(
+  timeline: Timeline,
+  counted: [Spell],
+  period: Span,
+  event: Event,
+  replies: Span,
+) -> List<DayRange> {
+  proved require every spell in counted { timeline.knows(spell) }
+
+  var ranges = List<DayRange>()
+  for day in turning_points(timeline, period, replies) {
+    pinned = timeline.restricted(event, Span { first: day, last: day })
+    next = counting.day_range(pinned, counted, period)
+    previous = ranges.last() else next
+    steps = day - replies.first + 1 - ranges.size
+    for step in 1..=steps {
+      ranges.push(DayRange {
+        fewest: previous.fewest + (next.fewest - previous.fewest) / steps * step,
+        most: previous.most + (next.most - previous.most) / steps * step,
+      })
+    }
+  }
+
+  ranges
+}
+
+fn turning_points(timeline: Timeline, period: Span, replies: Span) -> List<Int> {
+  var edges = timeline.earliest + timeline.latest
+  edges.retain(day => period.first < day < period.last)
+  edges.extend([period.first, period.last])
+
+  var points = Set<Int>.of([replies.first, replies.last])
+  for edge in edges { points.extend([edge - 1, edge, edge + 1]) }
+  points.keys().filter(day => replies.first <= day <= replies.last).sorted()
+}
+
+// With two equally vague jobs, no one reply need narrow the range at all. This still tells their
+// dates from those that don't matter: it's how far the count moves when the event crosses its
+// window, while the others stay as early, or as late, as they can.
+fn swing(timeline: Timeline, counted: [Spell], period: Span, event: Event) -> Int {
+  window = timeline.window(event)
+  delayed = timeline.restricted(event, Span { first: window.last, last: window.last }).earliest
+  advanced = timeline.restricted(event, Span { first: window.first, last: window.first }).latest
+  by_delay = counting.in_reading(delayed, counted, period)
+    - counting.in_reading(timeline.earliest, counted, period)
+  by_advance = counting.in_reading(advanced, counted, period)
+    - counting.in_reading(timeline.latest, counted, period)
+  max(by_delay.abs(), by_advance.abs())
+}

@@ -1,0 +1,81 @@
+import random
+import ./history { Statement }
+import ./model { before, dated, history_of, job, stay }
+import ./timeline { narrow }
+
+const hundred_days = Span { first: 1, last: 100 }
+
+fn follow_up_of(days_needed: Int, statements: [Statement]) -> FollowUp? {
+  history = history_of(8, statements)
+  definition = Definition { name: "", kinds: ["work", "home"], period: hundred_days, days_needed }
+  choose(
+    narrow(history) else panic("it's consistent"),
+    history.spells_of(definition.kinds),
+    definition,
+  )
+}
+
+test "the date that's likeliest to settle the question is asked about" {
+  expect follow_up_of(50, [dated(0, 1, 5), dated(1, 30, 80), job(0, 1)])?.event == 1
+  expect follow_up_of(50, [dated(0, 1, 60), dated(1, 75, 80), job(0, 1)])?.event == 0
+}
+
+test "settling the question matters more than narrowing the range" {
+  // The first home could add 40 days and the second just 1, but the second is likelier to add any.
+  homes = [dated(0, -100, 41), stay(none, 0), dated(1, 100, 101), stay(1, none)]
+  expect follow_up_of(1, homes)?.event == 1
+}
+
+test "if nothing can settle it, the date that narrows the range most is asked about" {
+  homes = [dated(0, 1, 11), stay(none, 0), dated(1, 30, 42), dated(2, 60, 70), stay(1, 2)]
+  expect follow_up_of(34, homes)?.event == 1
+}
+
+test "a landmark is asked about if it bounds several spells" {
+  // Both jobs ended before event 2, and event 2 is usually before the period.
+  dates = [
+    dated(0, -500, 5),
+    dated(1, -500, 5),
+    dated(3, -500, 5),
+    dated(4, -500, 5),
+    dated(2, -500, 5),
+  ]
+  expect follow_up_of(1, dates + [job(0, 1), job(3, 4), before(1, 2), before(4, 2)])?.event == 2
+}
+
+test "a date that can't matter is passed over, even when no one reply narrows anything" {
+  homes = [dated(0, 1, 70), dated(1, 71, 71), stay(none, 0), stay(0, 1)]
+  dates = [2, 3, 4, 5].map(event => dated(event, 80, 100))
+  expect follow_up_of(80, homes + dates + [job(2, 3), job(4, 5)])?.event == 2
+}
+
+test "an event with no date at all can be asked about" {
+  expect follow_up_of(50, [stay(3, none)])?.event == 3
+}
+
+test "an open end counts for as many days as the period has" {
+  expect likely_replies(Span { first: first_day, last: last_day }, hundred_days)
+    == Span { first: -99, last: 200 }
+  expect likely_replies(Span { first: -900, last: 900 }, hundred_days)
+    == Span { first: -900, last: 900 }
+}
+
+test "the ranges that are filled in are those that each reply would really give" {
+  var rng = random.new(5)
+  for _ in 0..1500 {
+    history = model.random_history(edit rng, 40)
+    period = model.random_span(edit rng, 40)
+    timeline = narrow(history) else continue
+    counted = history.spells_of(["work"])
+    for event in 0..history.events.size {
+      window = timeline.window(event)
+      expected = List.filled_by(window.size(), offset => {
+        reply = dated(event, window.first + offset, window.first + offset)
+        precise = narrow(history_of(history.events.size, history.statements + [reply]))
+        counting.day_range(precise else panic("the day is in the window"), counted, period)
+      })
+
+      expect range_after_each(timeline, counted, period, event, window) == expected
+    }
+  }
+}
