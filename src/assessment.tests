@@ -44,3 +44,44 @@ test "one more date never widens the range" {
     expect wide.range.fewest <= tight.range.fewest <= tight.range.most <= wide.range.most
   }
 }
+
+test "the model agrees with the date that's asked about, and with each outcome" {
+  var rng = random.new(6)
+  for _ in 0..1500 {
+    history = model.random_history(edit rng)
+    definition = needing(1 + rng.below(3), "work", model.random_span(edit rng))
+    asked = (finding_of(history, definition) else continue).follow_up else continue
+
+    readings = model.readings(history)
+    meeting = readings.filter(
+      days => model.days_worked(history, days, definition.period) >= definition.days_needed
+    )
+    expected = answer_by_day(readings, meeting, asked.event)
+    given = asked.outcomes.flat_map(outcome => {
+      List.filled_by(outcome.span.size(), offset => (outcome.span.first + offset, outcome.answer))
+    })
+
+    expect given == expected
+
+    for event in 0..history.events.size {
+      expect share_settled(answer_by_day(readings, meeting, event)) <= share_settled(expected)
+    }
+  }
+}
+
+// `meeting` holds the readings that meet the threshold.
+fn answer_by_day(readings: [List<Int>], meeting: [List<Int>], event: Int) -> List<(Int, Answer)> {
+  var answers = List<(Int, Answer)>()
+  for day in 0..model.horizon {
+    total = readings.count(days => days[event] == day)
+    met = meeting.count(days => days[event] == day)
+    if total == 0 { continue }
+    answers.push((day, if met == total { :yes } else if met == 0 { :no } else { :uncertain }))
+  }
+
+  answers
+}
+
+fn share_settled(answers: [(Int, Answer)]) -> F64 {
+  F64(answers.count(((_, answer)) => answer != :uncertain)) / F64(answers.size)
+}

@@ -1,12 +1,35 @@
 // Picks the date that's most worth asking about, by trying each reply that could be given.
 import ./calendar { Span, first_day, last_day }
 import ./counting
-import ./definition { DayRange, Definition }
+import ./definition { Answer, DayRange, Definition }
 import ./ordering { Event }
-import ./spells { Spell }
+import ./spells { Spell, days_covered }
 import ./timeline { Timeline }
 
-pub data FollowUp { event: Event }
+// What the answer becomes if the person can only say that the event was somewhere in this span.
+pub data Outcome { span: Span, answer: Answer }
+
+// The outcomes split the event's window at each day on which the answer changes.
+pub data FollowUp { event: Event, outcomes: List<Outcome> }
+
+// Says that an outcome's yes or no holds for every reading that puts the event in its span.
+pub spec fn Outcome.is_safe(
+  self,
+  timeline: Timeline,
+  counted: [Spell],
+  definition: Definition,
+  event: Event,
+) -> Bool {
+  every days: List<Int> {
+    if @answer != :uncertain
+        and timeline.allows(days)
+        and event < days.size
+        and @span.first <= days[event] <= @span.last {
+      (days_covered(counted, days, definition.period) >= definition.days_needed)
+        == (@answer == :yes)
+    }
+  }
+}
 
 // Says that the event isn't known to the day, and may be in the period.
 pub fn is_askable(timeline: Timeline, event: Event, period: Span) -> Bool {
@@ -24,6 +47,12 @@ pub fn choose(timeline: Timeline, counted: [Spell], definition: Definition) -> F
     every event in 0..timeline.earliest.size { not is_askable(timeline, event, definition.period) }
   }
 
+  claim if result is some(chosen) {
+    every outcome in chosen.outcomes {
+      outcome.is_safe(timeline, counted, definition, chosen.event)
+    }
+  }
+
   var best: (Event, Worth)? = none
   for event in 0..timeline.earliest.size {
     if not is_askable(timeline, event, definition.period) { continue }
@@ -34,7 +63,44 @@ pub fn choose(timeline: Timeline, counted: [Spell], definition: Definition) -> F
   }
 
   (event, _) = try best
-  FollowUp { event }
+  FollowUp { event, outcomes: outcomes_of(timeline, counted, definition, event) }
+}
+
+// Each span is counted afresh, so that no yes or no rests on a range that was filled in.
+fn outcomes_of(
+  timeline: Timeline,
+  counted: [Spell],
+  definition: Definition,
+  event: Event,
+) -> List<Outcome> {
+  proved require every spell in counted { timeline.knows(spell) }
+  claim every outcome in result { outcome.is_safe(timeline, counted, definition, event) }
+
+  split_window(timeline, counted, definition, event).map(span => {
+    range = counting.day_range(timeline.restricted(event, span), counted, definition.period)
+    Outcome { span, answer: definition.answer(range) }
+  })
+}
+
+fn split_window(
+  timeline: Timeline,
+  counted: [Spell],
+  definition: Definition,
+  event: Event,
+) -> List<Span> {
+  proved require every spell in counted { timeline.knows(spell) }
+
+  window = timeline.window(event)
+  replies = likely_replies(window, definition.period)
+  ranges = range_after_each(timeline, counted, definition.period, event, replies)
+  var spans = List<Span>(), first: Int = window.first
+  for at in 1..ranges.size {
+    if definition.answer(ranges[at]) == definition.answer(ranges[at - 1]) { continue }
+    spans.push(Span { first, last: replies.first + at - 1 })
+    first = replies.first + at
+  }
+
+  spans + [Span { first, last: window.last }]
 }
 
 // In order of importance: the share of replies that settle the question, how narrow a range they

@@ -53,6 +53,17 @@ test "an event with no date at all can be asked about" {
   expect follow_up_of(50, [stay(3, none)])?.event == 3
 }
 
+fn outcomes(days_needed: Int, statements: [Statement]) -> List<(Int, Int, Answer)> {
+  chosen = follow_up_of(days_needed, statements) else panic("there's a date to ask about")
+  chosen.outcomes.map(outcome => (Int(outcome.span.first), Int(outcome.span.last), outcome.answer))
+}
+
+test "the outcomes split the whole window where the answer changes" {
+  expect outcomes(50, [stay(3, none)]) == [(first_day, 51, :yes), (52, last_day, :no)]
+  expect outcomes(50, [dated(0, 1, 5), dated(1, 30, 80), job(0, 1)])
+    == [(30, 49, :no), (50, 53, :uncertain), (54, 80, :yes)]
+}
+
 test "an open end counts for as many days as the period has" {
   expect likely_replies(Span { first: first_day, last: last_day }, hundred_days)
     == Span { first: -99, last: 200 }
