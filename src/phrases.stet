@@ -5,8 +5,11 @@ import ./calendar { Span, first_day, last_day }
 
 pub type Weekday = monday | tuesday | wednesday | thursday | friday | saturday | sunday
 
+pub type Word = Text
+  where not it.is_empty() and not it.bytes.any(byte => byte.is_space()), "must be one word"
+
 // If the last month is below the first, the season runs into the next year.
-pub data Season { name: Text, first_month: time.Month, last_month: time.Month }
+pub data Season { name: Word, first_month: time.Month, last_month: time.Month }
 
 pub const northern_seasons: List<Season> = [
   Season { name: "spring", first_month: 3, last_month: 5 },

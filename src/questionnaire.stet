@@ -1,0 +1,65 @@
+// Reads a questionnaire team's census date and definitions from JSON.
+import json { Json }
+import time
+import ./definition { Definition }
+import ./input { InvalidInput, check_kind, read_phrase, refuse_repeats }
+import ./phrases { Season, Vocabulary, Weekday }
+
+// `kinds` lists every kind of spell, so that a misspelled one is refused and not just uncounted.
+pub data Questionnaire { vocabulary: Vocabulary, kinds: List<Text>, definitions: List<Definition> }
+
+data QuestionnaireFile is Json {
+  census_date: time.Date,
+  week_starts: Weekday = :monday,
+  seasons: List<Season> = phrases.northern_seasons,
+  kinds: List<Text>,
+  definitions: List<DefinitionEntry>,
+}
+
+data DefinitionEntry { name: Text, counts: Kinds, period: Text, threshold: Text }
+type Kinds = List<Text> where not it.is_empty(), "must name a kind of spell"
+
+pub fn parse(source: [u8]) -> Questionnaire {
+  file = json.decode_strict<QuestionnaireFile>(source) catch e {
+    fail InvalidInput { message: "{e}" }
+  }
+
+  refuse_repeats("season", file.seasons.map(season => season.name.lower_ascii()))
+  refuse_repeats("definition", file.definitions.map(entry => entry.name))
+
+  vocabulary = Vocabulary {
+    census_date: file.census_date,
+    week_starts: file.week_starts,
+    seasons: file.seasons,
+  }
+
+  definitions = file.definitions.map(entry => {
+    entry.resolve(vocabulary, file.kinds) catch e { fail e.inside("definition", entry.name) }
+  })
+
+  Questionnaire { vocabulary, kinds: file.kinds, definitions }
+}
+
+fn DefinitionEntry.resolve(self, vocabulary: Vocabulary, kinds: [Text]) -> Definition {
+  for kind in @counts { check_kind(kind, kinds) }
+  period = read_phrase(vocabulary, @period)
+  days_needed = read_threshold(@threshold, period.size())
+  Definition { name: @name, kinds: @counts, period, days_needed }
+}
+
+fn read_threshold(threshold: Str, period_size: Int) -> Int {
+  lowered = threshold.lower_ascii()
+  days_needed: Int? = match lowered.words().list() {
+    ["any"] => 1
+    ["most"] => period_size / 2 + 1
+    ["all"] => period_size
+    [count, "day" | "days"] => count.to_int()
+    else => none
+  }
+
+  // Any other number would give everybody the same answer.
+  if days_needed is some(days) and 1 <= days <= period_size { return days }
+  fail InvalidInput {
+    message: "the threshold \"{threshold}\" isn't any, most, all, or from 1 to {period_size} days",
+  }
+}

@@ -1,0 +1,59 @@
+const sample = `{"census_date": "2021-03-21", "kinds": ["work"], "definitions": [`
+  + `{"name": "d", "counts": ["work"], "period": "last year", "threshold": "most"}]}`
+
+fn days_needed(period: Str, threshold: Str) -> Int {
+  parse(sample.replace("last year", period).replace("most", threshold)).definitions[0].days_needed
+}
+
+// Returns the message for the sample with one part replaced.
+fn refusal(part: Str, replacement: Str) -> Text {
+  _ = parse(sample.replace(part, replacement)) catch e { return e.message }
+  "accepted"
+}
+
+test "thresholds" {
+  expect days_needed("last week", "any") == 1
+  expect days_needed("last week", "all") == 7
+  expect days_needed("last week", "7 days") == 7
+  expect days_needed("census day", each("most", "1 day")) == 1
+}
+
+test "most means more than half" {
+  expect days_needed("2019", "most") == 183
+  expect days_needed("2020", "most") == 184
+}
+
+test "the team's weeks and seasons are used" {
+  own = sample.replace(
+    `"kinds"`,
+    `"week_starts": "sunday", "seasons": [`
+      + `{"name": "summer", "first_month": 12, "last_month": 2}], "kinds"`,
+  )
+  vocabulary = parse(own).vocabulary
+  expect vocabulary.span_of("last week").describe() == "2021-03-14 to 2021-03-20"
+  expect vocabulary.span_of("summer 2020/21").describe() == "2020-12-01 to 2021-02-28"
+}
+
+test "a threshold has to fit its period" {
+  threshold = each("0 days", "-1 days", "367 days", "99999999999999999999 days", "half", "")
+  expect refusal("most", threshold)
+    == "definition \"d\": the threshold \"{threshold}\" isn't any, most, all, or from 1 to 366 days"
+}
+
+test "a mistake is refused, with where it is" {
+  expect refusal("last year", "lately") == `definition "d": "lately" isn't a known date or period`
+  expect refusal(`["work"], "period"`, `["wrok"], "period"`)
+    == `definition "d": "wrok" isn't one of the questionnaire's kinds`
+  expect refusal(`["work"], "period"`, `[], "period"`)
+    == `"definitions[0].counts": must name a kind of spell`
+  expect refusal(
+    "}]",
+    `}, {"name": "d", "counts": ["work"], "period": "2020", "threshold": "any"}]`,
+  ) == `more than one definition is named "d"`
+  expect refusal("03-21", "02-30").contains("census_date")
+  expect refusal(`"kinds"`, `"week_start": "sunday", "kinds"`).contains("week_start")
+  expect refusal(
+    `"kinds"`,
+    `"seasons": [{"name": "long rains", "first_month": 3, "last_month": 5}], "kinds"`,
+  ) == `"seasons[0].name": must be one word`
+}
