@@ -1,0 +1,93 @@
+// Reads people's histories from JSON.
+import json { Json }
+import ./history { History, Statement, VagueDate }
+import ./input { InvalidInput, check_kind, read_phrase, refuse_repeats }
+import ./ordering { Event, Order }
+import ./questionnaire { Questionnaire }
+import ./spells { End, Spell }
+
+pub data Respondent { name: Text, history: History }
+
+data HistoryEntry is Json {
+  name: Text,
+  dates: Map<Text, List<Text>> = Map(),  // Each event, with all that was said of when it happened.
+  order: List<Chain> = [],
+  spells: List<SpellEntry>,
+}
+
+type Chain = List<Text> where it.size >= 2, "must name at least two events"
+
+// An open end has to be stated, since a date that was just left out would give an unfounded yes.
+data SpellEntry {
+  kind: Text,
+  from: Text?,
+  always: Bool = false,
+  through: Text?,
+  until: Text?,
+  ongoing: Bool = false,
+}
+
+pub fn parse(source: [u8], questionnaire: Questionnaire) -> List<Respondent> {
+  entries = json.decode_strict<List<HistoryEntry>>(source) catch e {
+    fail InvalidInput { message: "{e}" }
+  }
+
+  refuse_repeats("history", entries.map(entry => entry.name))
+
+  entries.map(entry => {
+    history = entry.resolve(questionnaire) catch e { fail e.inside("history", entry.name) }
+    Respondent { name: entry.name, history }
+  })
+}
+
+fn HistoryEntry.resolve(self, questionnaire: Questionnaire) -> History {
+  var events = List<Text>(), statements = List<Statement>()
+  for name, phrases in @dates {
+    for phrase in phrases {
+      span = read_phrase(questionnaire.vocabulary, phrase) catch e { fail e.inside("date", name) }
+      statements.push(:dated(VagueDate { event: events.size, span, phrase }))
+    }
+
+    events.push(name)
+  }
+
+  for names in @order {
+    chain = names.map(name => event_named(name, events))
+    for at in 1..chain.size {
+      statements.push(:ordered(Order { earlier: chain[at - 1], later: chain[at] }))
+    }
+  }
+
+  for entry in @spells {
+    check_kind(entry.kind, questionnaire.kinds)
+    spell = entry.resolve(events) catch e { fail e.inside("spell of", entry.kind) }
+    statements.push(:spell(spell))
+  }
+
+  History { events, statements }
+}
+
+fn SpellEntry.resolve(self, events: [Text]) -> Spell {
+  start: Event? = match (@from, @always) {
+    (some(name), false) => event_named(name, events)
+    (none, true) => none
+    else => fail InvalidInput { message: "needs exactly one of from and always" }
+  }
+
+  end: End? = match (@through, @until, @ongoing) {
+    (some(name), none, false) => End { event: event_named(name, events), is_included: true }
+    (none, some(name), false) => End { event: event_named(name, events), is_included: false }
+    (none, none, true) => none
+    else => fail InvalidInput { message: "needs exactly one of through, until and ongoing" }
+  }
+
+  if start is not none and start == end?.event {
+    fail InvalidInput { message: "needs different events for its start and its end" }
+  }
+
+  Spell { kind: @kind, start, end }
+}
+
+fn event_named(name: Str, events: [Text]) -> Event {
+  events.find(name) else fail InvalidInput { message: "\"{name}\" isn't listed under dates" }
+}
