@@ -1,0 +1,91 @@
+import server/scenarios { CommandResult, run_command }
+
+const demo_questionnaire: Str = embed "../demo/questionnaire.json"
+const demo_histories: Str = embed "../demo/histories.json"
+const demo_report: Str = embed "../demo/report.txt"
+
+fn with_tool(scene: fn()) {
+  scenarios.run(
+    main,
+    autostart: false,
+    files: [("q", demo_questionnaire), ("h", demo_histories)],
+    scene,
+  )
+}
+
+// Returns what's printed after the definitions, for a history that's given on standard input.
+fn report_on(history: Str, exit_code: Int) -> Text {
+  ran = run_command("q -", input: "[{history}]")
+  expect ran.exit_code == exit_code and ran.stderr == ""
+  ran.stdout.cut_text("\n\n").1 else panic("a blank line follows the definitions")
+}
+
+test "the demo" with scenarios {
+  with_tool(() => {
+    expect run_command("q h") == CommandResult { exit_code: 1, stdout: demo_report }
+  })
+}
+
+test "a reply to the follow-up question settles it" with scenarios {
+  with_tool(() => {
+    ben = `{"name": "Ben", "dates": {"moved": ["summer 2020", "before July 2020"]},`
+      + `"spells": [{"kind": "living here", "from": "moved", "ongoing": true}]}`
+    expect report_on(ben, 0) == """
+      Ben
+        Dates
+          moved: 2020-06-01 to 2020-06-30
+        Answers
+          worked last week: no (0 days)
+          here most of last year: yes (185 to 214 days)
+
+      """
+  })
+}
+
+test "a spell that ends before it starts is a clash" with scenarios {
+  with_tool(() => {
+    dan = `{"name": "Dan", "dates": {"hired": ["2021"], "quit": ["before 2021"]},`
+      + `"spells": [{"kind": "work", "from": "hired", "through": "quit"}]}`
+    expect report_on(dan, 1) == """
+      Dan
+        Not classified, because these statements can't all be true
+          "hired" was 2021 (2021-01-01 to 2021-12-31)
+          "quit" was before 2021 (2020-12-31 or earlier)
+          a spell of work ran from "hired" to "quit"
+
+      """
+  })
+}
+
+test "a name can't forge a line of the report" with scenarios {
+  with_tool(() => {
+    expect report_on(`{"name": "a\nb", "spells": []}`, 0).starts_with("a\u{FFFD}b\n  Answers\n")
+  })
+}
+
+fn refused(message: Str) -> CommandResult {
+  CommandResult { exit_code: 2, stderr: "refperiods: {message}\n" }
+}
+
+test "bad input is refused before anything is printed" with scenarios {
+  with_tool(() => {
+    expect run_command("x h") == refused(`"x": no such file or folder`)
+    expect run_command("q x") == refused(`"x": no such file or folder`)
+    expect run_command("h q").stderr.starts_with(`refperiods: file "h": `)
+    expect run_command("q -", input: demo_histories.replace("autumn", "harvest")) == refused(
+      `file "-": history "Chloe": date "moved": "harvest 2020" isn't a known date or period`
+    )
+    expect run_command("q").exit_code == 2
+  })
+}
+
+test "a damaged history is refused or reported, with no panic" (position: u16, digit: u8) {
+  var source = copy demo_histories.bytes
+  source[Int(position) % source.size] = '0' + digit % 10
+  census = questionnaire.parse(demo_questionnaire)
+  people = respondents.parse(source, census) catch _ { return }
+  for person in people {
+    assessed = assess(person.history, census.definitions)
+    expect report.of_assessment(person, census.definitions, assessed).starts_with(person.name)
+  }
+}
