@@ -42,6 +42,18 @@ test "a reply to the follow-up question settles it" with scenarios {
   })
 }
 
+test "the report says when one date won't be enough" with scenarios {
+  with_tool(() => {
+    eve = `{"name": "Eve", "dates": {"a": ["2020"], "b": ["2020"], "c": ["2020"], "d": ["2020"]},`
+      + `"spells": [{"kind": "living here", "from": "a", "until": "b"},`
+      + `{"kind": "living here", "from": "c", "until": "d"}]}`
+    expect report_on(eve, 0).lines().last_items(2) == [
+      "    here most of last year: uncertain (0 to 365 days)",
+      `      Ask when "a" was, though it will take more than one date to settle this`,
+    ]
+  })
+}
+
 test "a spell that ends before it starts is a clash" with scenarios {
   with_tool(() => {
     dan = `{"name": "Dan", "dates": {"hired": ["2021"], "quit": ["before 2021"]},`

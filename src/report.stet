@@ -38,8 +38,13 @@ fn classification_lines(
 fn finding_lines(finding: Finding, definition: Definition, events: [Text]) -> List<Text> {
   answer = "{definition.name}: {finding.answer.name} ({describe_range(finding.range)})"
   asked = finding.follow_up else return [answer]
+  question = "Ask when \"{events[asked.event]}\" was"
+  if asked.outcomes.all(outcome => outcome.answer == :uncertain) {
+    return section(answer, ["{question}, though it will take more than one date to settle this"])
+  }
+
   outcomes = asked.outcomes.map(outcome => "if {outcome.span.describe()}: {outcome.answer.name}")
-  section(answer, section("Ask when \"{events[asked.event]}\" was", outcomes))
+  section(answer, section(question, outcomes))
 }
 
 fn describe_range(range: DayRange) -> Text {
