@@ -117,7 +117,8 @@ fn free_day(timeline: Timeline, counted: [Spell], days: [Int], day: Day) -> List
     invariant is_put_off(days, reading, day + 1)
       and is_forced(timeline, counted, days, reading, day)
 
-    for spell in counted {
+    // Putting off one stay lengthens the one before it, and people list them oldest first.
+    for spell in reverse counted {
       invariant is_put_off(days, reading, day + 1)
         and is_forced(timeline, counted, days, reading, day)
 

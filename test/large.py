@@ -1,0 +1,43 @@
+#!/usr/bin/env python3
+"""Runs the built program on many histories, on long ones, and on the longest period."""
+import json
+import os
+import subprocess
+
+
+def run(period, histories, exit_code=0):
+    definition = {"name": "q", "counts": ["home"], "period": period, "threshold": "most"}
+    with open("questionnaire.json", "w") as file:
+        json.dump({"census_date": "2021-03-21", "kinds": ["home"], "definitions": [definition]}, file)
+
+    ran = subprocess.run(
+        [os.environ["PROGRAM"], "questionnaire.json", "-"],
+        input=json.dumps(histories), capture_output=True, text=True, timeout=60,
+    )
+    assert (ran.returncode, ran.stderr) == (exit_code, ""), ran.stderr
+    return ran.stdout
+
+
+def mover(name, phrases):
+    spell = {"kind": "home", "from": "moved", "ongoing": True}
+    return {"name": name, "dates": {"moved": phrases}, "spells": [spell]}
+
+
+def many_moves(count, first, last):
+    dates = {str(move): ["2020"] for move in range(count + 1)}
+    dates.update({"0": [first], str(count): [last]})
+    spells = [{"kind": "home", "from": str(move), "until": str(move + 1)} for move in range(count)]
+    return {"name": "restless", "dates": dates, "spells": spells}
+
+
+report = run("last year", [mover(str(number), ["summer 2020"]) for number in range(50_000)])
+assert report.count("q: uncertain (123 to 214 days)") == 50_000
+
+report = run("last year", [many_moves(200, "January 2020", "mid 2020 to late 2020")])
+assert 'q: uncertain (91 to 365 days)\n      Ask when "200" was\n' in report
+
+report = run("last year", [many_moves(1000, "late 2020", "early 2020")], exit_code=1)
+assert report.count("a spell of home") == 1000 and report.count('" was ') == 2
+
+report = run("0000 to 9999", [mover("undated", [])])
+assert "q: uncertain (1 to 3,652,425 days)" in report
