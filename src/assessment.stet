@@ -31,11 +31,13 @@ pub fn assess(history: History, definitions: [Definition]) -> Assessment {
     }
   }
 
-  // Every uncertain answer, and no other, names a date. It's one that isn't known to the day.
+  // Every uncertain answer, and no other, names a date to ask about.
   claim if result is :classified(found) {
-    every finding in found.findings {
+    every at, finding in found.findings {
       (finding.follow_up is not none) == (finding.answer == :uncertain)
-        and if finding.follow_up is some(asked) { found.windows[asked.event].size() > 1 }
+        and if finding.follow_up is some(asked) {
+          is_sound_follow_up(history, definitions[at], asked)
+        }
     }
   }
 
@@ -53,16 +55,14 @@ fn find(history: History, timeline: Timeline, definition: Definition) -> Finding
   claim is_exact_range(history, definition, result.range)
   claim is_right_answer(history, definition, result.answer)
   claim (result.follow_up is not none) == (result.answer == :uncertain)
-  claim if result.follow_up is some(asked) {
-    asked.event < timeline.earliest.size
-      and timeline.earliest[asked.event] < timeline.latest[asked.event]
-  }
+  claim if result.follow_up is some(asked) { is_sound_follow_up(history, definition, asked) }
 
   counted = history.spells_of(definition.kinds)
   range = counting.day_range(timeline, counted, definition.period)
   answer = definition.answer(range)
   if answer != :uncertain { return Finding { range, answer, follow_up: none } }
 
+  prove history.is_reading(timeline.earliest) and history.is_reading(timeline.latest)
   proof readings_agree_unless_askable(timeline, counted, definition.period)
   Finding { range, answer, follow_up: follow_up.choose(timeline, counted, definition) }
 }
@@ -110,6 +110,27 @@ spec fn is_right_answer(history: History, definition: Definition, answer: Answer
     :yes => not may_miss
     :no => not may_meet
     :uncertain => may_meet and may_miss
+  }
+}
+
+// The date isn't known to the day, and each outcome's yes or no holds for every reading in its
+// span.
+spec fn is_sound_follow_up(history: History, definition: Definition, asked: FollowUp) -> Bool {
+  if asked.event >= history.events.size { return false }
+
+  is_vague = any one: List<Int> {
+    history.is_reading(one) and any other: List<Int> {
+      history.is_reading(other) and one[asked.event] < other[asked.event]
+    }
+  }
+
+  is_vague and every outcome in asked.outcomes {
+    outcome.answer == :uncertain or every days: List<Int> {
+      if history.is_reading(days) and outcome.span.first <= days[asked.event] <= outcome.span.last {
+        (days_counted(history, definition, days) >= definition.days_needed)
+          == (outcome.answer == :yes)
+      }
+    }
   }
 }
 
