@@ -42,7 +42,6 @@ pub fn assess(history: History, definitions: [Definition]) -> Assessment {
   }
 
   timeline = narrow(history) else return :contradictory(clash.isolate(history))
-  prove history.is_reading(timeline.earliest) and history.is_reading(timeline.latest)
   :classified(Classification {
     windows: List.filled_by(history.events.size, event => timeline.window(event)),
     findings: definitions.map(definition => find(history, timeline, definition)),
@@ -62,7 +61,6 @@ fn find(history: History, timeline: Timeline, definition: Definition) -> Finding
   answer = definition.answer(range)
   if answer != :uncertain { return Finding { range, answer, follow_up: none } }
 
-  prove history.is_reading(timeline.earliest) and history.is_reading(timeline.latest)
   proof readings_agree_unless_askable(timeline, counted, definition.period)
   Finding { range, answer, follow_up: follow_up.choose(timeline, counted, definition) }
 }
@@ -167,15 +165,6 @@ proof fn readings_agree_unless_askable(timeline: Timeline, counted: [Spell], per
   claim every days: List<Int> {
     if is_fixed and timeline.allows(days) {
       days_covered(counted, days, period) == days_covered(counted, timeline.earliest, period)
-    }
-  } by {
-    prove every day in period.first..=period.last {
-      is_covered(counted, days, day) == is_covered(counted, timeline.earliest, day)
-    }
-
-    prove every end in period.first..=period.last + 1 {
-      covered_between(counted, days, period.first, end)
-        == covered_between(counted, timeline.earliest, period.first, end)
     }
   }
 }

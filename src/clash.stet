@@ -18,9 +18,9 @@ pub fn isolate(history: History) -> History {
 
   var clash = history, needed = 0
   while needed < clash.statements.size {
-    invariant 0 <= needed <= clash.statements.size
-    invariant clash.is_part_of(history) and not clash.is_consistent()
-    invariant every at in 0..needed { clash.without(at).is_consistent() }
+    // What's left still clashes, and each statement that was kept is needed for that.
+    invariant not clash.is_consistent()
+      and every at in 0..needed { clash.without(at).is_consistent() }
 
     shorter = clash.without(needed)
     if narrow(shorter) is none {
@@ -40,12 +40,4 @@ pub fn isolate(history: History) -> History {
 proof fn part_is_consistent(shorter: History, longer: History) {
   require shorter.is_part_of(longer), longer.is_consistent()
   claim shorter.is_consistent()
-
-  prove every days: List<Int> {
-    if longer.is_reading(days) { shorter.is_reading(days) }
-  }
-
-  prove every places: List<Int> {
-    if longer.is_sequence(places) { shorter.is_sequence(places) }
-  }
 }

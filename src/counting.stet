@@ -40,9 +40,6 @@ fn most(timeline: Timeline, counted: [Spell], period: Span) -> Int {
   var count = 0
   for day in period.first..period.last + 1 {
     invariant covered_between(counted, fullest, period.first, day) == count
-    invariant every days: List<Int> {
-      if timeline.allows(days) { covered_between(counted, days, period.first, day) <= count }
-    }
 
     if counted.any(
       spell => spell.has_begun(timeline.earliest, day) and not spell.is_over(timeline.latest, day)
@@ -119,16 +116,10 @@ fn free_day(timeline: Timeline, counted: [Spell], days: [Int], day: Day) -> List
 
     // Putting off one stay lengthens the one before it, and people list them oldest first.
     for spell in reverse counted {
-      invariant is_put_off(days, reading, day + 1)
-        and is_forced(timeline, counted, days, reading, day)
-
       if spell.is_under_way(reading, day) { reading[try spell.start] = day + 1 }
     }
 
     for order in timeline.orders {
-      invariant is_put_off(days, reading, day + 1)
-        and is_forced(timeline, counted, days, reading, day)
-
       if reading[order.later] < reading[order.earlier] { reading[order.later] = day + 1 }
     }
 

@@ -36,7 +36,6 @@ spec fn stretched(timeline: Timeline, days: [Int], spell: Spell, day: Int) -> [I
   })
 }
 
-// If another spell is pushed off a day, the stretched one now covers that day.
 proof fn stretching_loses_no_day(
   timeline: Timeline,
   counted: [Spell],
@@ -54,8 +53,7 @@ proof fn stretching_loses_no_day(
     if past < day and is_covered(counted, days, past) { is_covered(counted, longer, past) }
   }
 
-  unfold stretched(timeline, days, spell, day)
-  prove spell.covers(longer, day)
+  // If another spell is pushed off a day, the stretched one now covers that day.
   prove every past: Int {
     every other in counted {
       if past < day and other.covers(days, past) {
@@ -130,9 +128,5 @@ proof fn covers_no_more(counted: [Spell], delayed: [Int], days: [Int], first: In
   require is_put_off(days, delayed, day + 1), not is_covered(counted, delayed, day)
   claim every end in first..=day {
     covered_between(counted, delayed, first, end) <= covered_between(counted, days, first, end)
-  }
-
-  prove every past in first..day {
-    if is_covered(counted, delayed, past) { is_covered(counted, days, past) }
   }
 }

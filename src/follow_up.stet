@@ -76,10 +76,13 @@ fn outcomes_of(
   proved require every spell in counted { timeline.knows(spell) }
   claim every outcome in result { outcome.is_safe(timeline, counted, definition, event) }
 
-  split_window(timeline, counted, definition, event).map(span => {
+  var outcomes = List<Outcome>()
+  for span in split_window(timeline, counted, definition, event) {
     range = counting.day_range(timeline.restricted(event, span), counted, definition.period)
-    Outcome { span, answer: definition.answer(range) }
-  })
+    outcomes.push(Outcome { span, answer: definition.answer(range) })
+  }
+
+  outcomes
 }
 
 fn split_window(

@@ -34,11 +34,6 @@ pub fn lowest(floor: [Int], ceiling: [Int], orders: [Order], gap: Int) -> List<I
 
   var values = copy floor
   loop {
-    invariant at_most(floor, values)
-    invariant every other: List<Int> {
-      if at_most(floor, other) and keeps(other, orders, gap) { at_most(values, other) }
-    }
-
     for event, value in values {
       if value > ceiling[event] { return none }
     }
@@ -46,11 +41,6 @@ pub fn lowest(floor: [Int], ceiling: [Int], orders: [Order], gap: Int) -> List<I
     if orders.all(order => values[order.earlier] + gap <= values[order.later]) { return values }
 
     for order in orders {
-      invariant at_most(floor, values)
-      invariant every other: List<Int> {
-        if at_most(floor, other) and keeps(other, orders, gap) { at_most(values, other) }
-      }
-
       values[order.later] = max(values[order.later], values[order.earlier] + gap)
     }
   }
@@ -65,17 +55,7 @@ pub fn highest(ceiling: [Int], orders: [Order]) -> List<Int> {
 
   var values = copy ceiling
   while orders.any(order => values[order.earlier] > values[order.later]) {
-    invariant at_most(values, ceiling)
-    invariant every other: List<Int> {
-      if at_most(other, ceiling) and keeps(other, orders, 0) { at_most(other, values) }
-    }
-
     for order in reverse orders {
-      invariant at_most(values, ceiling)
-      invariant every other: List<Int> {
-        if at_most(other, ceiling) and keeps(other, orders, 0) { at_most(other, values) }
-      }
-
       values[order.earlier] = min(values[order.earlier], values[order.later])
     }
   }

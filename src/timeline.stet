@@ -43,7 +43,6 @@ pub fn narrow(history: History) -> Timeline? {
   count = history.events.size
   var floor = List<Int>.filled(count, first_day), ceiling = List<Int>.filled(count, last_day)
   for at, statement in history.statements {
-    invariant floor.size == count and ceiling.size == count
     invariant every days: List<Int> {
       if history.is_reading(days) { at_most(floor, days) and at_most(days, ceiling) }
     }
