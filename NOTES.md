@@ -16,3 +16,17 @@
 5. The statements reported as clashing can't all be true, and none of them is a bystander.
 6. Narrowing a date never rules out a day on which it could have been.
 7. Every uncertain answer names a date to ask about, and never one that's already known to the day.
+
+## Other rules
+- Orders that go around in a circle are a contradiction, even though their events could share a day.
+- A spell says that its start came before its end, whether or not any definition counts it.
+- A spell that runs `until` an event covers no days if both its dates fall on the same day.
+- A history is taken to be complete, so a day that no spell covers doesn't count.
+- Nothing is assumed that wasn't said: spells may overlap, even two homes, and a date may be after
+  census day. An ongoing spell also covers any part of a period that's after census day.
+- If a history has several clashes, one is reported. The next shows once that's mended.
+- If two dates are equally likely to settle a question, the one that leaves the narrower range on
+  average is asked about, then the one that moves the count most, and then the one listed first.
+- When replies are weighed, a date's open end counts for as many days as the period has.
+- A mistake anywhere in either file, such as an unknown phrase, kind, event or field, a repeated
+  name or a threshold longer than its period, stops the command before it prints anything.
