@@ -41,6 +41,13 @@ pub fn parse(source: [u8]) -> Questionnaire {
 }
 
 fn DefinitionEntry.resolve(self, vocabulary: Vocabulary, kinds: [Text]) -> Definition {
+  // A kind that was dropped or misspelled would give an unfounded no.
+  claim if succeeds {
+    result.kinds == @counts and every kind in @counts { kinds.has(kind) }
+  }
+
+  claim if succeeds { 1 <= result.days_needed <= result.period.size() }
+
   for kind in @counts { check_kind(kind, kinds) }
   period = read_phrase(vocabulary, @period)
   days_needed = read_threshold(@threshold, period.size())

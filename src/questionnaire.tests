@@ -23,6 +23,14 @@ test "most means more than half" {
   expect days_needed("2020", "most") == 184
 }
 
+test "a definition keeps every kind that it counts, and each is checked" {
+  several = sample.replace(`"kinds": ["work"]`, `"kinds": ["work", "home", "study"]`)
+  expect parse(several.replace(`["work"]`, `["study", "work"]`)).definitions[0].kinds
+    == ["study", "work"]
+  expect refusal(`["work"], "period"`, `["work", "study"], "period"`)
+    == `definition "d": "study" isn't one of the questionnaire's kinds`
+}
+
 test "the team's weeks and seasons are used" {
   own = sample.replace(
     `"kinds"`,

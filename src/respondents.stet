@@ -68,6 +68,19 @@ fn HistoryEntry.resolve(self, questionnaire: Questionnaire) -> History {
 }
 
 fn SpellEntry.resolve(self, events: [Text]) -> Spell {
+  // An end is open only if that was stated, and no event that was named is dropped.
+  claim if succeeds {
+    result.kind == @kind
+      and @always == (result.start is none)
+      and @ongoing == (result.end is none)
+      and @from == result.start.map(event => events[event])
+      and match result.end {
+        none => @through is none and @until is none
+        some(end) if end.is_included => @through == events[end.event] and @until is none
+        some(end) => @until == events[end.event] and @through is none
+      }
+  }
+
   start: Event? = match (@from, @always) {
     (some(name), false) => event_named(name, events)
     (none, true) => none

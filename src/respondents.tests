@@ -55,6 +55,20 @@ test "a spell has to say how it starts and ends" {
     == `history "Ana": spell of "work": ` + message
 }
 
+test "of all the ways to give ends, just those with one start and one end are accepted" {
+  starts = [each("", `, "from": "a"`), each("", `, "always": true`)]
+  ends = [each("", `, "through": "b"`), each("", `, "until": "b"`), each("", `, "ongoing": true`)]
+  expected = if starts.count(field => field != "") != 1 {
+    `history "Ana": spell of "work": needs exactly one of from and always`
+  } else if ends.count(field => field != "") != 1 {
+    `history "Ana": spell of "work": needs exactly one of through, until and ongoing`
+  } else {
+    "accepted"
+  }
+
+  expect refusal(with_spell(`"kind": "work"` + starts.join("") + ends.join(""))) == expected
+}
+
 test "nothing that was said is dropped in silence" {
   expect refusal(with_spell(`"kind": "wrok", "from": "a", "until": "b"`))
     == `history "Ana": "wrok" isn't one of the questionnaire's kinds`
