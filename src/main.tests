@@ -1,4 +1,7 @@
-import server/scenarios { CommandResult, run_command }
+import random
+import server/scenarios { CommandResult, run_command, write_file }
+import ./drawn_census
+import ./report_model
 
 const demo_questionnaire: Str = embed "../demo/questionnaire.json"
 const demo_histories: Str = embed "../demo/histories.json"
@@ -23,6 +26,36 @@ fn report_on(history: Str, exit_code: Int) -> Text {
 test "the demo" with scenarios {
   with_tool(() => {
     expect run_command("q h") == CommandResult { exit_code: 1, stdout: demo_report }
+  })
+}
+
+test "from the two files to the report, it agrees with a model" (seed: u32) with scenarios {
+  var rng = random.new(seed)
+  questions = ["c", "a", "b"].map(name => drawn_census.draw_question(edit rng, name))
+  people = ["Zoe", "Ana", "Max"].map(name => drawn_census.draw_person(edit rng, name))
+  with_tool(() => {
+    write_file("q", drawn_census.questionnaire_json(questions))
+    ran = run_command("q -", input: drawn_census.histories_json(people))
+    sections = ran.stdout.replace("\n\n", "\n|").split('|').list()
+    expect ran.stderr == "" and sections.size == 1 + people.size
+    expect sections[0] == report_model.definitions_text(questions)
+
+    var exit_code = 0
+    for at, person in people {
+      if report_model.person_text(person, questions) is some(expected) {
+        expect sections[at + 1] == expected
+        continue
+      }
+
+      // Any one of a history's clashes may be reported.
+      lines = sections[at + 1].lines()
+      expect lines[0] == person.name
+      expect lines[1] == "  Not classified, because these statements can't all be true"
+      expect report_model.is_clash(person, lines[2..])
+      exit_code = 1
+    }
+
+    expect ran.exit_code == exit_code
   })
 }
 
