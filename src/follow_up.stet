@@ -1,8 +1,9 @@
 // Picks the date that's most worth asking about, by trying each reply that could be given.
 import ./calendar { Span, first_day, last_day }
 import ./counting
-import ./definition { Answer, DayRange, Definition }
+import ./definition { Answer, Definition }
 import ./ordering { Event }
+import ./reply_ranges { range_after_each }
 import ./spells { Spell, days_covered }
 import ./timeline { Timeline }
 
@@ -137,45 +138,6 @@ fn likely_replies(window: Span, period: Span) -> Span {
   }
 
   Span { first, last }
-}
-
-// Returns the range that would be left if the event were on each day of `replies`. Between the days
-// on which a window or the period starts or ends, each end of the range moves at a steady 1, 0 or
-// -1 a day. So this only counts next to those days, and fills in the rest.
-fn range_after_each(
-  timeline: Timeline,
-  counted: [Spell],
-  period: Span,
-  event: Event,
-  replies: Span,
-) -> List<DayRange> {
-  proved require every spell in counted { timeline.knows(spell) }
-
-  var ranges = List<DayRange>()
-  for day in turning_points(timeline, period, replies) {
-    pinned = timeline.restricted(event, Span { first: day, last: day })
-    next = counting.day_range(pinned, counted, period)
-    previous = ranges.last() else next
-    steps = day - replies.first + 1 - ranges.size
-    for step in 1..=steps {
-      ranges.push(DayRange {
-        fewest: previous.fewest + (next.fewest - previous.fewest) / steps * step,
-        most: previous.most + (next.most - previous.most) / steps * step,
-      })
-    }
-  }
-
-  ranges
-}
-
-fn turning_points(timeline: Timeline, period: Span, replies: Span) -> List<Int> {
-  var edges = timeline.earliest + timeline.latest
-  edges.retain(day => period.first < day < period.last)
-  edges.extend([period.first, period.last])
-
-  var points = Set<Int>.of([replies.first, replies.last])
-  for edge in edges { points.extend([edge - 1, edge, edge + 1]) }
-  points.keys().filter(day => replies.first <= day <= replies.last).sorted()
 }
 
 // With two equally vague jobs, no one reply need narrow the range at all. This still tells their

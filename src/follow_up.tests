@@ -1,4 +1,3 @@
-import random
 import ./history { Statement }
 import ./model { before, dated, history_of, job, stay }
 import ./timeline { narrow }
@@ -43,6 +42,14 @@ test "a landmark is asked about if it bounds several spells" {
   expect follow_up_of(1, dates + [job(0, 1), job(3, 4), before(1, 2), before(4, 2)])?.event == 2
 }
 
+test "a date that settles the question from two days after a job is asked about" {
+  // Unless the stay is over by day 11, either it or the second job takes an eleventh day.
+  first_job = [dated(0, 1, 1), dated(1, 10, 10), job(0, 1)]
+  rest = [dated(2, -100, 100), dated(3, -100, 100), dated(4, 1, 100), job(2, 3), stay(3, 4)]
+  expect follow_up_of(11, first_job[..] + rest)?.event == 4
+  expect outcomes(11, first_job[..] + rest) == [(1, 10, :no), (11, 11, :uncertain), (12, 100, :yes)]
+}
+
 test "a date that can't matter is passed over, even when no one reply narrows anything" {
   homes = [dated(0, 1, 70), dated(1, 71, 71), stay(none, 0), stay(0, 1)]
   dates = [2, 3, 4, 5].map(event => dated(event, 80, 100))
@@ -69,24 +76,4 @@ test "an open end counts for as many days as the period has" {
     == Span { first: -99, last: 200 }
   expect likely_replies(Span { first: -900, last: 900 }, hundred_days)
     == Span { first: -900, last: 900 }
-}
-
-test "the ranges that are filled in are those that each reply would really give" {
-  var rng = random.new(5)
-  for _ in 0..1500 {
-    history = model.random_history(edit rng, 40)
-    period = model.random_span(edit rng, 40)
-    timeline = narrow(history) else continue
-    counted = history.spells_of(["work"])
-    for event in 0..history.events.size {
-      window = timeline.window(event)
-      expected = List.filled_by(window.size(), offset => {
-        reply = dated(event, window.first + offset, window.first + offset)
-        precise = narrow(history_of(history.events.size, history.statements + [reply]))
-        counting.day_range(precise else panic("the day is in the window"), counted, period)
-      })
-
-      expect range_after_each(timeline, counted, period, event, window) == expected
-    }
-  }
 }

@@ -1,0 +1,38 @@
+import random
+import ./history { History }
+import ./model { dated, history_of, job, stay }
+import ./timeline { narrow }
+
+// Adds each possible reply to the history in turn, and counts afresh.
+fn check_every_reply(history: History, kinds: [Text], period: Span) {
+  timeline = narrow(history) else return
+  counted = history.spells_of(kinds)
+  for event in 0..history.events.size {
+    window = timeline.window(event)
+    expected = List.filled_by(window.size(), offset => {
+      reply = dated(event, window.first + offset, window.first + offset)
+      precise = narrow(history_of(history.events.size, history.statements + [reply]))
+      counting.day_range(precise else panic("the day is in the window"), counted, period)
+    })
+
+    expect range_after_each(timeline, counted, period, event, window) == expected
+  }
+}
+
+test "the ranges that are filled in are those that each reply would really give" {
+  var rng = random.new(5)
+  for _ in 0..1500 {
+    history = model.random_history(edit rng, 40)
+    check_every_reply(history, ["work"], model.random_span(edit rng, 40))
+  }
+}
+
+test "the fewest days can bend two days after a window ends" {
+  // The second job can share day 10 with the first, but only if the stay after it ends by day 11.
+  first_job = [dated(0, 1, 1), dated(1, 10, 10), job(0, 1)]
+  rest = [dated(2, 1, 30), dated(3, 1, 30), dated(4, 1, 30), job(2, 3), stay(3, 4)]
+  check_every_reply(history_of(5, first_job[..] + rest), ["work", "home"], Span {
+    first: 1,
+    last: 30,
+  })
+}
