@@ -22,6 +22,25 @@ pub fn in_reading(days: [Int], counted: [Spell], period: Span) -> Int {
   count
 }
 
+// Returns a reading that covers each day of the period that any reading does.
+pub spec fn fullest_in(timeline: Timeline, counted: [Spell], period: Span) -> [Int] {
+  opaque
+
+  claim if (every spell in counted { timeline.knows(spell) }) {
+    timeline.allows(result) and every days: List<Int> {
+      every day in period.first..=period.last {
+        if timeline.allows(days) and is_covered(counted, days, day) {
+          is_covered(counted, result, day)
+        }
+      }
+    }
+  }
+
+  proof fullest_covers_all(timeline, counted, period.first, period.last + 1)
+
+  fullest_reading(timeline, counted, period.first, period.last + 1)
+}
+
 // Counts each day that some reading covers. One reading covers them all (see `fullest_reading`).
 fn most(timeline: Timeline, counted: [Spell], period: Span) -> Int {
   proved require every spell in counted { timeline.knows(spell) }

@@ -1,10 +1,40 @@
 // Finds the range of days that would be left by each exact reply about one event.
+part reply_proofs, reply_fewest_proofs, reply_most_proofs
+
 import ./calendar { Day, Span }
 import ./counting
 import ./definition { DayRange }
 import ./ordering { Event }
-import ./spells { Spell }
+import ./spells { Spell, covered_between, days_covered, is_covered }
 import ./timeline { Timeline }
+
+// Says that the readings that put the event on the day have counts in the range, and reach each
+// end.
+pub spec fn is_range_after(
+  timeline: Timeline,
+  counted: [Spell],
+  period: Span,
+  event: Event,
+  day: Int,
+  range: DayRange,
+) -> Bool {
+  timeline.admits(event, day)
+    and (every days: List<Int> {
+      if timeline.allows(days) and days[event] == day {
+        range.fewest <= days_covered(counted, days, period) <= range.most
+      }
+    })
+    and (any days: List<Int> {
+      timeline.allows(days)
+        and days[event] == day
+        and days_covered(counted, days, period) == range.fewest
+    })
+    and any days: List<Int> {
+      timeline.allows(days)
+        and days[event] == day
+        and days_covered(counted, days, period) == range.most
+    }
+}
 
 // Returns the range that would be left if the event were on each day of `replies`. Counting for
 // every day would be slow, so most of the ranges are filled in.
@@ -16,14 +46,31 @@ pub fn range_after_each(
   replies: Span,
 ) -> List<DayRange> {
   proved require every spell in counted { timeline.knows(spell) }
+  proved require timeline.admits(event, replies.first) and timeline.admits(event, replies.last)
+
+  claim result.size == replies.size()
+  claim every at, range in result {
+    is_range_after(timeline, counted, period, event, replies.first + at, range)
+  }
 
   var ranges = List<DayRange>()
   while ranges.size < replies.size() {
+    invariant ranges.size <= replies.size() and every at, range in ranges {
+      is_range_after(timeline, counted, period, event, replies.first + at, range)
+    }
+
     first = replies.first + ranges.size
     if first < period.first or first > period.last {
       // All the days on one side of the period leave the same range.
       last = if first < period.first { min(replies.last, period.first - 1) } else { replies.last }
-      ranges += List.filled(last - first + 1, range_after(timeline, counted, period, event, first))
+      range = range_after(timeline, counted, period, event, first)
+      prove every day in first..=last {
+        is_range_after(timeline, counted, period, event, day, range)
+      } by {
+        same_side_same_range(timeline, counted, period, event, first, day, range)
+      }
+
+      ranges += List.filled(last - first + 1, range)
     } else {
       stretch = quiet_stretch(timeline, period, Span { first, last: replies.last })
       ranges += ranges_over(timeline, counted, period, event, stretch)
@@ -41,6 +88,7 @@ fn range_after(
   day: Day,
 ) -> DayRange {
   proved require every spell in counted { timeline.knows(spell) }
+  claim is_range_after(timeline, counted, period, event, day, result)
 
   counting.day_range(timeline.restricted(event, Span { first: day, last: day }), counted, period)
 }
@@ -48,12 +96,14 @@ fn range_after(
 // Returns the days at the start of `rest` on which no window or period starts or ends. If one does
 // on the first day, it returns just that day.
 fn quiet_stretch(timeline: Timeline, period: Span, rest: Span) -> Span {
-  var last: Int = rest.last
-  for edge in timeline.earliest + timeline.latest + [period.first, period.last] {
-    if edge >= rest.first { last = min(last, edge - 1) }
-  }
+  proved require period.first <= rest.first <= period.last
 
-  Span { first: rest.first, last: max(rest.first, last) }
+  claim result.first == rest.first and result.last <= rest.last
+  claim result.size() == 1 or is_quiet(timeline, period, result)
+
+  edges = timeline.earliest + timeline.latest + [period.first, period.last]
+  next_edge = edges.filter(edge => edge >= rest.first).min() else panic("the period's end is one")
+  Span { first: rest.first, last: max(rest.first, min(rest.last, next_edge - 1)) }
 }
 
 // Over a quiet stretch, each end of the range soon moves at a steady 1, 0 or -1 a day. It may bend
@@ -66,16 +116,35 @@ fn ranges_over(
   stretch: Span,
 ) -> List<DayRange> {
   proved require every spell in counted { timeline.knows(spell) }
+  proved require stretch.size() == 1 or is_quiet(timeline, period, stretch)
+
+  claim result.size == stretch.size()
+  claim every at, range in result {
+    is_range_after(timeline, counted, period, event, stretch.first + at, range)
+  }
 
   var ranges: List<DayRange> = [range_after(timeline, counted, period, event, stretch.first)]
   if stretch.size() == 1 { return ranges }
 
   final = range_after(timeline, counted, period, event, stretch.last)
   for day in stretch.first + 1..stretch.last {
+    invariant ranges.size == day - stretch.first and every at, range in ranges {
+      is_range_after(timeline, counted, period, event, stretch.first + at, range)
+    }
+
     previous = ranges[ranges.size - 1]
     next = range_after(timeline, counted, period, event, day)
     if in_line(previous, next, stretch.last - day) == final {
-      return ranges + List.filled_by(stretch.last - day + 1, days => in_line(previous, next, days))
+      filled = List.filled_by(stretch.last - day + 1, days => in_line(previous, next, days))
+      prove every days, range in filled {
+        is_range_after(timeline, counted, period, event, day + days, range)
+      } by {
+        line_is_exact(
+          timeline, counted, period, event, stretch, day, previous, next, final, days, range,
+        )
+      }
+
+      return ranges + filled
     }
 
     ranges.push(next)

@@ -94,3 +94,56 @@ pub fn Timeline.restricted(self, event: Event, span: Span) -> Timeline {
     places: @places,
   }
 }
+
+// Returns the reading in which every event is as near to the day as its window lets it be.
+pub spec fn Timeline.around(self, day: Int) -> [Int] {
+  claim @allows(result)
+  claim every event in 0..result.size {
+    result[event] == min(max(day, @earliest[event]), @latest[event])
+  }
+
+  range_list(0, @earliest.size).map(event => min(max(day, @earliest[event]), @latest[event]))
+}
+
+spec fn Timeline.is_never_after(self, one: Int, other: Int) -> Bool {
+  opaque
+
+  0 <= one < @earliest.size and 0 <= other < @earliest.size and every days: List<Int> {
+    if @allows(days) { days[one] <= days[other] }
+  }
+}
+
+// Says that the day is in the event's window.
+pub spec fn Timeline.admits(self, event: Event, day: Int) -> Bool {
+  event < @earliest.size and @earliest[event] <= day <= @latest[event]
+}
+
+// This is what `restricted` gives for one day, for proofs about days that the code never tries.
+pub spec fn Timeline.pinned(self, event: Event, day: Int) -> Timeline {
+  opaque
+
+  claim result.orders == @orders and result.earliest.size == @earliest.size
+  claim if @admits(event, day) {
+    every days: List<Int> {
+      result.allows(days) == (@allows(days) and days[event] == day)
+    }
+  }
+
+  if not @admits(event, day) { return self }
+  middle = @around(day)
+  events = range_list(0, @earliest.size)
+  Timeline {
+    earliest: events.map(other => if @is_never_after(event, other) {
+      middle[other]
+    } else {
+      @earliest[other]
+    }),
+    latest: events.map(other => if @is_never_after(other, event) {
+      middle[other]
+    } else {
+      @latest[other]
+    }),
+    orders: @orders,
+    places: @places,
+  }
+}
