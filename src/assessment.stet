@@ -1,4 +1,6 @@
 // The library's entry point, which assesses one history against a census's definitions.
+part assessment_proofs
+
 import ./calendar { Span }
 import ./clash
 import ./counting
@@ -62,7 +64,22 @@ fn find(history: History, timeline: Timeline, definition: Definition) -> Finding
   if answer != :uncertain { return Finding { range, answer, follow_up: none } }
 
   proof readings_agree_unless_askable(timeline, counted, definition.period)
-  Finding { range, answer, follow_up: follow_up.choose(timeline, counted, definition) }
+  chosen = follow_up.choose(timeline, counted, definition)
+  prove if chosen is some(asked) { is_sound_follow_up(history, definition, asked) } by {
+    if chosen is some(asked) {
+      prove every event in 0..timeline.earliest.size {
+        if not follow_up.is_askable(timeline, event, definition.period) {
+          follow_up.cannot_settle(timeline, counted, definition, event)
+        }
+      } by {
+        follow_up.unaskable_cannot_settle(timeline, counted, definition, event)
+      }
+
+      follow_up_is_sound(history, timeline, definition, counted, asked)
+    }
+  }
+
+  Finding { range, answer, follow_up: chosen }
 }
 
 // Every reading puts the event inside its window, and some reading puts it on each end.
@@ -111,23 +128,59 @@ spec fn is_right_answer(history: History, definition: Definition, answer: Answer
   }
 }
 
-// The date isn't known to the day, and each outcome's yes or no holds for every reading in its
-// span.
+// The date isn't known to the day, and each day that it could have been is listed once, with the
+// answer that it would give. If none would settle the question, no day of any other date would.
 spec fn is_sound_follow_up(history: History, definition: Definition, asked: FollowUp) -> Bool {
-  if asked.event >= history.events.size { return false }
-
-  is_vague = any one: List<Int> {
-    history.is_reading(one) and any other: List<Int> {
-      history.is_reading(other) and one[asked.event] < other[asked.event]
+  (any window: Span {
+    is_exact_window(history, asked.event, window)
+      and window.first < window.last
+      and asked.splits(window.first, window.last)
+  })
+    and (every outcome in asked.outcomes {
+      every day in outcome.span.first..=outcome.span.last {
+        is_right_reply(history, definition, asked.event, day, outcome.answer)
+      }
+    })
+    and if (every outcome in asked.outcomes { outcome.answer == :uncertain }) {
+      needs_several_dates(history, definition)
     }
+}
+
+// Of the readings that put the event on the day, a yes or a no holds for all, and the answer is
+// uncertain only if two disagree.
+spec fn is_right_reply(
+  history: History,
+  definition: Definition,
+  event: Int,
+  day: Int,
+  answer: Answer,
+) -> Bool {
+  if not (0 <= event < history.events.size) { return false }
+
+  may_meet = any days: List<Int> {
+    history.is_reading(days)
+      and days[event] == day
+      and days_counted(history, definition, days) >= definition.days_needed
   }
 
-  is_vague and every outcome in asked.outcomes {
-    outcome.answer == :uncertain or every days: List<Int> {
-      if history.is_reading(days) and outcome.span.first <= days[asked.event] <= outcome.span.last {
-        (days_counted(history, definition, days) >= definition.days_needed)
-          == (outcome.answer == :yes)
-      }
+  may_miss = any days: List<Int> {
+    history.is_reading(days)
+      and days[event] == day
+      and days_counted(history, definition, days) < definition.days_needed
+  }
+
+  match answer {
+    :yes => may_meet and not may_miss
+    :no => may_miss and not may_meet
+    :uncertain => may_meet and may_miss
+  }
+}
+
+// Whatever really happened, the exact day of any one event would leave the answer uncertain.
+spec fn needs_several_dates(history: History, definition: Definition) -> Bool {
+  every truth: List<Int> {
+    if history.is_reading(truth) {
+      every event, day in truth { is_right_reply(history, definition, event, day, :uncertain) }
     }
   }
 }
@@ -152,19 +205,6 @@ pub proof fn precision_never_widens(
     if first is :classified(wide) and second is :classified(tight) {
       wide.findings[at].range.fewest <= tight.findings[at].range.fewest
         and tight.findings[at].range.most <= wide.findings[at].range.most
-    }
-  }
-}
-
-// If there's no date to ask about, every reading gives the same count.
-proof fn readings_agree_unless_askable(timeline: Timeline, counted: [Spell], period: Span) {
-  spec is_fixed = every event in 0..timeline.earliest.size {
-    not follow_up.is_askable(timeline, event, period)
-  }
-
-  claim every days: List<Int> {
-    if is_fixed and timeline.allows(days) {
-      days_covered(counted, days, period) == days_covered(counted, timeline.earliest, period)
     }
   }
 }

@@ -1,7 +1,9 @@
 // Picks the date that's most worth asking about, by trying each reply that could be given.
+part follow_up_proofs
+
 import ./calendar { Span, first_day, last_day }
 import ./counting
-import ./definition { Answer, Definition }
+import ./definition { Answer, DayRange, Definition }
 import ./ordering { Event }
 import ./reply_ranges { range_after_each }
 import ./spells { Spell, days_covered }
@@ -13,23 +15,75 @@ pub data Outcome { span: Span, answer: Answer }
 // The outcomes split the event's window at each day on which the answer changes.
 pub data FollowUp { event: Event, outcomes: List<Outcome> }
 
-// Says that an outcome's yes or no holds for every reading that puts the event in its span.
-pub spec fn Outcome.is_safe(
+// Says that the outcomes run from the first day to the last, with no gap and no overlap.
+pub spec fn FollowUp.splits(self, first: Int, last: Int) -> Bool {
+  @outcomes.size > 0
+    and @outcomes[0].span.first == first
+    and @outcomes[@outcomes.size - 1].span.last == last
+    and every at in 1..@outcomes.size {
+      @outcomes[at].span.first == @outcomes[at - 1].span.last + 1
+    }
+}
+
+// Says that no reply to this question would settle anything.
+pub fn FollowUp.needs_more_dates(self) -> Bool {
+  claim result == every outcome in @outcomes { outcome.answer == :uncertain }
+
+  @outcomes.all(outcome => outcome.answer == :uncertain)
+}
+
+// Says what the answer becomes if the event is known to be on this day.
+pub spec fn is_answer_after(
+  timeline: Timeline,
+  counted: [Spell],
+  definition: Definition,
+  event: Event,
+  day: Int,
+  answer: Answer,
+) -> Bool {
+  if not timeline.admits(event, day) { return false }
+
+  may_meet = any days: List<Int> {
+    timeline.allows(days)
+      and days[event] == day
+      and days_covered(counted, days, definition.period) >= definition.days_needed
+  }
+
+  may_miss = any days: List<Int> {
+    timeline.allows(days)
+      and days[event] == day
+      and days_covered(counted, days, definition.period) < definition.days_needed
+  }
+
+  (may_meet, may_miss) == (answer != :no, answer != :yes)
+}
+
+// Says that the outcomes give the right answer for each day on which the event could have been.
+pub spec fn FollowUp.is_exact(
   self,
+  timeline: Timeline,
+  counted: [Spell],
+  definition: Definition,
+) -> Bool {
+  @event < timeline.earliest.size
+    and @splits(timeline.earliest[@event], timeline.latest[@event])
+    and every outcome in @outcomes {
+      every day in outcome.span.first..=outcome.span.last {
+        is_answer_after(timeline, counted, definition, @event, day, outcome.answer)
+      }
+    }
+}
+
+pub spec fn cannot_settle(
   timeline: Timeline,
   counted: [Spell],
   definition: Definition,
   event: Event,
 ) -> Bool {
-  every days: List<Int> {
-    if @answer != :uncertain
-        and timeline.allows(days)
-        and event < days.size
-        and @span.first <= days[event] <= @span.last {
-      (days_covered(counted, days, definition.period) >= definition.days_needed)
-        == (@answer == :yes)
+  event < timeline.earliest.size
+    and every day in timeline.earliest[event]..=timeline.latest[event] {
+      is_answer_after(timeline, counted, definition, event, day, :uncertain)
     }
-  }
 }
 
 // Says that the event isn't known to the day, and may be in the period.
@@ -48,81 +102,141 @@ pub fn choose(timeline: Timeline, counted: [Spell], definition: Definition) -> F
     every event in 0..timeline.earliest.size { not is_askable(timeline, event, definition.period) }
   }
 
-  claim if result is some(chosen) {
-    every outcome in chosen.outcomes {
-      outcome.is_safe(timeline, counted, definition, chosen.event)
+  claim if result is some(chosen) { chosen.is_exact(timeline, counted, definition) }
+  claim if result is some(chosen) and chosen.needs_more_dates() {
+    every event in 0..timeline.earliest.size {
+      if is_askable(timeline, event, definition.period) {
+        cannot_settle(timeline, counted, definition, event)
+      }
     }
   }
 
-  var best: (Event, Worth)? = none
+  var best: (FollowUp, Worth)? = none
   for event in 0..timeline.earliest.size {
+    invariant if best is some((chosen, highest)) {
+      chosen.event < event
+        and is_askable(timeline, chosen.event, definition.period)
+        and chosen.is_exact(timeline, counted, definition)
+        and highest.0 >= 0.0
+        and (highest.0 == 0.0) == chosen.needs_more_dates()
+    }
+
+    invariant every other in 0..event {
+      if is_askable(timeline, other, definition.period) {
+        best is some((_, highest))
+          and (highest.0 > 0.0 or cannot_settle(timeline, counted, definition, other))
+      }
+    }
+
     if not is_askable(timeline, event, definition.period) { continue }
 
-    worth = worth_of(timeline, counted, definition, event)
+    (asked, worth) = weigh(timeline, counted, definition, event)
     if best is some((_, highest)) and worth <= highest { continue }
-    best = (event, worth)
+    best = (asked, worth)
   }
 
-  (event, _) = try best
-  FollowUp { event, outcomes: outcomes_of(timeline, counted, definition, event) }
-}
-
-// Each span is counted afresh, so that no yes or no rests on a range that was filled in.
-fn outcomes_of(
-  timeline: Timeline,
-  counted: [Spell],
-  definition: Definition,
-  event: Event,
-) -> List<Outcome> {
-  proved require every spell in counted { timeline.knows(spell) }
-  claim every outcome in result { outcome.is_safe(timeline, counted, definition, event) }
-
-  var outcomes = List<Outcome>()
-  for span in split_window(timeline, counted, definition, event) {
-    range = counting.day_range(timeline.restricted(event, span), counted, definition.period)
-    outcomes.push(Outcome { span, answer: definition.answer(range) })
-  }
-
-  outcomes
-}
-
-fn split_window(
-  timeline: Timeline,
-  counted: [Spell],
-  definition: Definition,
-  event: Event,
-) -> List<Span> {
-  proved require every spell in counted { timeline.knows(spell) }
-
-  window = timeline.window(event)
-  replies = likely_replies(window, definition.period)
-  ranges = range_after_each(timeline, counted, definition.period, event, replies)
-  var spans = List<Span>(), first: Int = window.first
-  for at in 1..ranges.size {
-    if definition.answer(ranges[at]) == definition.answer(ranges[at - 1]) { continue }
-    spans.push(Span { first, last: replies.first + at - 1 })
-    first = replies.first + at
-  }
-
-  spans + [Span { first, last: window.last }]
+  (try best).0
 }
 
 // In order of importance: the share of replies that settle the question, how narrow a range they
 // leave on average (its width, negated), and the date's swing.
 type Worth = (F64, F64, Int)
 
-fn worth_of(timeline: Timeline, counted: [Spell], definition: Definition, event: Event) -> Worth {
+fn weigh(
+  timeline: Timeline,
+  counted: [Spell],
+  definition: Definition,
+  event: Event,
+) -> (FollowUp, Worth) {
   proved require every spell in counted { timeline.knows(spell) }
 
-  replies = likely_replies(timeline.window(event), definition.period)
+  claim result.0.event == event and result.0.is_exact(timeline, counted, definition)
+  claim result.1.0 >= 0.0 and (result.1.0 == 0.0) == result.0.needs_more_dates()
+  claim if result.0.needs_more_dates() { cannot_settle(timeline, counted, definition, event) }
+
+  window = timeline.window(event)
+  replies = likely_replies(window, definition.period)
   ranges = range_after_each(timeline, counted, definition.period, event, replies)
-  settled = ranges.count(range => definition.answer(range) != :uncertain)
+  answers = ranges.map(range => definition.answer(range))
+  prove every day in window.first..=window.last {
+    is_answer_after(
+      timeline,
+      counted,
+      definition,
+      event,
+      day,
+      answers[nearest(replies, day) - replies.first],
+    )
+  } by {
+    reply = nearest(replies, day)
+    if reply != day {
+      reply_ranges.same_side_same_range(
+        timeline,
+        counted,
+        definition.period,
+        event,
+        reply,
+        day,
+        ranges[reply - replies.first],
+      )
+    }
+
+    range_gives_answer(timeline, counted, definition, event, day, ranges[reply - replies.first])
+  }
+
+  settled = answers.count(answer => answer != :uncertain)
   doubt = ranges.sum(range => range.most - range.fewest)
-  (
+  worth = (
     F64(settled) / F64(ranges.size),
     -F64(doubt) / F64(ranges.size),
     swing(timeline, counted, definition.period, event),
   )
+
+  (outcomes_of(event, window, replies, answers), worth)
+}
+
+// There's an answer for each day of `replies`. The rest of the window gets the nearest one.
+fn outcomes_of(event: Event, window: Span, replies: Span, answers: [Answer]) -> FollowUp {
+  proved require window.first <= replies.first and replies.last <= window.last
+  proved require answers.size == replies.size()
+
+  claim result.event == event and result.splits(window.first, window.last)
+  claim result.needs_more_dates() == every answer in answers { answer == :uncertain }
+  claim every outcome in result.outcomes { outcome.agrees_with(window, replies, answers) }
+
+  var outcomes = List<Outcome>(), first: Int = window.first
+  for at in 1..answers.size {
+    invariant window.first <= first < replies.first + at
+    invariant if outcomes.is_empty() {
+      first == window.first
+    } else {
+      FollowUp { event, outcomes }.splits(window.first, first - 1)
+    }
+
+    invariant every day in first..replies.first + at {
+      answers[at - 1] == answers[nearest(replies, day) - replies.first]
+    }
+
+    invariant every outcome in outcomes { outcome.agrees_with(window, replies, answers) }
+    invariant (answers[at - 1] == :uncertain
+        and every outcome in outcomes { outcome.answer == :uncertain })
+      == every done in 0..at { answers[done] == :uncertain }
+
+    if answers[at] == answers[at - 1] { continue }
+    outcomes.push(Outcome {
+      span: Span { first, last: replies.first + at - 1 },
+      answer: answers[at - 1],
+    })
+
+    first = replies.first + at
+  }
+
+  outcomes.push(Outcome {
+    span: Span { first, last: window.last },
+    answer: answers[answers.size - 1],
+  })
+
+  FollowUp { event, outcomes }
 }
 
 // An open end would outweigh every other reply with its thousands of years, so it only gets as many

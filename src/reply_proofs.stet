@@ -175,7 +175,7 @@ spec fn shifted_outside(timeline: Timeline, days: [Int], period: Span, day: Int)
   })
 }
 
-proof fn outside_has_a_twin(
+pub proof fn outside_has_a_twin(
   timeline: Timeline,
   counted: [Spell],
   period: Span,

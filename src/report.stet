@@ -39,7 +39,7 @@ fn finding_lines(finding: Finding, definition: Definition, events: [Text]) -> Li
   answer = "{definition.name}: {finding.answer.name} ({describe_range(finding.range)})"
   asked = finding.follow_up else return [answer]
   question = "Ask when \"{events[asked.event]}\" was"
-  if asked.outcomes.all(outcome => outcome.answer == :uncertain) {
+  if asked.needs_more_dates() {
     return section(answer, ["{question}, though it will take more than one date to settle this"])
   }
 

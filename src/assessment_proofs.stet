@@ -1,0 +1,82 @@
+// Carries what's proved of a timeline over to the history that it came from.
+part of assessment
+
+// If there's no date to ask about, every reading gives the same count.
+proof fn readings_agree_unless_askable(timeline: Timeline, counted: [Spell], period: Span) {
+  spec is_fixed = every event in 0..timeline.earliest.size {
+    not follow_up.is_askable(timeline, event, period)
+  }
+
+  claim every days: List<Int> {
+    if is_fixed and timeline.allows(days) {
+      days_covered(counted, days, period) == days_covered(counted, timeline.earliest, period)
+    }
+  }
+}
+
+// Says that the timeline and the spells have the history's readings, and give them the same counts.
+spec fn is_summary(
+  history: History,
+  definition: Definition,
+  timeline: Timeline,
+  counted: [Spell],
+) -> Bool {
+  timeline.earliest.size == history.events.size and every days: List<Int> {
+    timeline.allows(days) == history.is_reading(days)
+      and days_covered(counted, days, definition.period) == days_counted(history, definition, days)
+  }
+}
+
+proof fn follow_up_is_sound(
+  history: History,
+  timeline: Timeline,
+  definition: Definition,
+  counted: [Spell],
+  asked: FollowUp,
+) {
+  require is_summary(history, definition, timeline, counted)
+  require asked.is_exact(timeline, counted, definition)
+  require timeline.earliest[asked.event] < timeline.latest[asked.event]
+  require if asked.needs_more_dates() {
+    every event in 0..timeline.earliest.size {
+      follow_up.cannot_settle(timeline, counted, definition, event)
+    }
+  }
+
+  claim is_sound_follow_up(history, definition, asked)
+
+  prove history.is_reading(timeline.earliest) and history.is_reading(timeline.latest)
+  prove is_exact_window(history, asked.event, timeline.window(asked.event))
+  prove every outcome in asked.outcomes {
+    every day in outcome.span.first..=outcome.span.last {
+      is_right_reply(history, definition, asked.event, day, outcome.answer)
+    }
+  } by {
+    reply_is_right(history, timeline, definition, counted, asked.event, day, outcome.answer)
+  }
+
+  if asked.needs_more_dates() {
+    prove every event in 0..timeline.earliest.size {
+      every day in timeline.earliest[event]..=timeline.latest[event] {
+        is_right_reply(history, definition, event, day, :uncertain)
+      }
+    } by {
+      reply_is_right(history, timeline, definition, counted, event, day, :uncertain)
+    }
+  }
+}
+
+proof fn reply_is_right(
+  history: History,
+  timeline: Timeline,
+  definition: Definition,
+  counted: [Spell],
+  event: Size,
+  day: Int,
+  answer: Answer,
+) {
+  require is_summary(history, definition, timeline, counted)
+  require follow_up.is_answer_after(timeline, counted, definition, event, day, answer)
+
+  claim is_right_reply(history, definition, event, day, answer)
+}
