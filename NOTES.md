@@ -15,7 +15,10 @@
 4. A history that contradicts itself is never classified, and any other history always is.
 5. The statements reported as clashing can't all be true, and none of them is a bystander.
 6. Narrowing a date never rules out a day on which it could have been.
-7. Every uncertain answer names a date to ask about, and never one that's already known to the day.
+7. Every uncertain answer names a date to ask about, and never one that's already known to the day
+   or that has no bearing on the count.
+8. The replies listed under a question cover every day that its date could be, each with the answer
+   that it would give. The report says that one date won't do only if no day of any date would.
 
 ## Other rules
 - Orders that go around in a circle are a contradiction, even though their events could share a day.
@@ -27,6 +30,8 @@
 - If a history has several clashes, one is reported. The next shows once that's mended.
 - If two dates are equally likely to settle a question, the one that leaves the narrower range on
   average is asked about, then the one that moves the count most, and then the one listed first.
+- If no date shows any effect by itself, each is supposed in turn to be as early as it can be, and
+  the first that then narrows the range is asked about.
 - When replies are weighed, a date's open end counts for as many days as the period has.
 - A mistake anywhere in either file, such as an unknown phrase, kind, event or field, a repeated
   name or a threshold longer than its period, stops the command before it prints anything.

@@ -64,7 +64,7 @@ fn find(history: History, timeline: Timeline, definition: Definition) -> Finding
   if answer != :uncertain { return Finding { range, answer, follow_up: none } }
 
   proof readings_agree_unless_askable(timeline, counted, definition.period)
-  chosen = follow_up.choose(timeline, counted, definition)
+  chosen = follow_up.choose(timeline, counted, definition, range)
   prove if chosen is some(asked) { is_sound_follow_up(history, definition, asked) } by {
     if chosen is some(asked) {
       prove every event in 0..timeline.earliest.size {

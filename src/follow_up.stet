@@ -92,67 +92,69 @@ pub fn is_askable(timeline: Timeline, event: Event, period: Span) -> Bool {
   first < last and first <= period.last and period.first <= last
 }
 
-// Of dates that are worth the same, it picks the first.
-pub fn choose(timeline: Timeline, counted: [Spell], definition: Definition) -> FollowUp? {
+// `range` is what's known so far, and its answer is uncertain.
+pub fn choose(
+  timeline: Timeline,
+  counted: [Spell],
+  definition: Definition,
+  range: DayRange,
+) -> FollowUp? {
   proved require every spell in counted { timeline.knows(spell) }
 
-  claim if result is some(chosen) {
-    chosen.event < timeline.earliest.size and is_askable(timeline, chosen.event, definition.period)
-  } else {
-    every event in 0..timeline.earliest.size { not is_askable(timeline, event, definition.period) }
+  best = try best_candidate(timeline, counted, definition)
+  if best.worth.2 > 0 or best.ranges.any(left => left != range) { return best.asked }
+
+  // Where spells stand in for each other, no date may show any effect by itself.
+  event = try first_to_narrow(timeline, counted, definition.period, range)
+  weigh(timeline, counted, definition, event).asked
+}
+
+// Supposes that the dates turn out, one after another, to be as early as they can. Returns the
+// first whose reply then narrows the range.
+fn first_to_narrow(timeline: Timeline, counted: [Spell], period: Span, range: DayRange) -> Event? {
+  proved require every spell in counted { timeline.knows(spell) }
+
+  var known = timeline
+  for event, day in timeline.earliest {
+    if not is_askable(timeline, event, period) { continue }
+
+    next = known.restricted(event, Span { first: day, last: day })
+    if counting.day_range(next, counted, period) != range { return event }
+    known = next
   }
 
-  claim if result is some(chosen) { chosen.is_exact(timeline, counted, definition) }
-  claim if result is some(chosen) and chosen.needs_more_dates() {
-    every event in 0..timeline.earliest.size {
-      if is_askable(timeline, event, definition.period) {
-        cannot_settle(timeline, counted, definition, event)
-      }
-    }
-  }
-
-  var best: (FollowUp, Worth)? = none
-  for event in 0..timeline.earliest.size {
-    invariant if best is some((chosen, highest)) {
-      chosen.event < event
-        and is_askable(timeline, chosen.event, definition.period)
-        and chosen.is_exact(timeline, counted, definition)
-        and highest.0 >= 0.0
-        and (highest.0 == 0.0) == chosen.needs_more_dates()
-    }
-
-    invariant every other in 0..event {
-      if is_askable(timeline, other, definition.period) {
-        best is some((_, highest))
-          and (highest.0 > 0.0 or cannot_settle(timeline, counted, definition, other))
-      }
-    }
-
-    if not is_askable(timeline, event, definition.period) { continue }
-
-    (asked, worth) = weigh(timeline, counted, definition, event)
-    if best is some((_, highest)) and worth <= highest { continue }
-    best = (asked, worth)
-  }
-
-  (try best).0
+  none
 }
 
 // In order of importance: the share of replies that settle the question, how narrow a range they
 // leave on average (its width, negated), and the date's swing.
 type Worth = (F64, F64, Int)
 
-fn weigh(
-  timeline: Timeline,
-  counted: [Spell],
-  definition: Definition,
-  event: Event,
-) -> (FollowUp, Worth) {
+// A date that could be asked about, with the range that each likely reply would leave.
+data Candidate { asked: FollowUp, ranges: List<DayRange>, worth: Worth }
+
+// Of dates that are worth the same, it picks the first.
+fn best_candidate(timeline: Timeline, counted: [Spell], definition: Definition) -> Candidate? {
   proved require every spell in counted { timeline.knows(spell) }
 
-  claim result.0.event == event and result.0.is_exact(timeline, counted, definition)
-  claim result.1.0 >= 0.0 and (result.1.0 == 0.0) == result.0.needs_more_dates()
-  claim if result.0.needs_more_dates() { cannot_settle(timeline, counted, definition, event) }
+  var best: Candidate? = none
+  for event in 0..timeline.earliest.size {
+    if not is_askable(timeline, event, definition.period) { continue }
+
+    candidate = weigh(timeline, counted, definition, event)
+    if best is some(leader) and candidate.worth <= leader.worth { continue }
+    best = candidate
+  }
+
+  best
+}
+
+fn weigh(timeline: Timeline, counted: [Spell], definition: Definition, event: Event) -> Candidate {
+  proved require every spell in counted { timeline.knows(spell) }
+
+  claim result.asked.event == event and result.asked.is_exact(timeline, counted, definition)
+  claim result.worth.0 >= 0.0 and (result.worth.0 == 0.0) == result.asked.needs_more_dates()
+  claim if result.asked.needs_more_dates() { cannot_settle(timeline, counted, definition, event) }
 
   window = timeline.window(event)
   replies = likely_replies(window, definition.period)
@@ -192,7 +194,7 @@ fn weigh(
     swing(timeline, counted, definition.period, event),
   )
 
-  (outcomes_of(event, window, replies, answers), worth)
+  Candidate { asked: outcomes_of(event, window, replies, answers), ranges, worth }
 }
 
 // There's an answer for each day of `replies`. The rest of the window gets the nearest one.

@@ -5,13 +5,13 @@ import ./timeline { narrow }
 const hundred_days = Span { first: 1, last: 100 }
 
 fn follow_up_of(days_needed: Int, statements: [Statement]) -> FollowUp? {
-  history = history_of(8, statements)
+  history = history_of(12, statements)
   definition = Definition { name: "", kinds: ["work", "home"], period: hundred_days, days_needed }
-  choose(
-    narrow(history) else panic("it's consistent"),
-    history.spells_of(definition.kinds),
-    definition,
-  )
+  timeline = narrow(history) else panic("it's consistent")
+  counted = history.spells_of(definition.kinds)
+  range = counting.day_range(timeline, counted, hundred_days)
+  expect definition.answer(range) == :uncertain
+  choose(timeline, counted, definition, range)
 }
 
 test "the date that's likeliest to settle the question is asked about" {
@@ -54,6 +54,27 @@ test "a date that can't matter is passed over, even when no one reply narrows an
   homes = [dated(0, 1, 70), dated(1, 71, 71), stay(none, 0), stay(0, 1)]
   dates = [2, 3, 4, 5].map(event => dated(event, 80, 100))
   expect follow_up_of(80, homes + dates + [job(2, 3), job(4, 5)])?.event == 2
+}
+
+test "a date that can't matter is passed over, even when no date shows any effect by itself" {
+  // Only days 1 and 2 can be covered. The job takes one of them, and each stay has a stand-in.
+  unrelated = dated(0, 1, 2)
+  floating_job = [dated(1, 1, 2), dated(2, 1, 2), job(1, 2)]
+  on_day_1 = [
+    dated(3, 1, 2),
+    dated(4, 1, 2),
+    stay(none, 3),
+    stay(none, 4),
+    dated(5, 1, 2),
+    stay(5, 6),
+  ]
+  on_day_2 = [dated(7, 2, 3), dated(8, 2, 3), stay(7, 9), stay(8, 9), dated(10, 2, 3), stay(6, 10)]
+  fixed = [dated(6, 2, 2), dated(9, 3, 3)]
+  asked = follow_up_of(2, [unrelated][..] + floating_job + on_day_1 + on_day_2 + fixed)
+
+  // With the job on day 1, this is the first date that can add day 2.
+  expect asked?.event == 7
+  expect asked?.needs_more_dates() == true
 }
 
 test "an event with no date at all can be asked about" {
