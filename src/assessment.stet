@@ -63,18 +63,9 @@ fn find(history: History, timeline: Timeline, definition: Definition) -> Finding
   answer = definition.answer(range)
   if answer != :uncertain { return Finding { range, answer, follow_up: none } }
 
-  proof readings_agree_unless_askable(timeline, counted, definition.period)
   chosen = follow_up.choose(timeline, counted, definition, range)
-  prove if chosen is some(asked) { is_sound_follow_up(history, definition, asked) } by {
+  prove chosen is some(asked) and is_sound_follow_up(history, definition, asked) by {
     if chosen is some(asked) {
-      prove every event in 0..timeline.earliest.size {
-        if not follow_up.is_askable(timeline, event, definition.period) {
-          follow_up.cannot_settle(timeline, counted, definition, event)
-        }
-      } by {
-        follow_up.unaskable_cannot_settle(timeline, counted, definition, event)
-      }
-
       follow_up_is_sound(history, timeline, definition, counted, asked)
     }
   }
@@ -128,14 +119,16 @@ spec fn is_right_answer(history: History, definition: Definition, answer: Answer
   }
 }
 
-// The date isn't known to the day, and each day that it could have been is listed once, with the
-// answer that it would give. If none would settle the question, no day of any other date would.
+// The date isn't known to the day, and bears on the count. Each day that it could have been is
+// listed once, with the answer that it would give. If none would settle the question, no day of any
+// other date would.
 spec fn is_sound_follow_up(history: History, definition: Definition, asked: FollowUp) -> Bool {
   (any window: Span {
     is_exact_window(history, asked.event, window)
       and window.first < window.last
       and asked.splits(window.first, window.last)
   })
+    and has_bearing(history, definition, asked.event)
     and (every outcome in asked.outcomes {
       every day in outcome.span.first..=outcome.span.last {
         is_right_reply(history, definition, asked.event, day, outcome.answer)
@@ -144,6 +137,16 @@ spec fn is_sound_follow_up(history: History, definition: Definition, asked: Foll
     and if (every outcome in asked.outcomes { outcome.answer == :uncertain }) {
       needs_several_dates(history, definition)
     }
+}
+
+// Moving the event can change the count, with no other event moved unless it has to be.
+spec fn has_bearing(history: History, definition: Definition, event: Int) -> Bool {
+  any days: List<Int> {
+    any moved: List<Int> {
+      history.is_least_move(event, days, moved)
+        and days_counted(history, definition, days) != days_counted(history, definition, moved)
+    }
+  }
 }
 
 // Of the readings that put the event on the day, a yes or a no holds for all, and the answer is

@@ -1,19 +1,6 @@
 // Carries what's proved of a timeline over to the history that it came from.
 part of assessment
 
-// If there's no date to ask about, every reading gives the same count.
-proof fn readings_agree_unless_askable(timeline: Timeline, counted: [Spell], period: Span) {
-  spec is_fixed = every event in 0..timeline.earliest.size {
-    not follow_up.is_askable(timeline, event, period)
-  }
-
-  claim every days: List<Int> {
-    if is_fixed and timeline.allows(days) {
-      days_covered(counted, days, period) == days_covered(counted, timeline.earliest, period)
-    }
-  }
-}
-
 // Says that the timeline and the spells have the history's readings, and give them the same counts.
 spec fn is_summary(
   history: History,
@@ -37,6 +24,7 @@ proof fn follow_up_is_sound(
   require is_summary(history, definition, timeline, counted)
   require asked.is_exact(timeline, counted, definition)
   require timeline.earliest[asked.event] < timeline.latest[asked.event]
+  require follow_up.has_bearing(timeline, counted, definition.period, asked.event)
   require if asked.needs_more_dates() {
     every event in 0..timeline.earliest.size {
       follow_up.cannot_settle(timeline, counted, definition, event)
@@ -47,6 +35,7 @@ proof fn follow_up_is_sound(
 
   prove history.is_reading(timeline.earliest) and history.is_reading(timeline.latest)
   prove is_exact_window(history, asked.event, timeline.window(asked.event))
+  prove has_bearing(history, definition, asked.event)
   prove every outcome in asked.outcomes {
     every day in outcome.span.first..=outcome.span.last {
       is_right_reply(history, definition, asked.event, day, outcome.answer)

@@ -6,16 +6,36 @@ import ./definition { DayRange }
 import ./spells { End, Spell, covered_between, days_covered, is_covered }
 import ./timeline { Timeline }
 
+// Every reading's count is inside the range, and some reading reaches each end.
+pub spec fn is_range(timeline: Timeline, counted: [Spell], period: Span, range: DayRange) -> Bool {
+  (every days: List<Int> {
+    if timeline.allows(days) {
+      range.fewest <= days_covered(counted, days, period) <= range.most
+    }
+  })
+    and (any days: List<Int> {
+      timeline.allows(days) and days_covered(counted, days, period) == range.fewest
+    })
+    and any days: List<Int> {
+      timeline.allows(days) and days_covered(counted, days, period) == range.most
+    }
+}
+
 pub fn day_range(timeline: Timeline, counted: [Spell], period: Span) -> DayRange {
   proved require every spell in counted { timeline.knows(spell) }
+  claim is_range(timeline, counted, period, result)
 
   DayRange { fewest: fewest(timeline, counted, period), most: most(timeline, counted, period) }
 }
 
 // Counts the covered days of the period in one reading.
 pub fn in_reading(days: [Int], counted: [Spell], period: Span) -> Int {
+  claim result == days_covered(counted, days, period)
+
   var count = 0
-  for day in period.first..=period.last {
+  for day in period.first..period.last + 1 {
+    invariant count == covered_between(counted, days, period.first, day)
+
     if any_under_way(counted, days, day) { count += 1 }
   }
 

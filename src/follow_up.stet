@@ -86,6 +86,16 @@ pub spec fn cannot_settle(
     }
 }
 
+// Says that moving the event can change the count, with no other moved unless it has to be.
+pub spec fn has_bearing(timeline: Timeline, counted: [Spell], period: Span, event: Event) -> Bool {
+  any days: List<Int> {
+    any moved: List<Int> {
+      timeline.is_least_move(event, days, moved)
+        and days_covered(counted, days, period) != days_covered(counted, moved, period)
+    }
+  }
+}
+
 // Says that the event isn't known to the day, and may be in the period.
 pub fn is_askable(timeline: Timeline, event: Event, period: Span) -> Bool {
   (first, last) = (timeline.earliest[event], timeline.latest[event])
@@ -100,8 +110,28 @@ pub fn choose(
   range: DayRange,
 ) -> FollowUp? {
   proved require every spell in counted { timeline.knows(spell) }
+  proved require counting.is_range(timeline, counted, definition.period, range)
+  proved require definition.answer(range) == :uncertain
+
+  claim result is some(chosen)
+    and chosen.is_exact(timeline, counted, definition)
+    and is_askable(timeline, chosen.event, definition.period)
+    and has_bearing(timeline, counted, definition.period, chosen.event)
+  claim if result is some(chosen) and chosen.needs_more_dates() {
+    every event in 0..timeline.earliest.size { cannot_settle(timeline, counted, definition, event) }
+  }
+
+  proof askable_dates_decide(timeline, timeline, counted, definition.period, range)
+  prove every event in 0..timeline.earliest.size {
+    if not is_askable(timeline, event, definition.period) {
+      cannot_settle(timeline, counted, definition, event)
+    }
+  } by {
+    unaskable_cannot_settle(timeline, counted, definition, event)
+  }
 
   best = try best_candidate(timeline, counted, definition)
+  proof effect_shows_bearing(timeline, counted, definition, range, best)
   if best.worth.2 > 0 or best.ranges.any(left => left != range) { return best.asked }
 
   // Where spells stand in for each other, no date may show any effect by itself.
@@ -113,16 +143,28 @@ pub fn choose(
 // first whose reply then narrows the range.
 fn first_to_narrow(timeline: Timeline, counted: [Spell], period: Span, range: DayRange) -> Event? {
   proved require every spell in counted { timeline.knows(spell) }
+  proved require counting.is_range(timeline, counted, period, range) and range.fewest < range.most
+
+  claim result is some(event)
+    and event < timeline.earliest.size
+    and is_askable(timeline, event, period)
+    and has_bearing(timeline, counted, period, event)
 
   var known = timeline
   for event, day in timeline.earliest {
+    invariant is_early_up_to(timeline, period, event, known)
+      and counting.is_range(known, counted, period, range)
+
     if not is_askable(timeline, event, period) { continue }
 
     next = known.restricted(event, Span { first: day, last: day })
-    if counting.day_range(next, counted, period) != range { return event }
+    left = counting.day_range(next, counted, period)
+    proof narrowing_shows_bearing(timeline, counted, period, event, known, range, next, left)
+    if left != range { return event }
     known = next
   }
 
+  proof askable_dates_decide(timeline, known, counted, period, range)
   none
 }
 
@@ -137,8 +179,12 @@ data Candidate { asked: FollowUp, ranges: List<DayRange>, worth: Worth }
 fn best_candidate(timeline: Timeline, counted: [Spell], definition: Definition) -> Candidate? {
   proved require every spell in counted { timeline.knows(spell) }
 
+  claim is_best_up_to(timeline, counted, definition, timeline.earliest.size, result)
+
   var best: Candidate? = none
   for event in 0..timeline.earliest.size {
+    invariant is_best_up_to(timeline, counted, definition, event, best)
+
     if not is_askable(timeline, event, definition.period) { continue }
 
     candidate = weigh(timeline, counted, definition, event)
@@ -152,49 +198,37 @@ fn best_candidate(timeline: Timeline, counted: [Spell], definition: Definition) 
 fn weigh(timeline: Timeline, counted: [Spell], definition: Definition, event: Event) -> Candidate {
   proved require every spell in counted { timeline.knows(spell) }
 
-  claim result.asked.event == event and result.asked.is_exact(timeline, counted, definition)
-  claim result.worth.0 >= 0.0 and (result.worth.0 == 0.0) == result.asked.needs_more_dates()
-  claim if result.asked.needs_more_dates() { cannot_settle(timeline, counted, definition, event) }
+  claim result.asked.event == event and result.is_true(timeline, counted, definition)
 
   window = timeline.window(event)
   replies = likely_replies(window, definition.period)
   ranges = range_after_each(timeline, counted, definition.period, event, replies)
   answers = ranges.map(range => definition.answer(range))
-  prove every day in window.first..=window.last {
-    is_answer_after(
-      timeline,
-      counted,
-      definition,
-      event,
-      day,
-      answers[nearest(replies, day) - replies.first],
-    )
-  } by {
-    reply = nearest(replies, day)
-    if reply != day {
-      reply_ranges.same_side_same_range(
-        timeline,
-        counted,
-        definition.period,
-        event,
-        reply,
-        day,
-        ranges[reply - replies.first],
-      )
-    }
-
-    range_gives_answer(timeline, counted, definition, event, day, ranges[reply - replies.first])
-  }
+  proof answers_hold(timeline, counted, definition, event, replies, ranges, answers)
 
   settled = answers.count(answer => answer != :uncertain)
   doubt = ranges.sum(range => range.most - range.fewest)
   worth = (
-    F64(settled) / F64(ranges.size),
+    share(settled, ranges.size),
     -F64(doubt) / F64(ranges.size),
     swing(timeline, counted, definition.period, event),
   )
 
-  Candidate { asked: outcomes_of(event, window, replies, answers), ranges, worth }
+  asked = outcomes_of(event, window, replies, answers)
+
+  prove asked.is_exact(timeline, counted, definition)
+  prove asked.needs_more_dates() == every range in ranges { definition.answer(range) == :uncertain }
+  prove asked.needs_more_dates() == (settled == 0)
+  prove if asked.needs_more_dates() { cannot_settle(timeline, counted, definition, event) }
+  Candidate { asked, ranges, worth }
+}
+
+fn share(some_of: Size, total: Size) -> F64 {
+  proved require total > 0
+
+  claim if some_of == 0 { result == 0.0 } else { result > 0.0 }
+
+  F64(some_of) / F64(total)
 }
 
 // There's an answer for each day of `replies`. The rest of the window gets the nearest one.
@@ -260,9 +294,13 @@ fn likely_replies(window: Span, period: Span) -> Span {
 // dates from those that don't matter: it's how far the count moves when the event crosses its
 // window, while the others stay as early, or as late, as they can.
 fn swing(timeline: Timeline, counted: [Spell], period: Span, event: Event) -> Int {
+  claim if result > 0 { has_bearing(timeline, counted, period, event) }
+
   window = timeline.window(event)
   delayed = timeline.restricted(event, Span { first: window.last, last: window.last }).earliest
   advanced = timeline.restricted(event, Span { first: window.first, last: window.first }).latest
+  prove timeline.is_least_move(event, timeline.earliest, delayed)
+  prove timeline.is_least_move(event, timeline.latest, advanced)
   by_delay = counting.in_reading(delayed, counted, period)
     - counting.in_reading(timeline.earliest, counted, period)
   by_advance = counting.in_reading(advanced, counted, period)

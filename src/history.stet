@@ -1,6 +1,6 @@
 // What one person remembers, and what it means for that to be true.
 import ./calendar { Span, first_day, last_day }
-import ./ordering { Event, Order }
+import ./ordering { Event, Order, is_nearer }
 import ./spells { Spell }
 
 // An event happened on one of these days. `phrase` is how the person put it.
@@ -83,4 +83,12 @@ pub fn History.without(self, at: Size) -> History {
 // Says that `longer` is about the same events, and has all of this history's statements.
 pub spec fn History.is_part_of(self, longer: History) -> Bool {
   @events == longer.events and every statement in @statements { longer.statements.has(statement) }
+}
+
+// Says that `moved` is `days` with one event on another day, and the rest moved no further than
+// they have to be in any reading.
+pub spec fn History.is_least_move(self, event: Int, days: [Int], moved: [Int]) -> Bool {
+  @is_reading(days) and @is_reading(moved) and 0 <= event < days.size and every rival: List<Int> {
+    if @is_reading(rival) and rival[event] == moved[event] { is_nearer(days, moved, rival) }
+  }
 }

@@ -18,6 +18,13 @@ pub spec fn at_most(low: [Int], high: [Int]) -> Bool {
   low.size == high.size and every event in 0..low.size { low[event] <= high[event] }
 }
 
+// Says that each value of `near` is on the way from that of `start` to that of `far`.
+pub spec fn is_nearer(start: [Int], near: [Int], far: [Int]) -> Bool {
+  start.size == near.size == far.size and every event in 0..start.size {
+    start[event] <= near[event] <= far[event] or far[event] <= near[event] <= start[event]
+  }
+}
+
 // Returns the lowest values between the floor and the ceiling that keep the orders, if any do.
 pub fn lowest(floor: [Int], ceiling: [Int], orders: [Order], gap: Int) -> List<Int>? {
   proved require floor.size == ceiling.size

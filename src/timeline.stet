@@ -1,7 +1,7 @@
 // Narrows a history's vague dates by what's known of their order.
 import ./calendar { Span, first_day, last_day }
 import ./history { History }
-import ./ordering { Event, Order, at_most, keeps }
+import ./ordering { Event, Order, at_most, is_nearer, keeps }
 import ./spells { Spell }
 
 // All the readings of a consistent history. `earliest` and `latest` are readings themselves.
@@ -146,4 +146,26 @@ pub spec fn Timeline.pinned(self, event: Event, day: Int) -> Timeline {
     orders: @orders,
     places: @places,
   }
+}
+
+// This is `History.is_least_move` for a timeline.
+pub spec fn Timeline.is_least_move(self, event: Event, days: [Int], moved: [Int]) -> Bool {
+  @allows(days) and @allows(moved) and event < days.size and every rival: List<Int> {
+    if @allows(rival) and rival[event] == moved[event] { is_nearer(days, moved, rival) }
+  }
+}
+
+// Moves one event of a reading to another day, and the rest only as far as they have to go.
+pub spec fn Timeline.moved(self, days: [Int], event: Event, day: Int) -> [Int] {
+  opaque
+
+  claim if @allows(days) and @admits(event, day) {
+    @is_least_move(event, days, result) and result[event] == day
+  }
+
+  if not (@allows(days) and @admits(event, day)) { return days }
+  bounds = @pinned(event, day)
+  prove bounds.allows(bounds.earliest) and bounds.allows(bounds.latest)
+  range_list(0, days.size)
+    .map(other => min(max(days[other], bounds.earliest[other]), bounds.latest[other]))
 }
