@@ -33,5 +33,7 @@
 - If no date shows any effect by itself, each is supposed in turn to be as early as it can be, and
   the first that then narrows the range is asked about.
 - When replies are weighed, a date's open end counts for as many days as the period has.
+- The past months or years start after the same day of an earlier month. If census day ends its
+  month, they're whole months.
 - A mistake anywhere in either file, such as an unknown phrase, kind, event or field, a repeated
   name or a threshold longer than its period, stops the command before it prints anything.
