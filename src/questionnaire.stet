@@ -25,6 +25,7 @@ pub fn parse(source: [u8]) -> Questionnaire {
   }
 
   refuse_repeats("season", file.seasons.map(season => season.name.lower_ascii()))
+  refuse_repeats("kind", file.kinds)
   refuse_repeats("definition", file.definitions.map(entry => entry.name))
 
   vocabulary = Vocabulary {
@@ -48,6 +49,7 @@ fn DefinitionEntry.resolve(self, vocabulary: Vocabulary, kinds: [Text]) -> Defin
 
   claim if succeeds { 1 <= result.days_needed <= result.period.size() }
 
+  refuse_repeats("kind", @counts)
   for kind in @counts { check_kind(kind, kinds) }
   period = read_phrase(vocabulary, @period)
   days_needed = read_threshold(@threshold, period.size())

@@ -15,7 +15,7 @@ test "thresholds" {
   expect days_needed("last week", "any") == 1
   expect days_needed("last week", "all") == 7
   expect days_needed("last week", "7 days") == 7
-  expect days_needed("census day", each("most", "1 day")) == 1
+  expect days_needed("census day", each("most", "1 day", "ALL")) == 1
 }
 
 test "most means more than half" {
@@ -64,4 +64,14 @@ test "a mistake is refused, with where it is" {
     `"kinds"`,
     `"seasons": [{"name": "long rains", "first_month": 3, "last_month": 5}], "kinds"`,
   ) == `"seasons[0].name": must be one word`
+}
+
+test "a repeated kind or season is refused" {
+  expect refusal(`"kinds": ["work"]`, `"kinds": ["work", "work"]`)
+    == `more than one kind is named "work"`
+  expect refusal(`"counts": ["work"]`, `"counts": ["work", "work"]`)
+    == `definition "d": more than one kind is named "work"`
+  seasons = `"seasons": [{"name": "wet", "first_month": 3, "last_month": 5},`
+    + `{"name": "Wet", "first_month": 9, "last_month": 11}], "kinds"`
+  expect refusal(`"kinds"`, seasons) == `more than one season is named "wet"`
 }
