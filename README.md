@@ -17,7 +17,7 @@ That prints [demo/report.txt](demo/report.txt). This is part of it, for someone 
 
 Give `-` to read the histories from standard input. The exit code is 0 if every history was
 classified, 1 if any contradicts itself (as one in the demo does), 2 for bad input, and 3 if output
-was lost.
+was lost. A closed pipe, as with `| head`, ends it quietly with 141.
 
 ## The questionnaire
 ```json

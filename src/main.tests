@@ -1,5 +1,5 @@
 import random
-import server/scenarios { CommandResult, run_command, write_file }
+import server/scenarios { CommandResult, run_command, start_command, write_file }
 import ./drawn_census
 import ./report_model
 
@@ -121,6 +121,17 @@ test "bad input is refused before anything is printed" with scenarios {
       `file "-": history "Chloe": date "moved": "harvest 2020" isn't a known date or period`
     )
     expect run_command("q").exit_code == 2
+  })
+}
+
+test "a closed pipe ends it quietly, but not with success" with scenarios {
+  with_tool(() => {
+    running = start_command("q -", has_piped_output: true)
+    running.close_output()
+    running.type_text(demo_histories)
+    running.close_input()
+    expect running.wait_for_exit(10s) == 141
+    expect running.stderr() == ""
   })
 }
 

@@ -80,3 +80,9 @@ test "nothing that was said is dropped in silence" {
   expect refusal(`"dates": {"a": ["1960"], "a": ["1961"]}, "spells": []`) != "accepted"
   expect refusal(`"orders": [], "spells": []`).contains("orders")
 }
+
+test "a history has to list its spells, and have a name of its own" {
+  expect refusal(`"dates": {}`).contains("spells")
+  expect refusal(`"spells": []}, {"name": "Ana", "spells": []`)
+    == `more than one history is named "Ana"`
+}
