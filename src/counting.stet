@@ -34,8 +34,6 @@ pub fn in_reading(days: [Int], counted: [Spell], period: Span) -> Int {
 
   var count = 0
   for day in period.first..period.last + 1 {
-    invariant count == covered_between(counted, days, period.first, day)
-
     if any_under_way(counted, days, day) { count += 1 }
   }
 

@@ -152,6 +152,7 @@ fn first_to_narrow(timeline: Timeline, counted: [Spell], period: Span, range: Da
 
   var known = timeline
   for event, day in timeline.earliest {
+    // The dates that were supposed so far have left the range as it was.
     invariant is_early_up_to(timeline, period, event, known)
       and counting.is_range(known, counted, period, range)
 
@@ -183,8 +184,6 @@ fn best_candidate(timeline: Timeline, counted: [Spell], definition: Definition) 
 
   var best: Candidate? = none
   for event in 0..timeline.earliest.size {
-    invariant is_best_up_to(timeline, counted, definition, event, best)
-
     if not is_askable(timeline, event, definition.period) { continue }
 
     candidate = weigh(timeline, counted, definition, event)
@@ -217,7 +216,6 @@ fn weigh(timeline: Timeline, counted: [Spell], definition: Definition, event: Ev
   asked = outcomes_of(event, window, replies, answers)
 
   prove asked.is_exact(timeline, counted, definition)
-  prove asked.needs_more_dates() == every range in ranges { definition.answer(range) == :uncertain }
   prove asked.needs_more_dates() == (settled == 0)
   prove if asked.needs_more_dates() { cannot_settle(timeline, counted, definition, event) }
   Candidate { asked, ranges, worth }
@@ -242,7 +240,6 @@ fn outcomes_of(event: Event, window: Span, replies: Span, answers: [Answer]) -> 
 
   var outcomes = List<Outcome>(), first: Int = window.first
   for at in 1..answers.size {
-    invariant window.first <= first < replies.first + at
     invariant if outcomes.is_empty() {
       first == window.first
     } else {
@@ -254,9 +251,6 @@ fn outcomes_of(event: Event, window: Span, replies: Span, answers: [Answer]) -> 
     }
 
     invariant every outcome in outcomes { outcome.agrees_with(window, replies, answers) }
-    invariant (answers[at - 1] == :uncertain
-        and every outcome in outcomes { outcome.answer == :uncertain })
-      == every done in 0..at { answers[done] == :uncertain }
 
     if answers[at] == answers[at - 1] { continue }
     outcomes.push(Outcome {

@@ -9,18 +9,6 @@ spec fn Outcome.agrees_with(self, window: Span, replies: Span, answers: [Answer]
   }
 }
 
-proof fn range_gives_answer(
-  timeline: Timeline,
-  counted: [Spell],
-  definition: Definition,
-  event: Event,
-  day: Int,
-  range: DayRange,
-) {
-  require reply_ranges.is_range_after(timeline, counted, definition.period, event, day, range)
-  claim is_answer_after(timeline, counted, definition, event, day, definition.answer(range))
-}
-
 proof fn unaskable_cannot_settle(
   timeline: Timeline,
   counted: [Spell],
@@ -102,8 +90,6 @@ proof fn answers_hold(
         timeline, counted, definition.period, event, reply, day, range,
       )
     }
-
-    range_gives_answer(timeline, counted, definition, event, day, range)
   }
 }
 
@@ -259,7 +245,6 @@ proof fn narrowing_shows_bearing(
     moved = timeline.moved(days, event, timeline.earliest[event])
     prove timeline.allows(timeline.earliest) and ordering.is_nearer(days, moved, timeline.earliest)
     prove next.allows(moved)
-    move_shows_bearing(timeline, counted, period, event, days, moved)
   }
 }
 

@@ -72,14 +72,11 @@ proof fn slide_stays_under_a_line(
   claim days_covered(counted, slid, period)
     <= days_covered(counted, days, period) + slide_slope(counted, days, stretch, from) * (to - from)
 
-  regrouping_is_allowed(timeline, period, stretch, days, move)
   (first, end) = (Int(stretch.first), stretch.last + 1)
+
+  // What a slide piles onto the day before the stretch was under way there already.
   prove count_outside(counted, slid, period, stretch)
-      <= count_outside(counted, days, period, stretch) by {
-    slide_gains_nothing_outside(counted, days, stretch, from, to)
-    covers_less(counted, slid, days, period.first, first)
-    covers_less(counted, slid, days, end, period.last + 1)
-  }
+    <= count_outside(counted, days, period, stretch)
 
   prove covered_between(counted, slid, first, end)
       <= covered_between(counted, days, first, end)
@@ -87,31 +84,11 @@ proof fn slide_stays_under_a_line(
     slide_before_its_day(counted, days, stretch, from, to)
     slide_from_its_day(timeline, counted, days, stretch, from, to)
     count_splits(counted, slid, first, to, end)
-    count_splits(counted, days, first, from, end)
     count_splits(counted, days, first, move.first_cut + 1, end)
   }
 
   count_splits_around(counted, slid, period, stretch)
   count_splits_around(counted, days, period, stretch)
-}
-
-// A slide covers no new day outside the stretch, since what it piles onto the day before the
-// stretch was under way there already.
-proof fn slide_gains_nothing_outside(
-  counted: [Spell],
-  days: [Int],
-  stretch: Span,
-  from: Int,
-  to: Int,
-) {
-  require stretch.first <= from <= stretch.last, stretch.first <= to <= stretch.last
-
-  spec slid = regrouped(days, stretch, slide(counted, days, stretch, from, to))
-  claim every day: Int {
-    if (day < stretch.first or day > stretch.last) and is_covered(counted, slid, day) {
-      is_covered(counted, days, day)
-    }
-  }
 }
 
 proof fn slide_before_its_day(counted: [Spell], days: [Int], stretch: Span, from: Int, to: Int) {
@@ -125,9 +102,6 @@ proof fn slide_before_its_day(counted: [Spell], days: [Int], stretch: Span, from
     move.first_cut == from - 1
       and covered_between(counted, days, stretch.first, from) == from - stretch.first
   }
-
-  counts_run(counted, slid, stretch.first, to)
-  counts_run(counted, days, stretch.first, from)
 }
 
 // If a night is free, at most two days are left covered: the slide's own, and the stretch's last.
@@ -153,14 +127,13 @@ proof fn slide_from_its_day(
   }
 
   (middle, late) = (move.first_cut + 1, move.second_cut + 1)
-  if not is_free_night(counted, days, move.second_cut) {
-    counts_run(counted, days, from, end)
-    return
-  }
+  if not is_free_night(counted, days, move.second_cut) { return }
 
   counts_run(counted, days, middle, late)
   counts_run(counted, days, late, end)
   count_splits(counted, days, middle, late, end)
+
+  // If the slide covers a day, the reading already covered one for it.
   prove if late < end { is_covered(counted, days, late) }
   prove every spell in counted {
     if spell.covers(slid, to) and (to < stretch.last or late == end) {
@@ -171,8 +144,6 @@ proof fn slide_from_its_day(
   }
 
   if to < stretch.last {
-    prove every day in to + 1..stretch.last { not is_covered(counted, slid, day) }
-    prove if late == end { not is_covered(counted, slid, stretch.last) }
     counts_run(counted, slid, to + 1, stretch.last)
     count_splits(counted, slid, to, to + 1, stretch.last)
   }

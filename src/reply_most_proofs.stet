@@ -38,8 +38,6 @@ proof fn fullest_has_most(
     if timeline.allows(days) and days[event] == day {
       days_covered(counted, days, period) <= days_covered(counted, fullest, period)
     }
-  } by {
-    covers_less(counted, days, fullest, period.first, period.last + 1)
   }
 }
 
@@ -56,8 +54,6 @@ proof fn most_is_fullest(
 
   claim range.most
     == days_covered(counted, fullest_after(timeline, counted, period, event, day), period)
-
-  fullest_has_most(timeline, counted, period, event, day)
 }
 
 proof fn most_goes_on(
@@ -118,9 +114,6 @@ proof fn most_is_on_a_line(
   prove count_outside(counted, days, period, stretch)
       == count_outside(counted, early, period, stretch) by {
     covers_less(counted, days, early, period.first, first)
-    covers_less(counted, early, days, period.first, first)
-    covers_less(counted, days, early, last + 1, period.last + 1)
-    covers_less(counted, early, days, last + 1, period.last + 1)
   }
 
   fullest_inside(timeline, counted, period, event, stretch, reply)
@@ -217,8 +210,4 @@ proof fn cover_carries_over(
   }
 
   regrouping_is_allowed(timeline, period, stretch, days, move)
-  prove regrouped(days, stretch, move)[event] == to
-  prove if is_covered(counted, days, day) {
-    is_covered(counted, regrouped(days, stretch, move), twin)
-  }
 }

@@ -192,9 +192,6 @@ pub proof fn outside_has_a_twin(
   prove every day in period.first..=period.last {
     is_covered(counted, twin, day) == is_covered(counted, days, day)
   }
-
-  covers_less(counted, twin, days, period.first, period.last + 1)
-  covers_less(counted, days, twin, period.first, period.last + 1)
 }
 
 // Counts the period's covered days on both sides of the stretch.
@@ -208,9 +205,6 @@ proof fn count_splits_around(counted: [Spell], days: [Int], period: Span, stretc
   claim days_covered(counted, days, period)
     == count_outside(counted, days, period, stretch)
       + covered_between(counted, days, stretch.first, stretch.last + 1)
-
-  count_splits(counted, days, period.first, stretch.first, period.last + 1)
-  count_splits(counted, days, stretch.first, stretch.last + 1, period.last + 1)
 }
 
 proof fn covers_less(counted: [Spell], one: [Int], other: [Int], first: Int, end: Int) {

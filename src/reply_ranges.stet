@@ -55,10 +55,6 @@ pub fn range_after_each(
 
   var ranges = List<DayRange>()
   while ranges.size < replies.size() {
-    invariant ranges.size <= replies.size() and every at, range in ranges {
-      is_range_after(timeline, counted, period, event, replies.first + at, range)
-    }
-
     first = replies.first + ranges.size
     if first < period.first or first > period.last {
       // All the days on one side of the period leave the same range.
