@@ -89,12 +89,33 @@ proved of whatever `assess` returns:
   is no wider.
 - A history is classified exactly when it doesn't contradict itself. Otherwise the statements that
   are reported are its own, they can't all be true, and without any one of them the others agree.
-- Every uncertain answer names a date that isn't known to the day. A yes or a no that's listed under
-  that question holds for every reading that puts the date in those days.
+- Every uncertain answer, and no other, names a date to ask about. It isn't known to the day, and it
+  bears on the count: in some reading, moving it changes the number of days, with no other date
+  moved unless the orders force that.
+- The replies under that question list each day that the date could be, once. Each day has exactly
+  the answer that it would give, so it's uncertain only if two readings with that day disagree.
+- If every reply is uncertain, no exact day of any one date would settle the question. That's when
+  the report says that it will take more than one date.
+
+Two steps of reading the files are proved too, for an entry that's accepted:
+- A definition keeps just the kinds that it lists, all of them known, and its threshold is from one
+  day to the length of its period.
+- A spell keeps its kind and each end that it names, and an end is open only if that was stated.
+
+The proofs stop there. They take the meaning of a reading and of a covered day from
+[src/history.stet](src/history.stet) and [src/spells.stet](src/spells.stet), and they cover the calls
+that return. A date that bears on the count isn't always one that can change the answer.
 
 These are only tested:
-- that the date named is the best one to ask about, and that the replies listed cover all its days
-- reading the JSON, turning phrases and thresholds into days, and wording the report
-- that `assess` finishes, with no panic. Indexes and arithmetic are checked as it runs.
+- that the date named is the best one to ask about, and that neighboring replies with the same
+  answer are joined
+- the rest of reading the JSON, turning phrases and thresholds into days, wording the report and
+  choosing the exit code
+- that `assess` finishes, with no panic
 
-The tests also compare small random histories with a model that lists every reading.
+Indexes, arithmetic and that a `History` names only its own events are checked as it runs.
+
+The tests run the whole command on small random files, and compare its report with a model that
+lists every reading and shares no code with it. Those files have open and missing dates, and
+definitions that count several kinds. Phrases are compared with a calendar that's written out day by
+day, and the scripts in test/ try large inputs and a full disk.
