@@ -36,3 +36,14 @@ test "the fewest days can bend two days after a window ends" {
     last: 30,
   })
 }
+
+test "the fewest days can bend on the day before a window starts, however long the period" {
+  // A job and a stay start together. They take one day, which the other job can share only if it's
+  // the last day of the stay or the one after.
+  together = [dated(2, 100_000, 100_000), job(0, 1), stay(0, 2)]
+  history = history_of(5, together[..] + [dated(3, 1, 200_000), dated(4, 1, 200_000), job(3, 4)])
+  timeline = narrow(history) else panic("it's consistent")
+  period = Span { first: 1, last: 200_000 }
+  ranges = range_after_each(timeline, history.spells_of(["work", "home"]), period, 4, period)
+  expect ranges[99_996..100_001].map(range => range.fewest) == [2, 2, 1, 1, 2]
+}
