@@ -2,17 +2,18 @@
 """Runs the built program on many histories, on long ones, and on the longest period."""
 import json
 import os
+import random
 import subprocess
 
 
-def run(period, histories, exit_code=0):
+def run(period, histories, exit_code=0, seconds=60):
     definition = {"name": "q", "counts": ["home"], "period": period, "threshold": "most"}
     with open("questionnaire.json", "w") as file:
         json.dump({"census_date": "2021-03-21", "kinds": ["home"], "definitions": [definition]}, file)
 
     ran = subprocess.run(
         [os.environ["PROGRAM"], "questionnaire.json", "-"],
-        input=json.dumps(histories), capture_output=True, text=True, timeout=60,
+        input=json.dumps(histories), capture_output=True, text=True, timeout=seconds,
     )
     assert (ran.returncode, ran.stderr) == (exit_code, ""), ran.stderr
     return ran.stdout
@@ -30,6 +31,18 @@ def many_moves(count, first, last):
     return {"name": "restless", "dates": dates, "spells": spells}
 
 
+def drawn_history(rng):
+    """With so few phrases, one date's window often starts or ends where another's does."""
+    phrases = ["1961 to 2020", "1961 to 2020", "1990-01-01", "1990 or later"]
+    spells = []
+    for events in ["abc", "abc", "def", "def"]:
+        start, end = sorted(rng.sample(events, 2))
+        spells.append({"kind": "home", "from": start, rng.choice(["through", "until"]): end})
+
+    dates = {event: [rng.choice(phrases)] for event in "abcdef"}
+    return {"name": "drawn", "dates": dates, "spells": spells}
+
+
 report = run("last year", [mover(str(number), ["summer 2020"]) for number in range(50_000)])
 assert report.count("q: uncertain (123 to 214 days)") == 50_000
 
@@ -41,3 +54,8 @@ assert report.count("a spell of home") == 1000 and report.count('" was ') == 2
 
 report = run("0000 to 9999", [mover("undated", [])])
 assert "q: uncertain (1 to 3,652,425 days)" in report
+
+# Whatever a small history's shape, a long period mustn't make it slow. Each takes 0.1 s or less.
+rng = random.Random(1)
+for _ in range(300):
+    run("1961 to 2020", [drawn_history(rng)], seconds=4)
