@@ -69,7 +69,7 @@ pub fn range_after_each(
       ranges += List.filled(last - first + 1, range)
     } else {
       stretch = quiet_stretch(timeline, period, Span { first, last: replies.last })
-      ranges += ranges_over(timeline, counted, period, event, stretch)
+      ranges += straight_run(timeline, counted, period, event, stretch)
     }
   }
 
@@ -102,9 +102,10 @@ fn quiet_stretch(timeline: Timeline, period: Span, rest: Span) -> Span {
   Span { first: rest.first, last: max(rest.first, min(rest.last, next_edge - 1)) }
 }
 
-// Over a quiet stretch, each end of the range soon moves at a steady 1, 0 or -1 a day. It may bend
-// first, so this counts day by day until two ranges in a row are in line with the last day's.
-fn ranges_over(
+// Over a quiet stretch, each end of the range moves by 1, 0 or -1 a day, and bends at most twice.
+// This returns the ranges for a straight run of days at its start. It halves the stretch until the
+// first two ranges are in line with the last, so even a long one takes few counts.
+fn straight_run(
   timeline: Timeline,
   counted: [Spell],
   period: Span,
@@ -114,39 +115,37 @@ fn ranges_over(
   proved require every spell in counted { timeline.knows(spell) }
   proved require stretch.size() == 1 or is_quiet(timeline, period, stretch)
 
-  claim result.size == stretch.size()
+  claim 1 <= result.size <= stretch.size()
   claim every at, range in result {
     is_range_after(timeline, counted, period, event, stretch.first + at, range)
   }
 
-  var ranges: List<DayRange> = [range_after(timeline, counted, period, event, stretch.first)]
-  if stretch.size() == 1 { return ranges }
+  previous = range_after(timeline, counted, period, event, stretch.first)
+  if stretch.size() == 1 { return [previous] }
 
-  final = range_after(timeline, counted, period, event, stretch.last)
-  for day in stretch.first + 1..stretch.last {
-    invariant ranges.size == day - stretch.first and every at, range in ranges {
-      is_range_after(timeline, counted, period, event, stretch.first + at, range)
-    }
-
-    previous = ranges[ranges.size - 1]
-    next = range_after(timeline, counted, period, event, day)
-    if in_line(previous, next, stretch.last - day) == final {
-      filled = List.filled_by(stretch.last - day + 1, days => in_line(previous, next, days))
+  day = stretch.first + 1
+  next = range_after(timeline, counted, period, event, day)
+  var length = stretch.last - day
+  while length > 0 {
+    run = Span { first: stretch.first, last: day + length }
+    final = range_after(timeline, counted, period, event, run.last)
+    if in_line(previous, next, length) == final {
+      filled = List.filled_by(length + 1, days => in_line(previous, next, days))
       prove every days, range in filled {
         is_range_after(timeline, counted, period, event, day + days, range)
       } by {
         line_is_exact(
-          timeline, counted, period, event, stretch, day, previous, next, final, days, range,
+          timeline, counted, period, event, run, day, previous, next, final, days, range,
         )
       }
 
-      return ranges + filled
+      return [previous] + filled
     }
 
-    ranges.push(next)
+    length /= 2
   }
 
-  ranges + [final]
+  [previous, next]
 }
 
 // Returns the range that many days after `next`, if it goes on changing as it did from `previous`.
