@@ -59,3 +59,7 @@ assert "q: uncertain (1 to 3,652,425 days)" in report
 rng = random.Random(1)
 for _ in range(300):
     run("1961 to 2020", [drawn_history(rng)], seconds=4)
+
+newest_first = many_moves(200, "January 2020", "mid 2020 to late 2020")
+newest_first["spells"].reverse()
+assert "q: uncertain (91 to 365 days)" in run("last year", [newest_first], seconds=15)
