@@ -63,3 +63,23 @@ for _ in range(300):
 newest_first = many_moves(200, "January 2020", "mid 2020 to late 2020")
 newest_first["spells"].reverse()
 assert "q: uncertain (91 to 365 days)" in run("last year", [newest_first], seconds=15)
+
+
+def timed(history, exit_code):
+    """Returns the report's lines in no particular order, and the processor time that it took."""
+    start = os.times().children_user
+    lines = sorted(run("last year", [history], exit_code).splitlines())
+    return lines, os.times().children_user - start
+
+
+# However a history's spells are listed, it gets the same report in about the same time.
+for history, exit_code in [
+    (many_moves(600, "late 2020", "early 2020"), 1),
+    (many_moves(80, "January 2020", "mid 2020 to late 2020"), 0),
+]:
+    expected, usual_seconds = timed(history, exit_code)
+    for reorder in [list.reverse, rng.shuffle, rng.shuffle]:
+        reorder(history["spells"])
+        lines, seconds = timed(history, exit_code)
+        assert lines == expected
+        assert seconds < 4 * usual_seconds + 0.5, (reorder.__name__, seconds, usual_seconds)
