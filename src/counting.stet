@@ -103,6 +103,9 @@ fn fewest(timeline: Timeline, counted: [Spell], period: Span) -> Int {
     timeline.allows(days) and days_covered(counted, days, period) == result
   }
 
+  // Putting off one stay lengthens the one before it, so this order frees a chain in one pass.
+  latest_first = counted.sorted_by(spell => -timeline.places[spell.start else return 0])
+
   var reading = timeline.earliest, count = 0
   for day in period.first..period.last + 1 {
     invariant timeline.allows(reading) and at_most_above(day, reading, timeline.earliest)
@@ -118,7 +121,7 @@ fn fewest(timeline: Timeline, counted: [Spell], period: Span) -> Int {
 
     if not any_under_way(counted, reading, day) { continue }
 
-    if free_day(timeline, counted, reading, day) is some(delayed) {
+    if free_day(timeline, latest_first, reading, day) is some(delayed) {
       proof covers_no_more(counted, delayed, reading, period.first, day)
       reading = delayed
     } else {
@@ -151,8 +154,7 @@ fn free_day(timeline: Timeline, counted: [Spell], days: [Int], day: Day) -> List
     invariant is_put_off(days, reading, day + 1)
       and is_forced(timeline, counted, days, reading, day)
 
-    // Putting off one stay lengthens the one before it, and people list them oldest first.
-    for spell in reverse counted {
+    for spell in counted {
       if spell.is_under_way(reading, day) { reading[try spell.start] = day + 1 }
     }
 

@@ -1,4 +1,5 @@
 // Finds the lowest and highest values that events can take while they stay in a known order.
+import graph { Graph }
 
 // A position in a history's list of events.
 pub type Event = Size
@@ -23,6 +24,21 @@ pub spec fn is_nearer(start: [Int], near: [Int], far: [Int]) -> Bool {
   start.size == near.size == far.size and every event in 0..start.size {
     start[event] <= near[event] <= far[event] or far[event] <= near[event] <= start[event]
   }
+}
+
+// Sorts the orders so that, unless they go around in a circle, one pass over them carries a change
+// along a whole chain.
+pub fn earliest_first(take orders: List<Order>, event_count: Size) -> List<Order> {
+  claim is_permutation(result, old orders)
+
+  edges: List<(Int, Int)> = orders.map(order => (Int(order.earlier), Int(order.later)))
+  leads_to = Graph.from_edges(event_count, edges) else panic("orders only name known events")
+  var rank = List<Int>.filled(event_count, 0)
+  for at, event in leads_to.postorder(List.filled_by(event_count, event => event)) {
+    rank[event] = -at
+  }
+
+  orders.sorted_by(order => rank[order.earlier])
 }
 
 // Returns the lowest values between the floor and the ceiling that keep the orders, if any do.

@@ -59,11 +59,9 @@ pub fn narrow(history: History) -> Timeline? {
     ceiling[date.event] = min(ceiling[date.event], date.span.last)
   }
 
-  var orders = history.statements.filter_map(statement => statement.order())
+  orders =
+    ordering.earliest_first(history.statements.filter_map(statement => statement.order()), count)
   places = try ordering.lowest(List.filled(count, 1), List<Int>.filled(count, count), orders, 1)
-
-  // Once they're sorted, one pass over the orders carries a change along a whole chain.
-  orders.sort_by(order => places[order.earlier])
   earliest = try ordering.lowest(floor, ceiling, orders, 0)
   Timeline { earliest, latest: ordering.highest(ceiling, orders), orders, places }
 }
