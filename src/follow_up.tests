@@ -77,6 +77,14 @@ test "a date that can't matter is passed over, even when no date shows any effec
   expect asked?.needs_more_dates() == true
 }
 
+test "a date that moves the count but can't change the answer is passed over" {
+  // Only stay 1 or 2 can cover day 50, and then it covers every day that stay 0 could.
+  first_half = [dated(0, 1, 40), dated(1, -999, 51), dated(2, -999, 51)]
+  second_half = [dated(3, 51, 2000), dated(4, 51, 2000)]
+  stays = [stay(none, 0), stay(none, 1), stay(none, 2), stay(3, none), stay(4, none)]
+  expect follow_up_of(100, first_half[..] + second_half + stays)?.event == 1
+}
+
 test "an event with no date at all can be asked about" {
   expect follow_up_of(50, [stay(3, none)])?.event == 3
 }
