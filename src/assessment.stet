@@ -119,7 +119,7 @@ spec fn is_right_answer(history: History, definition: Definition, answer: Answer
   }
 }
 
-// The date isn't known to the day, and bears on the count. Each day that it could have been is
+// The date isn't known to the day, and bears on the answer. Each day that it could have been is
 // listed once, with the answer that it would give. If none would settle the question, no day of any
 // other date would.
 spec fn is_sound_follow_up(history: History, definition: Definition, asked: FollowUp) -> Bool {
@@ -139,12 +139,13 @@ spec fn is_sound_follow_up(history: History, definition: Definition, asked: Foll
     }
 }
 
-// Moving the event can change the count, with no other event moved unless it has to be.
+// Moving the event can turn a yes to a no or back, with no other event moved unless it has to be.
 spec fn has_bearing(history: History, definition: Definition, event: Int) -> Bool {
   any days: List<Int> {
     any moved: List<Int> {
       history.is_least_move(event, days, moved)
-        and days_counted(history, definition, days) != days_counted(history, definition, moved)
+        and (days_counted(history, definition, days) >= definition.days_needed)
+          != (days_counted(history, definition, moved) >= definition.days_needed)
     }
   }
 }
