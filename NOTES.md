@@ -16,7 +16,7 @@
 5. The statements reported as clashing can't all be true, and none of them is a bystander.
 6. Narrowing a date never rules out a day on which it could have been.
 7. Every uncertain answer names a date to ask about, and never one that's already known to the day
-   or that has no bearing on the count.
+   or that can't change the answer.
 8. The replies listed under a question cover every day that its date could be, each with the answer
    that it would give. The report says that one date won't do only if no day of any date would.
 
@@ -30,8 +30,9 @@
 - If a history has several clashes, one is reported. The next shows once that's mended.
 - If two dates are equally likely to settle a question, the one that leaves the narrower range on
   average is asked about, then the one that moves the count most, and then the one listed first.
-- If no date shows any effect by itself, each is supposed in turn to be as early as it can be, and
-  the first that then narrows the range is asked about.
+- If no one date can settle a question, the dates are supposed to become known in that ranking, worst
+  first, each on the earliest day that leaves the answer uncertain and the range widest. The first
+  that has no such day is asked about. That's nearly always the best one that can change the answer.
 - When replies are weighed, a date's open end counts for as many days as the period has.
 - The past months or years start after the same day of an earlier month. If census day ends its
   month, they're whole months.

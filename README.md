@@ -90,8 +90,8 @@ proved of whatever `assess` returns:
 - A history is classified exactly when it doesn't contradict itself. Otherwise the statements that
   are reported are its own, they can't all be true, and without any one of them the others agree.
 - Every uncertain answer, and no other, names a date to ask about. It isn't known to the day, and it
-  bears on the count: in some reading, moving it changes the number of days, with no other date
-  moved unless the orders force that.
+  bears on the answer: in some reading, moving it turns a yes to a no or a no to a yes, with no other
+  date moved unless the orders force that.
 - The replies under that question list each day that the date could be, once. Each day has exactly
   the answer that it would give, so it's uncertain only if two readings with that day disagree.
 - If every reply is uncertain, no exact day of any one date would settle the question. That's when
@@ -104,7 +104,7 @@ Two steps of reading the files are proved too, for an entry that's accepted:
 
 The proofs stop there. They take the meaning of a reading and of a covered day from
 [src/history.stet](src/history.stet) and [src/spells.stet](src/spells.stet), and they cover the calls
-that return. A date that bears on the count isn't always one that can change the answer.
+that return.
 
 These are only tested:
 - that the date named is the best one to ask about, and that neighboring replies with the same

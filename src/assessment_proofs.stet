@@ -24,7 +24,7 @@ proof fn follow_up_is_sound(
   require is_summary(history, definition, timeline, counted)
   require asked.is_exact(timeline, counted, definition)
   require timeline.earliest[asked.event] < timeline.latest[asked.event]
-  require follow_up.has_bearing(timeline, counted, definition.period, asked.event)
+  require follow_up.has_bearing(timeline, counted, definition, asked.event)
   require if asked.needs_more_dates() {
     every event in 0..timeline.earliest.size {
       follow_up.cannot_settle(timeline, counted, definition, event)

@@ -7,6 +7,8 @@ pub data Definition { name: Text, kinds: List<Text>, period: Span, days_needed: 
 // The fewest and the most days of a period that could be covered.
 pub data DayRange { fewest: Int, most: Int }
 
+pub fn DayRange.width(self) -> Int { @most - @fewest }
+
 pub type Answer = yes | no | uncertain
 
 pub fn Definition.answer(self, range: DayRange) -> Answer {

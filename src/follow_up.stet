@@ -1,7 +1,7 @@
 // Picks the date that's most worth asking about, by trying each reply that could be given.
 part follow_up_proofs
 
-import ./calendar { Span, first_day, last_day }
+import ./calendar { Day, Span, first_day, last_day }
 import ./counting
 import ./definition { Answer, DayRange, Definition }
 import ./ordering { Event }
@@ -86,12 +86,29 @@ pub spec fn cannot_settle(
     }
 }
 
-// Says that moving the event can change the count, with no other moved unless it has to be.
-pub spec fn has_bearing(timeline: Timeline, counted: [Spell], period: Span, event: Event) -> Bool {
+// Says that one reading meets the threshold, and another misses it.
+pub spec fn is_in_doubt(timeline: Timeline, counted: [Spell], definition: Definition) -> Bool {
+  (any days: List<Int> { timeline.allows(days) and meets(counted, definition, days) })
+    and any days: List<Int> {
+      timeline.allows(days) and not meets(counted, definition, days)
+    }
+}
+
+spec fn meets(counted: [Spell], definition: Definition, days: [Int]) -> Bool {
+  days_covered(counted, days, definition.period) >= definition.days_needed
+}
+
+// Says that moving the event can change the answer, with no other moved unless it has to be.
+pub spec fn has_bearing(
+  timeline: Timeline,
+  counted: [Spell],
+  definition: Definition,
+  event: Event,
+) -> Bool {
   any days: List<Int> {
     any moved: List<Int> {
       timeline.is_least_move(event, days, moved)
-        and days_covered(counted, days, period) != days_covered(counted, moved, period)
+        and meets(counted, definition, days) != meets(counted, definition, moved)
     }
   }
 }
@@ -102,102 +119,108 @@ pub fn is_askable(timeline: Timeline, event: Event, period: Span) -> Bool {
   first < last and first <= period.last and period.first <= last
 }
 
-// `range` is what's known so far, and its answer is uncertain.
-pub fn choose(
-  timeline: Timeline,
-  counted: [Spell],
-  definition: Definition,
-  range: DayRange,
-) -> FollowUp? {
+pub fn choose(timeline: Timeline, counted: [Spell], definition: Definition) -> FollowUp? {
   proved require every spell in counted { timeline.knows(spell) }
-  proved require counting.is_range(timeline, counted, definition.period, range)
-  proved require definition.answer(range) == :uncertain
+  proved require is_in_doubt(timeline, counted, definition)
 
   claim result is some(chosen)
     and chosen.is_exact(timeline, counted, definition)
     and is_askable(timeline, chosen.event, definition.period)
-    and has_bearing(timeline, counted, definition.period, chosen.event)
+    and has_bearing(timeline, counted, definition, chosen.event)
   claim if result is some(chosen) and chosen.needs_more_dates() {
     every event in 0..timeline.earliest.size { cannot_settle(timeline, counted, definition, event) }
   }
 
-  proof askable_dates_decide(timeline, timeline, counted, definition.period, range)
-  prove every event in 0..timeline.earliest.size {
-    if not is_askable(timeline, event, definition.period) {
-      cannot_settle(timeline, counted, definition, event)
-    }
-  } by {
-    unaskable_cannot_settle(timeline, counted, definition, event)
+  ranked = worst_to_best(timeline, counted, definition)
+  if ranked.last_where(asked => not asked.needs_more_dates()) is some(best) {
+    proof settling_shows_bearing(timeline, counted, definition, best)
+    return best
   }
 
-  best = try best_candidate(timeline, counted, definition)
-  proof effect_shows_bearing(timeline, counted, definition, range, best)
-  if best.worth.2 > 0 or best.ranges.any(left => left != range) { return best.asked }
+  proof none_can_settle(timeline, counted, definition, ranked)
 
-  // Where spells stand in for each other, no date may show any effect by itself.
-  event = try first_to_narrow(timeline, counted, definition.period, range)
-  weigh(timeline, counted, definition, event).asked
-}
-
-// Supposes that the dates turn out, one after another, to be as early as they can. Returns the
-// first whose reply then narrows the range.
-fn first_to_narrow(timeline: Timeline, counted: [Spell], period: Span, range: DayRange) -> Event? {
-  proved require every spell in counted { timeline.knows(spell) }
-  proved require counting.is_range(timeline, counted, period, range) and range.fewest < range.most
-
-  claim result is some(event)
-    and event < timeline.earliest.size
-    and is_askable(timeline, event, period)
-    and has_bearing(timeline, counted, period, event)
-
+  // No one date will do, and even the best may only move counts that are far from the threshold.
+  // So this supposes that the dates become known, worst first, until the answer hangs on the next.
   var known = timeline
-  for event, day in timeline.earliest {
-    // The dates that were supposed so far have left the range as it was.
-    invariant is_early_up_to(timeline, period, event, known)
-      and counting.is_range(known, counted, period, range)
+  for at, asked in ranked {
+    invariant known.is_part_of(timeline) and is_in_doubt(known, counted, definition)
+    invariant every supposed in ranked[..at] {
+      known.earliest[supposed.event] == known.latest[supposed.event]
+    }
 
-    if not is_askable(timeline, event, period) { continue }
+    day = vaguest_reply(known, counted, definition, asked.event) else {
+      proof reply_shows_bearing(timeline, known, counted, definition, asked.event)
+      return asked
+    }
 
-    next = known.restricted(event, Span { first: day, last: day })
-    left = counting.day_range(next, counted, period)
-    proof narrowing_shows_bearing(timeline, counted, period, event, known, range, next, left)
-    if left != range { return event }
-    known = next
+    known = known.restricted(asked.event, Span { first: day, last: day })
   }
 
-  proof askable_dates_decide(timeline, known, counted, period, range)
+  proof askable_dates_decide(timeline, known, counted, definition)
   none
 }
 
-// In order of importance: the share of replies that settle the question, how narrow a range they
-// leave on average (its width, negated), and the date's swing.
-type Worth = (F64, F64, Int)
-
-// A date that could be asked about, with the range that each likely reply would leave.
-data Candidate { asked: FollowUp, ranges: List<DayRange>, worth: Worth }
-
-// Of dates that are worth the same, it picks the first.
-fn best_candidate(timeline: Timeline, counted: [Spell], definition: Definition) -> Candidate? {
+// Of the replies that leave the answer uncertain, returns the first that leaves the widest range.
+fn vaguest_reply(
+  timeline: Timeline,
+  counted: [Spell],
+  definition: Definition,
+  event: Event,
+) -> Day? {
   proved require every spell in counted { timeline.knows(spell) }
 
-  claim is_best_up_to(timeline, counted, definition, timeline.earliest.size, result)
-
-  var best: Candidate? = none
-  for event in 0..timeline.earliest.size {
-    if not is_askable(timeline, event, definition.period) { continue }
-
-    candidate = weigh(timeline, counted, definition, event)
-    if best is some(leader) and candidate.worth <= leader.worth { continue }
-    best = candidate
+  claim match result {
+    some(day) => is_answer_after(timeline, counted, definition, event, day, :uncertain)
+    none => can_settle(timeline, counted, definition, event)
   }
 
-  best
+  replies = likely_replies(timeline.window(event), definition.period)
+  ranges = range_after_each(timeline, counted, definition.period, event, replies)
+  at = ranges.find_max_by(range => (definition.answer(range) == :uncertain, range.width()))
+    else panic("a window has a day")
+  answer = definition.answer(ranges[at])
+  prove is_answer_after(timeline, counted, definition, event, replies.first + at, answer)
+  if answer == :uncertain { replies.first + at } else { none }
+}
+
+// In order of importance: the share of replies that settle the question, how narrow a range they
+// leave on average (its width, negated), the date's swing, and how early it's listed.
+type Worth = (F64, F64, Int, Int)
+
+data Candidate { asked: FollowUp, worth: Worth }
+
+// Returns a follow-up for each date that could be asked about.
+fn worst_to_best(timeline: Timeline, counted: [Spell], definition: Definition) -> List<FollowUp> {
+  proved require every spell in counted { timeline.knows(spell) }
+
+  claim lists_each_askable(timeline, counted, definition, result)
+
+  var candidates = List<Candidate>()
+  for event in 0..timeline.earliest.size {
+    invariant every candidate in candidates {
+      candidate.asked.is_fit_to_ask(timeline, counted, definition)
+    }
+
+    invariant every done in 0..event {
+      if is_askable(timeline, done, definition.period) {
+        any candidate in candidates { candidate.asked.event == done }
+      }
+    }
+
+    if is_askable(timeline, event, definition.period) {
+      candidates.push(weigh(timeline, counted, definition, event))
+    }
+  }
+
+  candidates.sort_by(candidate => candidate.worth)
+  candidates.map(candidate => candidate.asked)
 }
 
 fn weigh(timeline: Timeline, counted: [Spell], definition: Definition, event: Event) -> Candidate {
   proved require every spell in counted { timeline.knows(spell) }
 
-  claim result.asked.event == event and result.is_true(timeline, counted, definition)
+  claim result.asked.event == event and result.asked.is_exact(timeline, counted, definition)
+  claim if result.asked.needs_more_dates() { cannot_settle(timeline, counted, definition, event) }
 
   window = timeline.window(event)
   replies = likely_replies(window, definition.period)
@@ -206,27 +229,15 @@ fn weigh(timeline: Timeline, counted: [Spell], definition: Definition, event: Ev
   proof answers_hold(timeline, counted, definition, event, replies, ranges, answers)
 
   settled = answers.count(answer => answer != :uncertain)
-  doubt = ranges.sum(range => range.most - range.fewest)
-  worth = (
-    share(settled, ranges.size),
+  doubt = ranges.sum(range => range.width())
+  worth: Worth = (
+    F64(settled) / F64(ranges.size),
     -F64(doubt) / F64(ranges.size),
     swing(timeline, counted, definition.period, event),
+    -event,
   )
 
-  asked = outcomes_of(event, window, replies, answers)
-
-  prove asked.is_exact(timeline, counted, definition)
-  prove asked.needs_more_dates() == (settled == 0)
-  prove if asked.needs_more_dates() { cannot_settle(timeline, counted, definition, event) }
-  Candidate { asked, ranges, worth }
-}
-
-fn share(some_of: Size, total: Size) -> F64 {
-  proved require total > 0
-
-  claim if some_of == 0 { result == 0.0 } else { result > 0.0 }
-
-  F64(some_of) / F64(total)
+  Candidate { asked: outcomes_of(event, window, replies, answers), worth }
 }
 
 // There's an answer for each day of `replies`. The rest of the window gets the nearest one.
@@ -288,13 +299,9 @@ fn likely_replies(window: Span, period: Span) -> Span {
 // dates from those that don't matter: it's how far the count moves when the event crosses its
 // window, while the others stay as early, or as late, as they can.
 fn swing(timeline: Timeline, counted: [Spell], period: Span, event: Event) -> Int {
-  claim if result > 0 { has_bearing(timeline, counted, period, event) }
-
   window = timeline.window(event)
   delayed = timeline.restricted(event, Span { first: window.last, last: window.last }).earliest
   advanced = timeline.restricted(event, Span { first: window.first, last: window.first }).latest
-  prove timeline.is_least_move(event, timeline.earliest, delayed)
-  prove timeline.is_least_move(event, timeline.latest, advanced)
   by_delay = counting.in_reading(delayed, counted, period)
     - counting.in_reading(timeline.earliest, counted, period)
   by_advance = counting.in_reading(advanced, counted, period)

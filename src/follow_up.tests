@@ -11,7 +11,7 @@ fn follow_up_of(days_needed: Int, statements: [Statement]) -> FollowUp? {
   counted = history.spells_of(definition.kinds)
   range = counting.day_range(timeline, counted, hundred_days)
   expect definition.answer(range) == :uncertain
-  choose(timeline, counted, definition, range)
+  choose(timeline, counted, definition)
 }
 
 test "the date that's likeliest to settle the question is asked about" {
@@ -72,8 +72,8 @@ test "a date that can't matter is passed over, even when no date shows any effec
   fixed = [dated(6, 2, 2), dated(9, 3, 3)]
   asked = follow_up_of(2, [unrelated][..] + floating_job + on_day_1 + on_day_2 + fixed)
 
-  // With the job on day 1, this is the first date that can add day 2.
-  expect asked?.event == 7
+  // It's the first date that can matter: the job may take the day that no stay does.
+  expect asked?.event == 1
   expect asked?.needs_more_dates() == true
 }
 

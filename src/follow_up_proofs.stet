@@ -16,15 +16,7 @@ proof fn unaskable_cannot_settle(
   event: Event,
 ) {
   require event < timeline.earliest.size, not is_askable(timeline, event, definition.period)
-  require any days: List<Int> {
-    timeline.allows(days)
-      and days_covered(counted, days, definition.period) >= definition.days_needed
-  }
-
-  require any days: List<Int> {
-    timeline.allows(days)
-      and days_covered(counted, days, definition.period) < definition.days_needed
-  }
+  require is_in_doubt(timeline, counted, definition)
 
   claim cannot_settle(timeline, counted, definition, event)
 
@@ -93,159 +85,129 @@ proof fn answers_hold(
   }
 }
 
-// Says that the candidate's outcomes and ranges are right, and that its worth agrees with them.
-spec fn Candidate.is_true(
+spec fn FollowUp.is_fit_to_ask(
   self,
   timeline: Timeline,
   counted: [Spell],
   definition: Definition,
 ) -> Bool {
-  event = @asked.event
-  @asked.is_exact(timeline, counted, definition)
-    and (every range in @ranges {
-      any day: Int {
-        reply_ranges.is_range_after(timeline, counted, definition.period, event, day, range)
-      }
-    })
-    and @asked.needs_more_dates()
-      == (every range in @ranges { definition.answer(range) == :uncertain })
-    and @asked.needs_more_dates() == (@worth.0 == 0.0)
-    and @worth.0 >= 0.0
-    and (if @asked.needs_more_dates() { cannot_settle(timeline, counted, definition, event) })
-    and if @worth.2 > 0 { has_bearing(timeline, counted, definition.period, event) }
+  @is_exact(timeline, counted, definition)
+    and is_askable(timeline, @event, definition.period)
+    and if @needs_more_dates() { cannot_settle(timeline, counted, definition, @event) }
 }
 
-// Says that there's a candidate if any event below `end` is askable, and that it can settle the
-// question if any of them can.
-spec fn is_best_up_to(
+// Says that there's an exact follow-up for each askable date, and for no other.
+spec fn lists_each_askable(
   timeline: Timeline,
   counted: [Spell],
   definition: Definition,
-  end: Int,
-  best: Candidate?,
+  listed: [FollowUp],
 ) -> Bool {
-  end <= timeline.earliest.size
-    and (if best is some(leader) {
-      leader.is_true(timeline, counted, definition)
-        and is_askable(timeline, leader.asked.event, definition.period)
-    })
-    and every event in 0..end {
+  (every asked in listed { asked.is_fit_to_ask(timeline, counted, definition) })
+    and every event in 0..timeline.earliest.size {
       if is_askable(timeline, event, definition.period) {
-        best is some(leader)
-          and (leader.worth.0 > 0.0 or cannot_settle(timeline, counted, definition, event))
+        any asked in listed { asked.event == event }
       }
     }
 }
 
-proof fn effect_shows_bearing(
+proof fn none_can_settle(
   timeline: Timeline,
   counted: [Spell],
   definition: Definition,
-  range: DayRange,
-  candidate: Candidate,
+  listed: [FollowUp],
 ) {
-  require counting.is_range(timeline, counted, definition.period, range)
-  require candidate.is_true(timeline, counted, definition)
+  require is_in_doubt(timeline, counted, definition)
+  require lists_each_askable(timeline, counted, definition, listed)
+  require every asked in listed { asked.needs_more_dates() }
 
-  claim every left in candidate.ranges {
-    if left != range {
-      has_bearing(timeline, counted, definition.period, candidate.asked.event)
-    }
+  claim every event in 0..timeline.earliest.size {
+    cannot_settle(timeline, counted, definition, event)
   } by {
-    prove every day: Int {
-      if reply_ranges.is_range_after(
-        timeline, counted, definition.period, candidate.asked.event, day, left,
-      ) {
-        has_bearing(timeline, counted, definition.period, candidate.asked.event)
-      }
-    } by {
-      reply_shows_bearing(
-        timeline, counted, definition.period, candidate.asked.event, day, range, left,
-      )
+    if not is_askable(timeline, event, definition.period) {
+      unaskable_cannot_settle(timeline, counted, definition, event)
     }
   }
 }
 
-// A reading whose count the reply rules out must change its count when it's moved to fit the reply.
+// Says that some day of the event leaves no doubt.
+spec fn can_settle(
+  timeline: Timeline,
+  counted: [Spell],
+  definition: Definition,
+  event: Event,
+) -> Bool {
+  any day: Int {
+    is_answer_after(timeline, counted, definition, event, day, :yes)
+      or is_answer_after(timeline, counted, definition, event, day, :no)
+  }
+}
+
+proof fn settling_shows_bearing(
+  timeline: Timeline,
+  counted: [Spell],
+  definition: Definition,
+  asked: FollowUp,
+) {
+  require is_in_doubt(timeline, counted, definition)
+  require asked.is_exact(timeline, counted, definition), not asked.needs_more_dates()
+
+  claim has_bearing(timeline, counted, definition, asked.event)
+
+  prove every outcome in asked.outcomes {
+    is_answer_after(timeline, counted, definition, asked.event, outcome.span.first, outcome.answer)
+  }
+
+  reply_shows_bearing(timeline, timeline, counted, definition, asked.event)
+}
+
+// A reading that a reply rules out must change its answer when it's moved to fit the reply.
 proof fn reply_shows_bearing(
   timeline: Timeline,
+  known: Timeline,
   counted: [Spell],
-  period: Span,
+  definition: Definition,
+  event: Event,
+) {
+  require known.is_part_of(timeline), is_in_doubt(known, counted, definition)
+  require can_settle(known, counted, definition, event)
+
+  claim has_bearing(timeline, counted, definition, event)
+
+  prove every day: Int {
+    every days: List<Int> {
+      if known.allows(days)
+          and is_answer_after(
+            known,
+            counted,
+            definition,
+            event,
+            day,
+            if meets(counted, definition, days) { :no } else { :yes },
+          ) {
+        has_bearing(timeline, counted, definition, event)
+      }
+    }
+  } by {
+    move_stays_inside(timeline, known, days, event, day)
+  }
+}
+
+// The least move is no further than one that keeps to what's known, so it keeps to that too.
+proof fn move_stays_inside(
+  timeline: Timeline,
+  known: Timeline,
+  days: [Int],
   event: Event,
   day: Int,
-  range: DayRange,
-  left: DayRange,
 ) {
-  require counting.is_range(timeline, counted, period, range), left != range
-  require reply_ranges.is_range_after(timeline, counted, period, event, day, left)
+  require known.is_part_of(timeline), known.allows(days), known.admits(event, day)
 
-  claim has_bearing(timeline, counted, period, event)
+  spec moved = timeline.moved(days, event, day)
+  claim timeline.is_least_move(event, days, moved) and known.allows(moved) and moved[event] == day
 
-  prove every days: List<Int> {
-    if timeline.allows(days)
-        and not (left.fewest <= days_covered(counted, days, period) <= left.most) {
-      has_bearing(timeline, counted, period, event)
-    }
-  } by {
-    move_shows_bearing(timeline, counted, period, event, days, timeline.moved(days, event, day))
-  }
-}
-
-proof fn move_shows_bearing(
-  timeline: Timeline,
-  counted: [Spell],
-  period: Span,
-  event: Event,
-  days: [Int],
-  moved: [Int],
-) {
-  require timeline.is_least_move(event, days, moved)
-  require days_covered(counted, days, period) != days_covered(counted, moved, period)
-
-  claim has_bearing(timeline, counted, period, event)
-}
-
-// Says that `known` has just the readings in which each askable event below `end` is at its
-// earliest.
-spec fn is_early_up_to(timeline: Timeline, period: Span, end: Int, known: Timeline) -> Bool {
-  end <= timeline.earliest.size
-    and known.earliest.size == timeline.earliest.size
-    and known.orders == timeline.orders
-    and every days: List<Int> {
-      known.allows(days)
-        == (timeline.allows(days) and every event in 0..end {
-          if is_askable(timeline, event, period) { days[event] == timeline.earliest[event] }
-        })
-    }
-}
-
-proof fn narrowing_shows_bearing(
-  timeline: Timeline,
-  counted: [Spell],
-  period: Span,
-  event: Event,
-  known: Timeline,
-  range: DayRange,
-  next: Timeline,
-  left: DayRange,
-) {
-  require is_early_up_to(timeline, period, event, known),
-    counting.is_range(known, counted, period, range)
-  require is_early_up_to(timeline, period, event + 1, next),
-    counting.is_range(next, counted, period, left)
-
-  claim if left != range { has_bearing(timeline, counted, period, event) }
-
-  prove every days: List<Int> {
-    if known.allows(days)
-        and not (left.fewest <= days_covered(counted, days, period) <= left.most) {
-      has_bearing(timeline, counted, period, event)
-    }
-  } by {
-    moved = timeline.moved(days, event, timeline.earliest[event])
-    prove timeline.allows(timeline.earliest) and ordering.is_nearer(days, moved, timeline.earliest)
-    prove next.allows(moved)
-  }
+  prove timeline.allows(known.moved(days, event, day))
+  prove ordering.is_nearer(days, moved, known.moved(days, event, day))
 }
 
 // Once every askable date is known, all the readings give the same count.
@@ -253,17 +215,21 @@ proof fn askable_dates_decide(
   timeline: Timeline,
   known: Timeline,
   counted: [Spell],
-  period: Span,
-  range: DayRange,
+  definition: Definition,
 ) {
-  require counting.is_range(known, counted, period, range)
+  require known.is_part_of(timeline)
+  require every event in 0..timeline.earliest.size {
+    if is_askable(timeline, event, definition.period) {
+      known.earliest[event] == known.latest[event]
+    }
+  }
 
-  spec is_fixed = is_early_up_to(timeline, period, timeline.earliest.size, known)
-  claim if is_fixed { range.fewest == range.most }
+  claim not is_in_doubt(known, counted, definition)
 
   prove every days: List<Int> {
-    if is_fixed and known.allows(days) {
-      days_covered(counted, days, period) == days_covered(counted, timeline.earliest, period)
+    if known.allows(days) {
+      days_covered(counted, days, definition.period)
+        == days_covered(counted, known.earliest, definition.period)
     }
   }
 }

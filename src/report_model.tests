@@ -141,8 +141,27 @@ fn worth_of(readings: [Counted], question: Question, event: Int) -> (F64, F64, I
 fn earliest_count(readings: [Counted]) -> Int { readings[0].count }
 fn latest_count(readings: [Counted]) -> Int { readings[readings.size - 1].count }
 
+// Gives each event in turn the day that leaves the most doubt, and returns the first that has none.
+fn first_to_decide(readings: [Counted], question: Question, events: [Int]) -> Int {
+  open = by_reply(readings, events[0])
+    .filter(rest => not rest.is_empty() and answer_of(rest, question) == "uncertain")
+  widths = open.map(rest => {
+    (fewest, most) = extremes(rest.map(reading => reading.count))
+    most - fewest
+  })
+
+  widest = widths.find_where(width => width == widths.max()) else return events[0]
+  first_to_decide(open[widest], question, events[1..])
+}
+
 fn follow_up_text(readings: [Counted], person: Person, question: Question) -> Text {
   worths = List.filled_by(person.events.size, event => worth_of(readings, question, event))
+  if worths.all(worth => worth.0 == 0.0) {
+    worst_first = List.filled_by(worths.size, at => at).reversed().sorted_by(at => worths[at])
+    name = person.events[first_to_decide(readings, question, worst_first)]
+    return "      Ask when \"{name}\" was, though it will take more than one date to settle this\n"
+  }
+
   event =
     worths.find_where(worth => worths.all(other => other <= worth)) else panic("one is the highest")
 
@@ -152,10 +171,6 @@ fn follow_up_text(readings: [Counted], person: Person, question: Question) -> Te
   }
 
   var text = "      Ask when \"{person.events[event]}\" was"
-  if worths.all(worth => worth.0 == 0.0) {
-    return text + ", though it will take more than one date to settle this\n"
-  }
-
   for run in replies.chunks_by(reply => reply.1) {
     text += "\n        if {span_text(run[0].0, run[run.size - 1].0)}: {run[0].1}"
   }

@@ -80,7 +80,7 @@ pub fn Timeline.restricted(self, event: Event, span: Span) -> Timeline {
     result.allows(days) == (@allows(days) and span.first <= days[event] <= span.last)
   }
 
-  var floor = @earliest, ceiling = @latest
+  var floor = copy @earliest, ceiling = copy @latest
   floor[event] = max(floor[event], span.first)
   ceiling[event] = min(ceiling[event], span.last)
   earliest =
@@ -88,8 +88,8 @@ pub fn Timeline.restricted(self, event: Event, span: Span) -> Timeline {
   Timeline {
     earliest,
     latest: ordering.highest(ceiling, @orders),
-    orders: @orders,
-    places: @places,
+    orders: copy @orders,
+    places: copy @places,
   }
 }
 
@@ -109,6 +109,11 @@ spec fn Timeline.is_never_after(self, one: Int, other: Int) -> Bool {
   0 <= one < @earliest.size and 0 <= other < @earliest.size and every days: List<Int> {
     if @allows(days) { days[one] <= days[other] }
   }
+}
+
+// Says that this has the same orders as `wider`, and that each window is inside its window there.
+pub spec fn Timeline.is_part_of(self, wider: Timeline) -> Bool {
+  @orders == wider.orders and at_most(wider.earliest, @earliest) and at_most(@latest, wider.latest)
 }
 
 // Says that the day is in the event's window.
