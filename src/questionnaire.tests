@@ -48,6 +48,11 @@ test "a threshold has to fit its period" {
     == "definition \"d\": the threshold \"{threshold}\" isn't any, most, all, or from 1 to 366 days"
 }
 
+test "a period with an open end has no half" {
+  expect refusal("last year", "after 2015")
+    == `definition "d": the threshold "most" needs a period with a first and a last day`
+}
+
 test "a mistake is refused, with where it is" {
   expect refusal("last year", "lately") == `definition "d": "lately" isn't a known date or period`
   expect refusal(`["work"], "period"`, `["wrok"], "period"`)
