@@ -53,6 +53,19 @@ test "a period with an open end has no half" {
     == `definition "d": the threshold "most" needs a period with a first and a last day`
 }
 
+test "no threshold depends on where the calendar happens to end" {
+  period = each("before 2020", "after 2020", "2020 or earlier", "2020 or later", "0000 to 9999")
+  threshold = each("any", "most", "all", "90 days")
+  census = parse(sample.replace("last year", period).replace("most", threshold)) catch _ {
+    expect threshold == "most"
+    return
+  }
+
+  // Either the days that are needed, or those that may be missed, are the same as in one year.
+  (open, in_a_year) = (census.definitions[0], days_needed("2020", threshold))
+  expect open.days_needed == in_a_year or open.period.size() - open.days_needed == 366 - in_a_year
+}
+
 test "a mistake is refused, with where it is" {
   expect refusal("last year", "lately") == `definition "d": "lately" isn't a known date or period`
   expect refusal(`["work"], "period"`, `["wrok"], "period"`)
