@@ -30,7 +30,8 @@ was lost. A closed pipe, as with `| head`, ends it quietly with 141.
 }
 ```
 - `threshold` is `any`, `most` (more than half), `all`, or a least number, such as `90 days`. The
-  days needn't be in a row, and a day that several spells cover counts once.
+  days needn't be in a row, and a day that several spells cover counts once. `most` is refused if
+  the period has an open end, so for "since 2016" write `2016 to census day`.
 - Weeks start on Monday, unless you add a line such as `"week_starts": "sunday"`.
 - Spring is March to May, and summer, autumn (or fall) and winter follow, three months each. To
   replace them all, add `"seasons": [{"name": "monsoon", "first_month": 6, "last_month": 9}]`.

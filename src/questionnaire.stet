@@ -1,6 +1,7 @@
 // Reads a questionnaire team's census date and definitions from JSON.
 import json { Json }
 import time
+import ./calendar { Span }
 import ./definition { Definition }
 import ./input { InvalidInput, check_kind, read_phrase, refuse_repeats }
 import ./phrases { Season, Vocabulary, Weekday }
@@ -52,14 +53,19 @@ fn DefinitionEntry.resolve(self, vocabulary: Vocabulary, kinds: [Text]) -> Defin
   refuse_repeats("kind", @counts)
   for kind in @counts { check_kind(kind, kinds) }
   period = read_phrase(vocabulary, @period)
-  days_needed = read_threshold(@threshold, period.size())
+  days_needed = read_threshold(@threshold, period)
   Definition { name: @name, kinds: @counts, period, days_needed }
 }
 
-fn read_threshold(threshold: Str, period_size: Int) -> Int {
+fn read_threshold(threshold: Str, period: Span) -> Int {
+  period_size = period.size()
   lowered = threshold.lower_ascii()
   days_needed: Int? = match lowered.words().list() {
     ["any"] => 1
+    // Half of an open period would be thousands of years, most of them outside anybody's life.
+    ["most"] if period.is_open() => fail InvalidInput {
+      message: "the threshold \"{threshold}\" needs a period with a first and a last day",
+    }
     ["most"] => period_size / 2 + 1
     ["all"] => period_size
     [count, "day" | "days"] => count.to_int()
