@@ -66,17 +66,27 @@ was lost. A closed pipe, as with `| head`, ends it quietly with 141.
 | `A to B`, `before A`, `after A`, `A or earlier`, `A or later` | where A and B are any of the above |
 
 ## The library
-`assess` in [src/assessment.stet](src/assessment.stet) takes a `History` and some `Definition`s. Both
-are plain data, which you can build yourself or read from JSON, as this module in src/ would:
+Add this folder to a Stet project with `stet add DIR census/refperiods`. Its names are all in
+[refperiods.stet](refperiods.stet). `assess` takes a `History` and some `Definition`s. Both are plain
+data, which you can build yourself or read from JSON:
 ```stet
-import ./assessment { Assessment, assess }
-import ./questionnaire
-import ./respondents
+import census/refperiods
 
-pub fn assess_all(questionnaire_json: Str, histories_json: Str) -> List<Assessment> {
-  census = questionnaire.parse(questionnaire_json)
-  people = respondents.parse(histories_json, census)
-  people.map(person => assess(person.history, census.definitions))
+const questionnaire = `{"census_date": "2021-03-21", "kinds": ["home"], "definitions": [`
+  + `{"name": "resident", "counts": ["home"], "period": "last year", "threshold": "most"}]}`
+const histories = `[{"name": "Ben", "dates": {"moved": ["summer 2020"]},`
+  + `"spells": [{"kind": "home", "from": "moved", "ongoing": true}]}]`
+
+fn main() {
+  census = refperiods.parse_questionnaire(questionnaire)
+  for person in refperiods.parse_histories(histories, census) {
+    :classified(found) = refperiods.assess(person.history, census.definitions) else continue
+    for finding in found.findings {
+      asked = finding.follow_up else continue
+      event = person.history.events[asked.event]
+      Console.print("{person.name}: {finding.answer.name}, so ask about {event}")
+    }
+  }
 }
 ```
 

@@ -59,7 +59,7 @@ pub spec fn is_answer_after(
 }
 
 // Says that the outcomes give the right answer for each day on which the event could have been.
-pub spec fn FollowUp.is_exact(
+internal spec fn FollowUp.is_exact(
   self,
   timeline: Timeline,
   counted: [Spell],

@@ -40,7 +40,7 @@ table Third | first_month: Int | last_month: Int | first_day: Int | last_day: In
   late      | 9                | 12              | 21             | 31
 }
 
-pub fn Vocabulary.span_of(self, phrase: Str) -> Span {
+pub fn Vocabulary.span_of(self, phrase: Str) -> Span fails PhraseError {
   lowered = phrase.lower_ascii()
   words = lowered.words().list()
   if words.find("to") is some(at) {
