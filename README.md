@@ -108,6 +108,8 @@ proved of whatever `assess` returns:
 - If every reply is uncertain, no exact day of any one date would settle the question. That's when
   the report says that it will take more than one date.
 
+`assess` is also proved never to loop forever, though that sets no limit on its time.
+
 Two steps of reading the files are proved too, for an entry that's accepted:
 - A definition keeps just the kinds that it lists, all of them known, and its threshold is from one
   day to the length of its period.
@@ -122,7 +124,7 @@ These are only tested:
   answer are joined
 - the rest of reading the JSON, turning phrases and thresholds into days, wording the report and
   choosing the exit code
-- that `assess` finishes, with no panic
+- that `assess` doesn't panic, and how long it takes
 
 Indexes, arithmetic and that a `History` names only its own events are checked as it runs.
 

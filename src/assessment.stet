@@ -19,6 +19,7 @@ pub data Classification { windows: List<Span>, findings: List<Finding> }
 pub type Assessment = classified(Classification) | contradictory(History)
 
 pub fn assess(history: History, definitions: [Definition]) -> Assessment {
+  claim terminates
   claim (result is :classified(_)) == history.is_consistent()
   claim if result is :contradictory(found) { clash.is_clash_of(found, history) }
   claim if result is :classified(found) {

@@ -3,6 +3,7 @@ part counting_proofs
 
 import ./calendar { Day, Span }
 import ./definition { DayRange }
+import ./ordering { at_most, headroom, keeps }
 import ./spells { End, Spell, covered_between, days_covered, is_covered }
 import ./timeline { Timeline }
 
@@ -153,12 +154,22 @@ fn free_day(timeline: Timeline, counted: [Spell], days: [Int], day: Day) -> List
   loop {
     invariant is_put_off(days, reading, day + 1)
       and is_forced(timeline, counted, days, reading, day)
+    invariant at_most(reading, timeline.latest)
+    decreases headroom(reading, timeline.latest, reading.size)
 
-    for spell in counted {
+    spec before = reading
+    for at, spell in counted {
+      invariant at_most(before, reading)
+        and (reading != before or not is_covered(counted[..at], before, day))
+
       if spell.is_under_way(reading, day) { reading[try spell.start] = day + 1 }
     }
 
-    for order in timeline.orders {
+    spec between = reading
+    for at, order in timeline.orders {
+      invariant at_most(between, reading)
+        and (reading != between or keeps(between, timeline.orders[..at], 0))
+
       if reading[order.later] < reading[order.earlier] { reading[order.later] = day + 1 }
     }
 
@@ -168,6 +179,7 @@ fn free_day(timeline: Timeline, counted: [Spell], days: [Int], day: Day) -> List
 
     is_in_order = timeline.orders.all(order => reading[order.earlier] <= reading[order.later])
     if is_in_order and not any_under_way(counted, reading, day) { return reading }
+    proof ordering.headroom_shrinks(before, reading, timeline.latest, timeline.latest, reading.size)
   }
 }
 

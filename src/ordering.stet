@@ -57,15 +57,22 @@ pub fn lowest(floor: [Int], ceiling: [Int], orders: [Order], gap: Int) -> List<I
 
   var values = copy floor
   loop {
+    decreases headroom(values, ceiling, ceiling.size)
+
     for event, value in values {
       if value > ceiling[event] { return none }
     }
 
     if orders.all(order => values[order.earlier] + gap <= values[order.later]) { return values }
 
-    for order in orders {
+    spec before = values
+    for at, order in orders {
+      invariant at_most(before, values) and (values != before or keeps(before, orders[..at], gap))
+
       values[order.later] = max(values[order.later], values[order.earlier] + gap)
     }
+
+    proof headroom_shrinks(before, values, ceiling, ceiling, ceiling.size)
   }
 }
 
@@ -76,12 +83,43 @@ pub fn highest(ceiling: [Int], orders: [Order]) -> List<Int> {
     if at_most(other, ceiling) and keeps(other, orders, 0) { at_most(other, result) }
   }
 
+  spec floor = ceiling.map(_ => ceiling.min() else 0)
   var values = copy ceiling
   while orders.any(order => values[order.earlier] > values[order.later]) {
-    for order in reverse orders {
+    invariant at_most(floor, values)
+    decreases headroom(floor, values, ceiling.size)
+
+    spec before = values
+    for at, order in reverse orders {
+      invariant at_most(values, before) and (values != before or keeps(before, orders[at..], 0))
+
       values[order.earlier] = min(values[order.earlier], values[order.later])
     }
+
+    proof headroom_shrinks(floor, floor, before, values, ceiling.size)
   }
 
   values
+}
+
+// Adds up how many values each event below `end` could still take. A pass that changes any uses
+// some up, which is why the loops that repeat such passes come to an end.
+pub spec fn headroom(low: [Int], high: [Int], end: Int) -> Int {
+  decreases end
+  claim result >= 0
+
+  if not (0 < end <= min(low.size, high.size)) { return 0 }
+  headroom(low, high, end - 1) + max(high[end - 1] - low[end - 1] + 1, 0)
+}
+
+pub proof fn headroom_shrinks(low: [Int], raised: [Int], high: [Int], lowered: [Int], end: Int) {
+  require at_most(low, high), at_most(low, raised), at_most(lowered, high), 0 <= end <= low.size
+  decreases end
+
+  claim headroom(raised, lowered, end) <= headroom(low, high, end)
+  claim if (any event in 0..end { raised[event] != low[event] or lowered[event] != high[event] }) {
+    headroom(raised, lowered, end) < headroom(low, high, end)
+  }
+
+  if end > 0 { headroom_shrinks(low, raised, high, lowered, end - 1) }
 }
