@@ -45,6 +45,25 @@ test "one more date never widens the range" {
   }
 }
 
+test "a history gets the same answer at either end of the calendar" (seed: u32, any_number: Int) {
+  var rng = random.new(seed)
+  history = model.random_history(edit rng)
+  period = model.random_span(edit rng)
+  shift = each(Int(calendar.first_day), calendar.last_day + 1 - model.horizon)
+  far = history_of(history.events.size, history.statements.map(statement => {
+    :dated(date) = statement else return statement
+    dated(date.event, date.span.first + shift, date.span.last + shift)
+  }))
+
+  // A caller of the library may ask for any number of days, even none.
+  far_period = Span { first: period.first + shift, last: period.last + shift }
+  for days_needed in [1, 2, 3, any_number] {
+    expected = finding_of(history, needing(days_needed, "work", period))
+    found = finding_of(far, needing(days_needed, "work", far_period))
+    expect found?.range == expected?.range and found?.answer == expected?.answer
+  }
+}
+
 test "the model agrees with the date that's asked about, and with each outcome" {
   var rng = random.new(6)
   for _ in 0..1500 {
