@@ -7,6 +7,15 @@
   order, so a history has no way to state a length.
 - **What makes a date "most worth asking about"?** Here it's the date whose exact day is likeliest
   to settle the question, if each of its possible days is equally likely.
+- **May a remembered date be after census day?** Here it may, so someone who moved in "this year"
+  is uncertain to have lived there on census day. Ending every date on census day would make that a
+  yes, but would turn a job that starts next week into a contradiction.
+- **What about a period that runs past census day, such as "this year"?** Here an ongoing spell covers
+  the rest of it, so a yes can rest on days that haven't happened. The period could be refused
+  instead, or end on census day.
+- **Are one-day spells wanted?** A spell's two ends have to be different events, so one shift
+  "sometime last week" counts as 1 to 7 days. The command refuses a spell that has the same event at
+  both ends, and `assess` reports it as a clash.
 
 ## Rules that must always hold
 1. A yes or a no is given only when it holds for every reading of the vague dates.
@@ -25,8 +34,9 @@
 - A spell says that its start came before its end, whether or not any definition counts it.
 - A spell that runs `until` an event covers no days if both its dates fall on the same day.
 - A history is taken to be complete, so a day that no spell covers doesn't count.
-- Nothing is assumed that wasn't said: spells may overlap, even two homes, and a date may be after
-  census day. An ongoing spell also covers any part of a period that's after census day.
+- Nothing is assumed that wasn't said, so spells may overlap, even two homes.
+- An open end reaches to the year 0000 or 9999. An open period's days are counted up to there, and a
+  follow-up may list that last day as a reply.
 - If a history has several clashes, one is reported. The next shows once that's mended.
 - If two dates are equally likely to settle a question, the one that leaves the narrower range on
   average is asked about, then the one that moves the count most, and then the one listed first.
@@ -34,6 +44,7 @@
   first, each on the earliest day that leaves the answer uncertain and the range widest. The first
   that has no such day is asked about. That's nearly always the best one that can change the answer.
 - When replies are weighed, a date's open end counts for as many days as the period has.
+- A questionnaire's own season takes the place of a month or a third of a year with the same name.
 - The past months or years start after the same day of an earlier month. If census day ends its
   month, they're whole months.
 - A mistake anywhere in either file, such as an unknown phrase, kind, event or field, a repeated

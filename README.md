@@ -32,6 +32,8 @@ was lost. A closed pipe, as with `| head`, ends it quietly with 141.
 - `threshold` is `any`, `most` (more than half), `all`, or a least number, such as `90 days`. The
   days needn't be in a row, and a day that several spells cover counts once. `most` is refused if
   the period has an open end, so for "since 2016" write `2016 to census day`.
+- Time grows with a period's length, and an open one is thousands of years long. For "ever worked",
+  `past 120 years` is much quicker than `census day or earlier`, which can take seconds a history.
 - Weeks start on Monday, unless you add a line such as `"week_starts": "sunday"`.
 - Spring is March to May, and summer, autumn (or fall) and winter follow, three months each. To
   replace them all, add `"seasons": [{"name": "monsoon", "first_month": 6, "last_month": 9}]`.
@@ -96,8 +98,8 @@ proved of whatever `assess` returns:
 - A yes or a no holds for every reading, and an answer is uncertain only if two readings disagree.
 - Every reading's count of days is in the range, and some reading reaches each end. The same goes
   for each narrowed date.
-- If a history keeps its spells and allows no new reading, as after a more precise answer, its range
-  is no wider.
+- If a history keeps its events and spells and allows no new reading, as after a more precise answer,
+  its range is no wider.
 - A history is classified exactly when it doesn't contradict itself. Otherwise the statements that
   are reported are its own, they can't all be true, and without any one of them the others agree.
 - Every uncertain answer, and no other, names a date to ask about. It isn't known to the day, and it
@@ -131,4 +133,4 @@ Indexes, arithmetic and that a `History` names only its own events are checked a
 The tests run the whole command on small random files, and compare its report with a model that
 lists every reading and shares no code with it. Those files have open and missing dates, and
 definitions that count several kinds. Phrases are compared with a calendar that's written out day by
-day, and the scripts in test/ try large inputs and a full disk.
+day, and the scripts in test/ try large inputs, a full disk and the example above.
