@@ -33,7 +33,6 @@ proof fn follow_up_is_sound(
 
   claim is_sound_follow_up(history, definition, asked)
 
-  prove history.is_reading(timeline.earliest) and history.is_reading(timeline.latest)
   prove is_exact_window(history, asked.event, timeline.window(asked.event))
   prove has_bearing(history, definition, asked.event)
   prove every outcome in asked.outcomes {

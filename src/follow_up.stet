@@ -178,9 +178,7 @@ fn vaguest_reply(
   ranges = range_after_each(timeline, counted, definition.period, event, replies)
   at = ranges.find_max_by(range => (definition.answer(range) == :uncertain, range.width()))
     else panic("a window has a day")
-  answer = definition.answer(ranges[at])
-  prove is_answer_after(timeline, counted, definition, event, replies.first + at, answer)
-  if answer == :uncertain { replies.first + at } else { none }
+  if definition.answer(ranges[at]) == :uncertain { replies.first + at } else { none }
 }
 
 // In order of importance: the share of replies that settle the question, how narrow a range they
@@ -251,6 +249,7 @@ fn outcomes_of(event: Event, window: Span, replies: Span, answers: [Answer]) -> 
 
   var outcomes = List<Outcome>(), first: Int = window.first
   for at in 1..answers.size {
+    // The outcomes so far stop just before `first`, and the days since then share one answer.
     invariant if outcomes.is_empty() {
       first == window.first
     } else {

@@ -154,10 +154,6 @@ proof fn settling_shows_bearing(
 
   claim has_bearing(timeline, counted, definition, asked.event)
 
-  prove every outcome in asked.outcomes {
-    is_answer_after(timeline, counted, definition, asked.event, outcome.span.first, outcome.answer)
-  }
-
   reply_shows_bearing(timeline, timeline, counted, definition, asked.event)
 }
 
@@ -225,11 +221,4 @@ proof fn askable_dates_decide(
   }
 
   claim not is_in_doubt(known, counted, definition)
-
-  prove every days: List<Int> {
-    if known.allows(days) {
-      days_covered(counted, days, definition.period)
-        == days_covered(counted, known.earliest, definition.period)
-    }
-  }
 }

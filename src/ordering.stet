@@ -86,6 +86,7 @@ pub fn highest(ceiling: [Int], orders: [Order]) -> List<Int> {
   spec floor = ceiling.map(_ => ceiling.min() else 0)
   var values = copy ceiling
   while orders.any(order => values[order.earlier] > values[order.later]) {
+    // No value ever falls below the lowest ceiling.
     invariant at_most(floor, values)
     decreases headroom(floor, values, ceiling.size)
 
