@@ -1,21 +1,9 @@
 # Notes
 
 ## Open questions about the spec
-- **May two events in a known order share a day?** Here they may: someone can move in the morning
-  and start work after lunch. This allows more readings, so it's the cautious choice.
-- **Are remembered lengths ("about six weeks") wanted?** The spec names only vague dates and their
-  order, so a history has no way to state a length.
-- **What makes a date "most worth asking about"?** Here it's the date whose exact day is likeliest
-  to settle the question, if each of its possible days is equally likely.
-- **May a remembered date be after census day?** Here it may, so someone who moved in "this year"
-  is uncertain to have lived there on census day. Ending every date on census day would make that a
-  yes, but would turn a job that starts next week into a contradiction.
 - **What about a period that runs past census day, such as "this year"?** Here an ongoing spell covers
   the rest of it, so a yes can rest on days that haven't happened. The period could be refused
   instead, or end on census day.
-- **Are one-day spells wanted?** A spell's two ends have to be different events, so one shift
-  "sometime last week" counts as 1 to 7 days. The command refuses a spell that has the same event at
-  both ends, and `assess` reports it as a clash.
 
 ## Rules that must always hold
 1. A yes or a no is given only when it holds for every reading of the vague dates.
@@ -30,6 +18,11 @@
    that it would give. The report says that one date won't do only if no day of any date would.
 
 ## Other rules
+- Events in a known order may share a day: someone can move in the morning and start work after
+  lunch.
+- A remembered date may be open, or after census day, since interviews often come later.
+- A history can't state a length, and a spell's two ends are different events. The command refuses a
+  spell that has the same event at both ends, and `assess` reports it as a clash.
 - Orders that go around in a circle are a contradiction, even though their events could share a day.
 - A spell says that its start came before its end, whether or not any definition counts it.
 - A spell that runs `until` an event covers no days if both its dates fall on the same day.
@@ -38,6 +31,8 @@
 - An open end reaches to the year 0000 or 9999. An open period's days are counted up to there, and a
   follow-up may list that last day as a reply.
 - If a history has several clashes, one is reported. The next shows once that's mended.
+- The date most worth asking about is the one whose exact day is likeliest to settle the question,
+  if each of its possible days is equally likely.
 - If two dates are equally likely to settle a question, the one that leaves the narrower range on
   average is asked about, then the one that moves the count most, and then the one listed first.
 - If no one date can settle a question, the dates are supposed to become known in that ranking, worst
@@ -49,3 +44,4 @@
   month, they're whole months.
 - A mistake anywhere in either file, such as an unknown phrase, kind, event or field, a repeated
   name or a threshold longer than its period, stops the command before it prints anything.
+- A closed pipe exits with 141, and not with the 3 of other lost output.

@@ -51,9 +51,14 @@ was lost. A closed pipe, as with `| head`, ends it quietly with 141.
 }]
 ```
 - `dates` lists each event, with all that was said of it. Add the reply to a follow-up question here.
+- A date may be open, or after census day, since interviews often come later. Adding
+  `census day or earlier` to a date rules out the later days, as in
+  `"moved": ["this year", "census day or earlier"]`.
 - `order` lists chains of events, earliest first. Events in order may still share a day.
 - A spell starts `from` an event, or has `"always": true`. It runs `through` an event (a last day at
   work, which counts), or `until` one (a moving day, which doesn't), or has `"ongoing": true`.
+- A history can't state a length, and a spell's two ends have to be different events. So one shift
+  "last week" counts as 1 to 7 days.
 
 ## Phrases for dates and periods
 | Phrase | Its days |

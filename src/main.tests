@@ -23,6 +23,15 @@ fn report_on(history: Str, exit_code: Int) -> Text {
   ran.stdout.cut_text("\n\n").1 else panic("a blank line follows the definitions")
 }
 
+// Replaces the demo's questionnaire. Each definition is a name, a kind, a period and a threshold.
+fn write_questionnaire(definitions: [(Str, Str, Str, Str)]) {
+  entries = definitions.map(((name, kind, period, threshold)) => """
+    \{"name": "{name}", "counts": ["{kind}"], "period": "{period}", "threshold": "{threshold}"}
+    """)
+  start = `{"census_date": "2021-03-21", "kinds": ["work", "home"], "definitions": [`
+  write_file("q", start + entries.join(", ") + "]}")
+}
+
 test "the demo" with scenarios {
   with_tool(() => {
     expect run_command("q h") == CommandResult { exit_code: 1, stdout: demo_report }
@@ -72,6 +81,41 @@ test "a reply to the follow-up question settles it" with scenarios {
           here most of last year: yes (185 to 214 days)
 
       """
+  })
+}
+
+test "a date may be after census day, unless that's ruled out" with scenarios {
+  with_tool(() => {
+    write_questionnaire([("here", "home", "census day", "all")])
+    fay = `{"name": "Fay", "dates": {"moved": ["2021 or later"]},`
+      + `"spells": [{"kind": "home", "from": "moved", "ongoing": true}]}`
+    gus = `{"name": "Gus", "dates": {"moved": ["this year", "census day or earlier"]},`
+      + `"spells": [{"kind": "home", "from": "moved", "ongoing": true}]}`
+    expect report_on("{fay}, {gus}", 0) == """
+      Fay
+        Dates
+          moved: 2021-01-01 or later
+        Answers
+          here: uncertain (0 to 1 days)
+            Ask when "moved" was
+              if 2021-01-01 to 2021-03-21: yes
+              if 2021-03-22 or later: no
+
+      Gus
+        Dates
+          moved: 2021-01-01 to 2021-03-21
+        Answers
+          here: yes (1 day)
+
+      """
+  })
+}
+
+test "one shift last week counts as 1 to 7 days" with scenarios {
+  with_tool(() => {
+    hal = `{"name": "Hal", "dates": {"began": ["last week"], "ended": ["last week"]},`
+      + `"spells": [{"kind": "work", "from": "began", "through": "ended"}]}`
+    expect report_on(hal, 0).contains("worked last week: yes (1 to 7 days)\n")
   })
 }
 
