@@ -168,6 +168,46 @@ test "bad input is refused before anything is printed" with scenarios {
   })
 }
 
+const dev = `[{"name": "Dev", "dates": {"hired": ["2021-03-20"]},`
+  + `"spells": [{"kind": "work", "from": "hired", "ongoing": true}]}]`
+
+test "a period that ends after census day is refused" with scenarios {
+  with_tool(() => {
+    (period, threshold) =
+      each(("this year", "most"), ("2016 or later", "all"), ("2021-03-01 to 2021-03-22", "10 days"))
+    write_questionnaire([
+      ("at work", "work", "last week", "any"),
+      ("employed", "work", period, threshold),
+    ])
+    expect run_command("q -", input: dev) == refused(
+      "file \"q\": definition \"employed\": the period \"{period}\" ends after census day"
+    )
+  })
+}
+
+test "a period may end on census day" with scenarios {
+  with_tool(() => {
+    write_questionnaire([
+      ("employed", "work", "this year to census day", "most"),
+      ("at work", "work", "this week", "any"),
+    ])
+    expected = """
+      Definitions
+        employed: at least 41 days of 80 (2021-01-01 to 2021-03-21)
+        at work: at least 1 day of 7 (2021-03-15 to 2021-03-21)
+
+      Dev
+        Dates
+          hired: 2021-03-20
+        Answers
+          employed: no (2 days)
+          at work: yes (2 days)
+
+      """
+    expect run_command("q -", input: dev) == CommandResult { exit_code: 0, stdout: expected }
+  })
+}
+
 test "a closed pipe ends it quietly, but not with success" with scenarios {
   with_tool(() => {
     running = start_command("q -", has_piped_output: true)
