@@ -5,9 +5,15 @@ import ./calendar { Span }
 import ./definition { Definition }
 import ./input { InvalidInput, check_kind, read_phrase, refuse_repeats }
 import ./phrases { Season, Vocabulary, Weekday }
+import ./spells { Spell, days_covered }
 
 // `kinds` lists every kind of spell, so that a misspelled one is refused and not just uncounted.
 pub data Questionnaire { vocabulary: Vocabulary, kinds: List<Text>, definitions: List<Definition> }
+
+// Says that the census can know about every day of the period.
+pub spec fn is_knowable(period: Span, vocabulary: Vocabulary) -> Bool {
+  period.last <= vocabulary.census_date.day_number()
+}
 
 data QuestionnaireFile is Json {
   census_date: time.Date,
@@ -21,6 +27,10 @@ data DefinitionEntry { name: Text, counts: Kinds, period: Text, threshold: Text 
 type Kinds = List<Text> where not it.is_empty(), "must name a kind of spell"
 
 pub fn parse(source: [u8]) -> Questionnaire {
+  claim if succeeds {
+    every definition in result.definitions { is_knowable(definition.period, result.vocabulary) }
+  }
+
   file = json.decode_strict<QuestionnaireFile>(source) catch e {
     fail InvalidInput { message: "{e}" }
   }
@@ -49,6 +59,7 @@ fn DefinitionEntry.resolve(self, vocabulary: Vocabulary, kinds: [Text]) -> Defin
   }
 
   claim if succeeds { 1 <= result.days_needed <= result.period.size() }
+  claim if succeeds { is_knowable(result.period, vocabulary) }
 
   refuse_repeats("kind", @counts)
   for kind in @counts { check_kind(kind, kinds) }
@@ -76,5 +87,24 @@ fn read_threshold(threshold: Str, period: Span) -> Int {
   if days_needed is some(days) and 1 <= days <= period_size { return days }
   fail InvalidInput {
     message: "the threshold \"{threshold}\" isn't any, most, all, or from 1 to {period_size} days",
+  }
+}
+
+// What happens after census day changes no count, so no answer can rest on it.
+pub proof fn later_days_never_count(source: [u8], counted: [Spell], one: [Int], other: [Int]) {
+  claim if parse(source) returns census {
+    if agree_up_to(census.vocabulary.census_date.day_number(), one, other) {
+      every definition in census.definitions {
+        days_covered(counted, one, definition.period)
+          == days_covered(counted, other, definition.period)
+      }
+    }
+  }
+}
+
+// Says that two readings differ only in dates that both put after the day.
+spec fn agree_up_to(day: Int, one: [Int], other: [Int]) -> Bool {
+  one.size == other.size and every event in 0..one.size {
+    one[event] == other[event] or (one[event] > day and other[event] > day)
   }
 }
