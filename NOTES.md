@@ -1,9 +1,7 @@
 # Notes
 
 ## Open questions about the spec
-- **What about a period that runs past census day, such as "this year"?** Here an ongoing spell covers
-  the rest of it, so a yes can rest on days that haven't happened. The period could be refused
-  instead, or end on census day.
+None.
 
 ## Rules that must always hold
 1. A yes or a no is given only when it holds for every reading of the vague dates.
@@ -16,6 +14,7 @@
    or that can't change the answer.
 8. The replies listed under a question cover every day that its date could be, each with the answer
    that it would give. The report says that one date won't do only if no day of any date would.
+9. No answer from an accepted questionnaire counts a day after census day.
 
 ## Other rules
 - Events in a known order may share a day: someone can move in the morning and start work after

@@ -32,6 +32,8 @@ was lost. A closed pipe, as with `| head`, ends it quietly with 141.
 - `threshold` is `any`, `most` (more than half), `all`, or a least number, such as `90 days`. The
   days needn't be in a row, and a day that several spells cover counts once. `most` is refused if
   the period has an open end, so for "since 2016" write `2016 to census day`.
+- A `period` has to end on or before census day, or the questionnaire is refused. So in place of
+  `this year`, write `this year to census day`.
 - Time grows with a period's length, and an open one is thousands of years long. For "ever worked",
   `past 120 years` is much quicker than `census day or earlier`, which can take seconds a history.
 - Weeks start on Monday, unless you add a line such as `"week_starts": "sunday"`.

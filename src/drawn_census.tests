@@ -18,7 +18,7 @@ pub const dates: List<Text> = [
 
 pub const far_past = 0
 pub const far_future = 8
-const census_day = 6
+pub const census_day = 6
 const kinds: List<Text> = ["work", "home", "study"]
 const event_names: List<Text> = ["moved", "hired", "quit", "born"]
 

@@ -1,6 +1,6 @@
 import random
 import server/scenarios { CommandResult, run_command, start_command, write_file }
-import ./drawn_census
+import ./drawn_census { Person, Question }
 import ./report_model
 
 const demo_questionnaire: Str = embed "../demo/questionnaire.json"
@@ -38,13 +38,25 @@ test "the demo" with scenarios {
   })
 }
 
+fn run_drawn(questions: [Question], people: [Person]) -> CommandResult {
+  write_file("q", drawn_census.questionnaire_json(questions))
+  run_command("q -", input: drawn_census.histories_json(people))
+}
+
 test "from the two files to the report, it agrees with a model" (seed: u32) with scenarios {
   var rng = random.new(seed)
-  questions = ["c", "a", "b"].map(name => drawn_census.draw_question(edit rng, name))
+  var questions = ["c", "a", "b"].map(name => drawn_census.draw_question(edit rng, name))
   people = ["Zoe", "Ana", "Max"].map(name => drawn_census.draw_person(edit rng, name))
   with_tool(() => {
-    write_file("q", drawn_census.questionnaire_json(questions))
-    ran = run_command("q -", input: drawn_census.histories_json(people))
+    // A question that's refused is drawn again, so that every seed gets as far as a report.
+    for at in 0..questions.size {
+      while report_model.refusal_of(questions[at]) is some(message) {
+        expect run_drawn(questions, people) == refused("file \"q\": {message}")
+        questions[at] = drawn_census.draw_question(edit rng, questions[at].name)
+      }
+    }
+
+    ran = run_drawn(questions, people)
     sections = ran.stdout.replace("\n\n", "\n|").split('|').list()
     expect ran.stderr == "" and sections.size == 1 + people.size
     expect sections[0] == report_model.definitions_text(questions)

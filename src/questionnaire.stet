@@ -63,9 +63,18 @@ fn DefinitionEntry.resolve(self, vocabulary: Vocabulary, kinds: [Text]) -> Defin
 
   refuse_repeats("kind", @counts)
   for kind in @counts { check_kind(kind, kinds) }
-  period = read_phrase(vocabulary, @period)
+  period = read_period(vocabulary, @period)
   days_needed = read_threshold(@threshold, period)
   Definition { name: @name, kinds: @counts, period, days_needed }
+}
+
+fn read_period(vocabulary: Vocabulary, phrase: Str) -> Span {
+  period = read_phrase(vocabulary, phrase)
+  if period.last > vocabulary.census_date.day_number() {
+    fail InvalidInput { message: "the period \"{phrase}\" ends after census day" }
+  }
+
+  period
 }
 
 fn read_threshold(threshold: Str, period: Span) -> Int {

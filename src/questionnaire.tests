@@ -49,7 +49,7 @@ test "a threshold has to fit its period" {
 }
 
 test "a period with an open end has no half" {
-  expect refusal("last year", "after 2015")
+  expect refusal("last year", "before 2015")
     == `definition "d": the threshold "most" needs a period with a first and a last day`
 }
 
@@ -57,7 +57,7 @@ test "no threshold depends on where the calendar happens to end" {
   period = each("before 2020", "after 2020", "2020 or earlier", "2020 or later", "0000 to 9999")
   threshold = each("any", "most", "all", "90 days")
   census = parse(sample.replace("last year", period).replace("most", threshold)) catch _ {
-    expect threshold == "most"
+    expect threshold == "most" or period is "after 2020" | "2020 or later" | "0000 to 9999"
     return
   }
 

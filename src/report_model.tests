@@ -1,6 +1,6 @@
 // Works out the report for a drawn census by listing every reading. It follows README.md and
 // NOTES.md, and imports nothing of the program's.
-import ./drawn_census { Person, Question, Stint, dates, far_future, far_past }
+import ./drawn_census { Person, Question, Stint, census_day, dates, far_future, far_past }
 
 type Reading = List<Int>
 type Demand = within(event: Int, first: Int, last: Int) | precedes(Int, Int)
@@ -200,6 +200,12 @@ pub fn person_text(person: Person, questions: [Question]) -> Text? {
   }
 
   text
+}
+
+// Returns why the question is refused, or none if it's accepted.
+pub fn refusal_of(question: Question) -> Text? {
+  start = "definition \"{question.name}\": the period \"{question.period.text}\""
+  if question.period.last > census_day { "{start} ends after census day" } else { none }
 }
 
 pub fn definitions_text(questions: [Question]) -> Text {
