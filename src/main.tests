@@ -220,6 +220,45 @@ test "a period may end on census day" with scenarios {
   })
 }
 
+test "a period with no first day is refused" with scenarios {
+  with_tool(() => {
+    (period, threshold) = each(("census day or earlier", "all"), ("0000 to 9999", "any"))
+    write_questionnaire([("lifelong", "home", period, threshold)])
+    eve = `[{"name": "Eve", "dates": {"moved": ["before 2000"]},`
+      + `"spells": [{"kind": "home", "from": "moved", "ongoing": true}]}]`
+    expect run_command("q -", input: eve)
+      == refused("file \"q\": definition \"lifelong\": the period \"{period}\" has no first day")
+  })
+}
+
+test "the past 120 years stand in for ever" with scenarios {
+  with_tool(() => {
+    write_questionnaire([
+      ("ever here", "home", "past 120 years", "any"),
+      ("resident", "home", "last year", "most"),
+    ])
+    ben = `[{"name": "Ben", "dates": {"moved": ["summer 2020"]},`
+      + `"spells": [{"kind": "home", "from": "moved", "ongoing": true}]}]`
+    expected = """
+      Definitions
+        ever here: at least 1 day of 43,830 (1901-03-22 to 2021-03-21)
+        resident: at least 184 days of 366 (2020-01-01 to 2020-12-31)
+
+      Ben
+        Dates
+          moved: 2020-06-01 to 2020-08-31
+        Answers
+          ever here: yes (203 to 294 days)
+          resident: uncertain (123 to 214 days)
+            Ask when "moved" was
+              if 2020-06-01 to 2020-07-01: yes
+              if 2020-07-02 to 2020-08-31: no
+
+      """
+    expect run_command("q -", input: ben) == CommandResult { exit_code: 0, stdout: expected }
+  })
+}
+
 test "a closed pipe ends it quietly, but not with success" with scenarios {
   with_tool(() => {
     running = start_command("q -", has_piped_output: true)
