@@ -1,7 +1,7 @@
 // Reads a questionnaire team's census date and definitions from JSON.
 import json { Json }
 import time
-import ./calendar { Span }
+import ./calendar { Span, first_day, last_day }
 import ./definition { Definition }
 import ./input { InvalidInput, check_kind, read_phrase, refuse_repeats }
 import ./phrases { Season, Vocabulary, Weekday }
@@ -10,9 +10,11 @@ import ./spells { Spell, days_covered }
 // `kinds` lists every kind of spell, so that a misspelled one is refused and not just uncounted.
 pub data Questionnaire { vocabulary: Vocabulary, kinds: List<Text>, definitions: List<Definition> }
 
-// Says that the census can know about every day of the period.
+// Says that the census can know about every day of the period, and that neither end is open.
 pub spec fn is_knowable(period: Span, vocabulary: Vocabulary) -> Bool {
   period.last <= vocabulary.census_date.day_number()
+    and first_day < period.first
+    and period.last < last_day
 }
 
 data QuestionnaireFile is Json {
@@ -115,5 +117,17 @@ pub proof fn later_days_never_count(source: [u8], counted: [Spell], one: [Int], 
 spec fn agree_up_to(day: Int, one: [Int], other: [Int]) -> Bool {
   one.size == other.size and every event in 0..one.size {
     one[event] == other[event] or (one[event] > day and other[event] > day)
+  }
+}
+
+// A date that was really outside the calendar counts just as the calendar's nearest day does. So a
+// longer calendar would allow no new count, and change no answer.
+pub proof fn calendar_ends_never_matter(source: [u8], counted: [Spell], days: [Int]) {
+  spec nearest = days.map(day => day.clamp(first_day, last_day))
+  claim if parse(source) returns census {
+    every definition in census.definitions {
+      days_covered(counted, days, definition.period)
+        == days_covered(counted, nearest, definition.period)
+    }
   }
 }
