@@ -14,7 +14,8 @@ None.
    or that can't change the answer.
 8. The replies listed under a question cover every day that its date could be, each with the answer
    that it would give. The report says that one date won't do only if no day of any date would.
-9. No answer from an accepted questionnaire counts a day after census day.
+9. No answer from an accepted questionnaire counts a day after census day, or depends on where the
+   calendar begins or ends.
 
 ## Other rules
 - Events in a known order may share a day: someone can move in the morning and start work after
@@ -27,8 +28,10 @@ None.
 - A spell that runs `until` an event covers no days if both its dates fall on the same day.
 - A history is taken to be complete, so a day that no spell covers doesn't count.
 - Nothing is assumed that wasn't said, so spells may overlap, even two homes.
-- An open end reaches to the year 0000 or 9999. An open period's days are counted up to there, and a
-  follow-up may list that last day as a reply.
+- An open end reaches to 0000-01-01 or 9999-12-31, and a date or period that's written with one of
+  those days is open too. So a period that reaches 9999-12-31 is refused even if that's census day.
+- A period is checked before its threshold, and the message quotes it as it was written. If it has no
+  first day and also ends after census day, the message says that it has no first day.
 - If a history has several clashes, one is reported. The next shows once that's mended.
 - The date most worth asking about is the one whose exact day is likeliest to settle the question,
   if each of its possible days is equally likely.
@@ -37,7 +40,8 @@ None.
 - If no one date can settle a question, the dates are supposed to become known in that ranking, worst
   first, each on the earliest day that leaves the answer uncertain and the range widest. The first
   that has no such day is asked about. That's nearly always the best one that can change the answer.
-- When replies are weighed, a date's open end counts for as many days as the period has.
+- When replies are weighed, a date's open end counts for as many days as the period has, or as the
+  calendar has left if that's fewer.
 - A questionnaire's own season takes the place of a month or a third of a year with the same name.
 - The past months or years start after the same day of an earlier month. If census day ends its
   month, they're whole months.

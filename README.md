@@ -30,12 +30,12 @@ was lost. A closed pipe, as with `| head`, ends it quietly with 141.
 }
 ```
 - `threshold` is `any`, `most` (more than half), `all`, or a least number, such as `90 days`. The
-  days needn't be in a row, and a day that several spells cover counts once. `most` is refused if
-  the period has an open end, so for "since 2016" write `2016 to census day`.
-- A `period` has to end on or before census day, or the questionnaire is refused. So in place of
-  `this year`, write `this year to census day`.
-- Time grows with a period's length, and an open one is thousands of years long. For "ever worked",
-  `past 120 years` is much quicker than `census day or earlier`, which can take seconds a history.
+  days needn't be in a row, and a day that several spells cover counts once.
+- A `period` needs a first day, and has to end on or before census day. Otherwise the questionnaire
+  is refused, whatever the threshold. So write `this year to census day` for `this year`,
+  `2016 to census day` for "since 2016", and `past 120 years` for "ever". A period that starts on
+  0000-01-01 has no first day.
+- Time grows with a period's length, so one of many centuries can take seconds a history.
 - Weeks start on Monday, unless you add a line such as `"week_starts": "sunday"`.
 - Spring is March to May, and summer, autumn (or fall) and winter follow, three months each. To
   replace them all, add `"seasons": [{"name": "monsoon", "first_month": 6, "last_month": 9}]`.
@@ -77,7 +77,8 @@ was lost. A closed pipe, as with `| head`, ends it quietly with 141.
 ## The library
 Add this folder to a Stet project with `stet add DIR census/refperiods`. Its names are all in
 [refperiods.stet](refperiods.stet). `assess` takes a `History` and some `Definition`s. Both are plain
-data, which you can build yourself or read from JSON:
+data, which you can build yourself or read from JSON. The limit on periods is the reader's, so a
+`Definition` that you build is assessed over whatever period you give it.
 ```stet
 import census/refperiods
 
@@ -119,7 +120,12 @@ proved of whatever `assess` returns:
 
 `assess` is also proved never to loop forever, though that sets no limit on its time.
 
-Two steps of reading the files are proved too, for an entry that's accepted:
+These are proved of a questionnaire that's accepted:
+- Every period has a first and a last day, and ends on or before census day.
+- So moving dates about after census day changes no count of days, and nor would a date that's
+  outside the calendar give a count that its nearest day doesn't.
+
+Two other steps of reading the files are proved, for an entry that's accepted:
 - A definition keeps just the kinds that it lists, all of them known, and its threshold is from one
   day to the length of its period.
 - A spell keeps its kind and each end that it names, and an end is open only if that was stated.
@@ -131,6 +137,7 @@ that return.
 These are only tested:
 - that the date named is the best one to ask about, and that neighboring replies with the same
   answer are joined
+- that a period within the limit is accepted
 - the rest of reading the JSON, turning phrases and thresholds into days, wording the report and
   choosing the exit code
 - that `assess` doesn't panic, and how long it takes

@@ -1,3 +1,16 @@
+test "the reader refuses a period that the census can't know about" {
+  (period, reason) =
+    each(("census day or earlier", "has no first day"), ("this year", "ends after census day"))
+  source = `{"census_date": "2021-03-21", "kinds": ["home"], "definitions": [`
+    + `{"name": "d", "counts": ["home"], "period": "PERIOD", "threshold": "most"}]}`
+  _ = parse_questionnaire(source.replace("PERIOD", period)) catch e {
+    expect e.message == "definition \"d\": the period \"{period}\" {reason}"
+    return
+  }
+
+  panic("it was accepted")
+}
+
 test "a history and a definition can be built without any JSON" {
   moved = VagueDate { event: 0, span: Span { first: 3, last: 5 }, phrase: "midweek" }
   home = Spell { kind: "home", start: 0, end: none }
@@ -9,4 +22,14 @@ test "a history and a definition can be built without any JSON" {
     windows: [moved.span],
     findings: [Finding { range: DayRange { fewest: 3, most: 5 }, answer: :yes, follow_up: none }],
   })
+}
+
+test "a definition that's built without JSON may have an open period" {
+  moved = VagueDate { event: 0, span: Span { first: 3, last: 3 }, phrase: "" }
+  home = Spell { kind: "home", start: 0, end: none }
+  person = History { events: ["moved"], statements: [:dated(moved), :spell(home)] }
+  period = Span { first: calendar.first_day, last: 7 }
+  ever = Definition { name: "ever here", kinds: ["home"], period, days_needed: 1 }
+
+  expect assess(person, [ever]) is :classified(found) and found.findings[0].range.fewest == 5
 }

@@ -17,8 +17,6 @@ pub fn Span.of(first: Int, last: Int) -> Span? {
 
 pub fn Span.size(self) -> Int { @last - @first + 1 }
 
-pub fn Span.is_open(self) -> Bool { @first == first_day or @last == last_day }
-
 pub fn Span.describe(self) -> Text {
   first = time.Date.from_day_number(@first)
   last = time.Date.from_day_number(@last)

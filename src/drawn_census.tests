@@ -75,8 +75,9 @@ fn draw_some<T: Copy>(edit rng: random.Rng, items: [T], count: Int) -> List<T> {
   drawn
 }
 
+// Its period may be one that's refused.
 pub fn draw_question(edit rng: random.Rng, name: Str) -> Question {
-  period = draw_closed_phrase(edit rng)
+  period = draw_phrase(edit rng)
   size = period.last - period.first + 1
   least = 1 + rng.below(size)
   (threshold, days_needed): (Text, Int) = match rng.below(4) {

@@ -66,28 +66,28 @@ fn DefinitionEntry.resolve(self, vocabulary: Vocabulary, kinds: [Text]) -> Defin
   refuse_repeats("kind", @counts)
   for kind in @counts { check_kind(kind, kinds) }
   period = read_period(vocabulary, @period)
-  days_needed = read_threshold(@threshold, period)
+  days_needed = read_threshold(@threshold, period.size())
   Definition { name: @name, kinds: @counts, period, days_needed }
 }
 
 fn read_period(vocabulary: Vocabulary, phrase: Str) -> Span {
   period = read_phrase(vocabulary, phrase)
-  if period.last > vocabulary.census_date.day_number() {
+  if period.first == first_day {
+    fail InvalidInput { message: "the period \"{phrase}\" has no first day" }
+  }
+
+  // An open end is after census day, even if that's the calendar's last.
+  if period.last > vocabulary.census_date.day_number() or period.last == last_day {
     fail InvalidInput { message: "the period \"{phrase}\" ends after census day" }
   }
 
   period
 }
 
-fn read_threshold(threshold: Str, period: Span) -> Int {
-  period_size = period.size()
+fn read_threshold(threshold: Str, period_size: Int) -> Int {
   lowered = threshold.lower_ascii()
   days_needed: Int? = match lowered.words().list() {
     ["any"] => 1
-    // Half of an open period would be thousands of years, most of them outside anybody's life.
-    ["most"] if period.is_open() => fail InvalidInput {
-      message: "the threshold \"{threshold}\" needs a period with a first and a last day",
-    }
     ["most"] => period_size / 2 + 1
     ["all"] => period_size
     [count, "day" | "days"] => count.to_int()

@@ -48,22 +48,43 @@ test "a threshold has to fit its period" {
     == "definition \"d\": the threshold \"{threshold}\" isn't any, most, all, or from 1 to 366 days"
 }
 
-test "a period with an open end has no half" {
-  expect refusal("last year", "before 2015")
-    == `definition "d": the threshold "most" needs a period with a first and a last day`
+// Returns the message for the sample with this census day, period and threshold.
+fn period_refusal(census_date: Str, period: Str, threshold: Str) -> Text {
+  changed = sample.replace("2021-03-21", census_date).replace("most", threshold)
+  _ = parse(changed.replace("last year", period)) catch e { return e.message }
+  "accepted"
 }
 
-test "no threshold depends on where the calendar happens to end" {
-  period = each("before 2020", "after 2020", "2020 or earlier", "2020 or later", "0000 to 9999")
-  threshold = each("any", "most", "all", "90 days")
-  census = parse(sample.replace("last year", period).replace("most", threshold)) catch _ {
-    expect threshold == "most" or period is "after 2020" | "2020 or later" | "0000 to 9999"
-    return
-  }
+test "an open period is refused as it was written, whatever the threshold and census day" {
+  (period, reason) = each(
+    ("before 2020", "has no first day"),
+    ("2020  OR Earlier", "has no first day"),
+    ("0000 to 2020", "has no first day"),
+    ("before 2030", "has no first day"),
+    ("0000 to 9999", "has no first day"),
+    ("After 2020", "ends after census day"),
+    ("2020 or later", "ends after census day"),
+    ("2020 to 9999", "ends after census day"),
+  )
+  threshold = each("any", "most", "all", "90 days", "half")
+  expect period_refusal(each("2021-03-21", "9999-12-31"), period, threshold)
+    == "definition \"d\": the period \"{period}\" {reason}"
+}
 
-  // Either the days that are needed, or those that may be missed, are the same as in one year.
-  (open, in_a_year) = (census.definitions[0], days_needed("2020", threshold))
-  expect open.days_needed == in_a_year or open.period.size() - open.days_needed == 366 - in_a_year
+test "a period may run from the calendar's second day to census day, and no further" {
+  dates = ["0000-01-01", "0000-01-02", "2021-03-20", "2021-03-21", "2021-03-22", "9999-12-30"]
+  (census, first) = (each(0..dates.size), each(0..dates.size))
+  last = each(first..dates.size)
+  period = "{dates[first]} to {dates[last]}"
+  start = "definition \"d\": the period \"{period}\""
+  expect period_refusal(dates[census], period, "any")
+    == if first == 0 {
+      "{start} has no first day"
+    } else if last > census {
+      "{start} ends after census day"
+    } else {
+      "accepted"
+    }
 }
 
 test "a mistake is refused, with where it is" {

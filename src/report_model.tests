@@ -205,6 +205,7 @@ pub fn person_text(person: Person, questions: [Question]) -> Text? {
 // Returns why the question is refused, or none if it's accepted.
 pub fn refusal_of(question: Question) -> Text? {
   start = "definition \"{question.name}\": the period \"{question.period.text}\""
+  if question.period.first == far_past { return "{start} has no first day" }
   if question.period.last > census_day { "{start} ends after census day" } else { none }
 }
 

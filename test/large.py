@@ -6,8 +6,8 @@ import random
 import subprocess
 
 
-def run(period, histories, exit_code=0, seconds=60, threshold="most", census_date="2021-03-21"):
-    definition = {"name": "q", "counts": ["home"], "period": period, "threshold": threshold}
+def run(period, histories, exit_code=0, seconds=60, census_date="2021-03-21"):
+    definition = {"name": "q", "counts": ["home"], "period": period, "threshold": "most"}
     with open("questionnaire.json", "w") as file:
         json.dump({"census_date": census_date, "kinds": ["home"], "definitions": [definition]}, file)
 
@@ -52,8 +52,8 @@ assert 'q: uncertain (91 to 365 days)\n      Ask when "200" was\n' in report
 report = run("last year", [many_moves(1000, "late 2020", "early 2020")], exit_code=1)
 assert report.count("a spell of home") == 1000 and report.count('" was ') == 2
 
-report = run("0000 to 9999", [mover("undated", [])], threshold="1826213 days", census_date="9999-12-31")
-assert "q: uncertain (1 to 3,652,425 days)" in report
+report = run("0000-01-02 to census day", [mover("undated", [])], census_date="9999-12-30")
+assert "q: uncertain (0 to 3,652,423 days)" in report
 
 # Whatever a small history's shape, a long period mustn't make it slow. Each takes 0.1 s or less.
 rng = random.Random(1)
