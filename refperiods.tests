@@ -33,3 +33,25 @@ test "a definition that's built without JSON may have an open period" {
 
   expect assess(person, [ever]) is :classified(found) and found.findings[0].range.fewest == 5
 }
+
+test "every definition gets its answer, for every history" {
+  census = parse_questionnaire(
+    `{"census_date": "2021-03-21", "kinds": ["work", "home"], "definitions": [`
+      + `{"name": "ever here", "counts": ["home"], "period": "past 120 years", "threshold": "any"},`
+      + `{"name": "resident", "counts": ["home"], "period": "last year", "threshold": "most"}]}`
+  )
+  [ben, ana] = parse_histories(
+    `[{"name": "Ben", "dates": {"moved": ["summer 2020"]},`
+      + `"spells": [{"kind": "home", "from": "moved", "ongoing": true}]},`
+      + `{"name": "Ana", "spells": []}]`,
+    census,
+  ) else panic("there are two histories")
+
+  expect answers_of(ben, census) == [(:yes, 203, 294), (:uncertain, 123, 214)]
+  expect answers_of(ana, census) == [(:no, 0, 0), (:no, 0, 0)]
+}
+
+fn answers_of(person: Respondent, census: Questionnaire) -> List<(Answer, Int, Int)> {
+  :classified(found) = assess(person.history, census.definitions) else panic("it's consistent")
+  found.findings.map(finding => (finding.answer, finding.range.fewest, finding.range.most))
+}
