@@ -16,6 +16,8 @@ None.
    that it would give. The report says that one date won't do only if no day of any date would.
 9. No answer from an accepted questionnaire counts a day after census day, or depends on where the
    calendar begins or ends.
+10. A project that imports the library gets an answer for every definition, with all the guarantees
+    that README.md lists.
 
 ## Other rules
 - Events in a known order may share a day: someone can move in the morning and start work after

@@ -102,7 +102,8 @@ fn main() {
 
 ## What's proved, and what's tested
 A *reading* gives every event an exact day, in a way that agrees with all that was said. These are
-proved of whatever `assess` returns:
+proved of whatever the `assess` in refperiods.stet returns:
+- A history that's classified gets an answer for every definition, in their order.
 - A yes or a no holds for every reading, and an answer is uncertain only if two readings disagree.
 - Every reading's count of days is in the range, and some reading reaches each end. The same goes
   for each narrowed date.
@@ -129,6 +130,9 @@ Two other steps of reading the files are proved, for an entry that's accepted:
 - A definition keeps just the kinds that it lists, all of them known, and its threshold is from one
   day to the length of its period.
 - A spell keeps its kind and each end that it names, and an end is open only if that was stated.
+
+The three functions in refperiods.stet are proved to give the same results as the ones that the
+command calls. So all that's proved or tested of one holds for the other.
 
 The proofs stop there. They take the meaning of a reading and of a covered day from
 [src/history.stet](src/history.stet) and [src/spells.stet](src/spells.stet), and they cover the calls

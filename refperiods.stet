@@ -45,14 +45,51 @@ pub type Outcome = follow_up.Outcome
 pub type InvalidInput = input.InvalidInput
 pub type PhraseError = phrases.PhraseError
 
+// Each function is the same as the one that the command calls, so that one's claims and tests hold
+// here too.
 pub fn assess(history: History, definitions: [Definition]) -> Assessment {
+  claim same as assessment.assess
+  claim terminates
+  claim assessment.is_right_assessment(history, definitions, result)
+
   assessment.assess(history, definitions)
 }
 
 pub fn parse_questionnaire(source: [u8]) -> Questionnaire fails InvalidInput {
+  claim same as questionnaire.parse
+  claim if succeeds {
+    every each in result.definitions { questionnaire.is_knowable(each.period, result.vocabulary) }
+  }
+
   questionnaire.parse(source)
 }
 
 pub fn parse_histories(source: [u8], census: Questionnaire) -> List<Respondent> fails InvalidInput {
+  claim same as respondents.parse
+
   respondents.parse(source, census)
+}
+
+// A history is more precise if it allows no new reading, as when a date is tightened or an order is
+// added.
+pub proof fn precision_never_widens(
+  vague: History,
+  precise: History,
+  definitions: [Definition],
+  at: Size,
+) {
+  require at < definitions.size
+  require every days: List<Int> {
+    if precise.is_reading(days) { vague.is_reading(days) }
+  }
+
+  require precise.spells_of(definitions[at].kinds) == vague.spells_of(definitions[at].kinds)
+
+  claim if assess(vague, definitions) returns first
+      and assess(precise, definitions) returns second {
+    if first is :classified(wide) and second is :classified(tight) {
+      wide.findings[at].range.fewest <= tight.findings[at].range.fewest
+        and tight.findings[at].range.most <= wide.findings[at].range.most
+    }
+  }
 }

@@ -20,29 +20,7 @@ pub type Assessment = classified(Classification) | contradictory(History)
 
 pub fn assess(history: History, definitions: [Definition]) -> Assessment {
   claim terminates
-  claim (result is :classified(_)) == history.is_consistent()
-  claim if result is :contradictory(found) { clash.is_clash_of(found, history) }
-  claim if result is :classified(found) {
-    found.windows.size == history.events.size
-      and every event, window in found.windows { is_exact_window(history, event, window) }
-  }
-
-  claim if result is :classified(found) {
-    found.findings.size == definitions.size and every at, finding in found.findings {
-      is_exact_range(history, definitions[at], finding.range)
-        and is_right_answer(history, definitions[at], finding.answer)
-    }
-  }
-
-  // Every uncertain answer, and no other, names a date to ask about.
-  claim if result is :classified(found) {
-    every at, finding in found.findings {
-      (finding.follow_up is not none) == (finding.answer == :uncertain)
-        and if finding.follow_up is some(asked) {
-          is_sound_follow_up(history, definitions[at], asked)
-        }
-    }
-  }
+  claim is_right_assessment(history, definitions, result)
 
   timeline = narrow(history) else return :contradictory(clash.isolate(history))
   :classified(Classification {
@@ -54,10 +32,7 @@ pub fn assess(history: History, definitions: [Definition]) -> Assessment {
 fn find(history: History, timeline: Timeline, definition: Definition) -> Finding {
   proved require narrow(history) == timeline
 
-  claim is_exact_range(history, definition, result.range)
-  claim is_right_answer(history, definition, result.answer)
-  claim (result.follow_up is not none) == (result.answer == :uncertain)
-  claim if result.follow_up is some(asked) { is_sound_follow_up(history, definition, asked) }
+  claim is_right_finding(history, definition, result)
 
   counted = history.spells_of(definition.kinds)
   range = counting.day_range(timeline, counted, definition.period)
@@ -72,6 +47,33 @@ fn find(history: History, timeline: Timeline, definition: Definition) -> Finding
   }
 
   Finding { range, answer, follow_up: chosen }
+}
+
+// What's promised of `assess`, both here and to other projects.
+pub spec fn is_right_assessment(
+  history: History,
+  definitions: [Definition],
+  assessed: Assessment,
+) -> Bool {
+  match assessed {
+    :contradictory(found) => not history.is_consistent() and clash.is_clash_of(found, history)
+    :classified(found) => history.is_consistent()
+      and found.windows.size == history.events.size
+      and (every event, window in found.windows { is_exact_window(history, event, window) })
+      and found.findings.size == definitions.size
+      and every at, finding in found.findings {
+        is_right_finding(history, definitions[at], finding)
+      }
+  }
+}
+
+// The range and the answer are right. Every uncertain answer, and no other, names a date to ask
+// about.
+spec fn is_right_finding(history: History, definition: Definition, finding: Finding) -> Bool {
+  is_exact_range(history, definition, finding.range)
+    and is_right_answer(history, definition, finding.answer)
+    and (finding.follow_up is not none) == (finding.answer == :uncertain)
+    and if finding.follow_up is some(asked) { is_sound_follow_up(history, definition, asked) }
 }
 
 // Every reading puts the event inside its window, and some reading puts it on each end.
@@ -186,30 +188,6 @@ spec fn needs_several_dates(history: History, definition: Definition) -> Bool {
   every truth: List<Int> {
     if history.is_reading(truth) {
       every event, day in truth { is_right_reply(history, definition, event, day, :uncertain) }
-    }
-  }
-}
-
-// A history is more precise if it allows no new reading, as when a date is tightened or an order is
-// added.
-pub proof fn precision_never_widens(
-  vague: History,
-  precise: History,
-  definitions: [Definition],
-  at: Size,
-) {
-  require at < definitions.size
-  require every days: List<Int> {
-    if precise.is_reading(days) { vague.is_reading(days) }
-  }
-
-  require precise.spells_of(definitions[at].kinds) == vague.spells_of(definitions[at].kinds)
-
-  claim if assess(vague, definitions) returns first
-      and assess(precise, definitions) returns second {
-    if first is :classified(wide) and second is :classified(tight) {
-      wide.findings[at].range.fewest <= tight.findings[at].range.fewest
-        and tight.findings[at].range.most <= wide.findings[at].range.most
     }
   }
 }

@@ -27,7 +27,7 @@ data SpellEntry {
   ongoing: Bool = false,
 }
 
-pub fn parse(source: [u8], questionnaire: Questionnaire) -> List<Respondent> {
+pub fn parse(source: [u8], census: Questionnaire) -> List<Respondent> {
   entries = json.decode_strict<List<HistoryEntry>>(source) catch e {
     fail InvalidInput { message: "{e}" }
   }
@@ -35,16 +35,16 @@ pub fn parse(source: [u8], questionnaire: Questionnaire) -> List<Respondent> {
   refuse_repeats("history", entries.map(entry => entry.name))
 
   entries.map(entry => {
-    history = entry.resolve(questionnaire) catch e { fail e.inside("history", entry.name) }
+    history = entry.resolve(census) catch e { fail e.inside("history", entry.name) }
     Respondent { name: entry.name, history }
   })
 }
 
-fn HistoryEntry.resolve(self, questionnaire: Questionnaire) -> History {
+fn HistoryEntry.resolve(self, census: Questionnaire) -> History {
   var events = List<Text>(), statements = List<Statement>()
   for name, phrases in @dates {
     for phrase in phrases {
-      span = read_phrase(questionnaire.vocabulary, phrase) catch e { fail e.inside("date", name) }
+      span = read_phrase(census.vocabulary, phrase) catch e { fail e.inside("date", name) }
       statements.push(:dated(VagueDate { event: events.size, span, phrase }))
     }
 
@@ -59,7 +59,7 @@ fn HistoryEntry.resolve(self, questionnaire: Questionnaire) -> History {
   }
 
   for entry in @spells {
-    check_kind(entry.kind, questionnaire.kinds)
+    check_kind(entry.kind, census.kinds)
     spell = entry.resolve(events) catch e { fail e.inside("spell of", entry.kind) }
     statements.push(:spell(spell))
   }
