@@ -77,8 +77,7 @@ was lost. A closed pipe, as with `| head`, ends it quietly with 141.
 ## The library
 Add this folder to a Stet project with `stet add DIR census/refperiods`. Its names are all in
 [refperiods.stet](refperiods.stet). `assess` takes a `History` and some `Definition`s. Both are plain
-data, which you can build yourself or read from JSON. The limit on periods is the reader's, so a
-`Definition` that you build is assessed over whatever period you give it.
+data, which you can build yourself or read from JSON:
 ```stet
 import census/refperiods
 
@@ -99,6 +98,8 @@ fn main() {
   }
 }
 ```
+The limit on periods is the reader's, so a `Definition` that you build yourself is assessed over
+whatever period you give it.
 
 ## What's proved, and what's tested
 A *reading* gives every event an exact day, in a way that agrees with all that was said. These are
@@ -123,16 +124,17 @@ proved of whatever the `assess` in refperiods.stet returns:
 
 These are proved of a questionnaire that's accepted:
 - Every period has a first and a last day, and ends on or before census day.
-- So moving dates about after census day changes no count of days, and nor would a date that's
-  outside the calendar give a count that its nearest day doesn't.
+- Moving a date from one day after census day to another changes no count of days.
+- A date beyond either end of the calendar would count just as that end does, so a longer calendar
+  would allow no new count.
 
 Two other steps of reading the files are proved, for an entry that's accepted:
 - A definition keeps just the kinds that it lists, all of them known, and its threshold is from one
   day to the length of its period.
 - A spell keeps its kind and each end that it names, and an end is open only if that was stated.
 
-The three functions in refperiods.stet are proved to give the same results as the ones that the
-command calls. So all that's proved or tested of one holds for the other.
+Each function in refperiods.stet is proved to give any result or refusal that the command's own does.
+So what's proved or tested of those results holds for other projects too.
 
 The proofs stop there. They take the meaning of a reading and of a covered day from
 [src/history.stet](src/history.stet) and [src/spells.stet](src/spells.stet), and they cover the calls
