@@ -4,6 +4,8 @@
 None.
 
 ## Rules that must always hold
+These hold for days in a row and with gaps too.
+
 1. A yes or a no is given only when it holds for every reading of the vague dates.
 2. An answer is uncertain only when one reading says yes and another says no.
 3. A more precise answer never widens the range of days.
@@ -15,9 +17,11 @@ None.
 8. The replies listed under a question cover every day that its date could be, each with the answer
    that it would give. The report says that one date won't do only if no day of any date would.
 9. No answer from an accepted questionnaire counts a day after census day, or depends on where the
-   calendar begins or ends.
+   calendar begins or ends. A date after census day matters only by ending a gap soon enough.
 10. A project that imports the library gets an answer for every definition, with all the guarantees
     that README.md lists.
+11. Allowing longer gaps never lowers either end of a range, and asking for days in a row never
+    raises either.
 
 ## Other rules
 - Events in a known order may share a day: someone can move in the morning and start work after
@@ -28,12 +32,16 @@ None.
 - Orders that go around in a circle are a contradiction, even though their events could share a day.
 - A spell says that its start came before its end, whether or not any definition counts it.
 - A spell that runs `until` an event covers no days if both its dates fall on the same day.
-- A history is taken to be complete, so a day that no spell covers doesn't count.
+- A history is taken to be complete, so a day that no spell covers doesn't count, unless it's in a
+  gap that the definition allows.
 - Nothing is assumed that wasn't said, so spells may overlap, even two homes.
 - An open end reaches to 0000-01-01 or 9999-12-31, and a date or period that's written with one of
   those days is open too. So a period that reaches 9999-12-31 is refused even if that's census day.
 - A period is checked before its threshold, and the message quotes it as it was written. If it has no
   first day and also ends after census day, the message says that it has no first day.
+- `gaps_up_to` is checked after the threshold: first its number of days, and then that the period,
+  made that much wider on each side, reaches neither 0000-01-01 nor 9999-12-31.
+- With `in_a_row`, the report says "in a row" of any count, even 0 days or 1 day.
 - If a history has several clashes, one is reported. The next shows once that's mended.
 - The date most worth asking about is the one whose exact day is likeliest to settle the question,
   if each of its possible days is equally likely.
@@ -43,7 +51,7 @@ None.
   first, each on the earliest day that leaves the answer uncertain and the range widest. The first
   that has no such day is asked about. That's nearly always the best one that can change the answer.
 - When replies are weighed, a date's open end counts for as many days as the period has, or as the
-  calendar has left if that's fewer.
+  calendar has left if that's fewer. For this, the period is `gaps_up_to` days wider on each side.
 - A questionnaire's own season takes the place of a month or a third of a year with the same name.
 - The past months or years start after the same day of an earlier month. If census day ends its
   month, they're whole months.
