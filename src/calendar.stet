@@ -8,6 +8,10 @@ pub type Day = time.DayNumber
 pub const first_day: Day = -719_528
 pub const last_day: Day = 2_932_896
 
+// These stand for the missing ends of a spell. No gap can reach them from inside the calendar.
+pub const far_past: Int = -(1 << 60)
+pub const far_future: Int = 1 << 60
+
 // A run of days that includes both of its ends.
 pub data Span { first: Day, last: Day } where first <= last
 

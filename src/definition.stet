@@ -1,8 +1,53 @@
 // A census's time threshold, and the answer that a range of days gives to it.
 import ./calendar { Span }
+import ./spells { Spell, is_covered }
 
-// It's met if spells of these kinds cover at least `days_needed` days of the period between them.
-pub data Definition { name: Text, kinds: List<Text>, period: Span, days_needed: Int }
+// It's met if spells of these kinds give a count of at least `days_needed` days of the period.
+pub data Definition {
+  name: Text,
+  kinds: List<Text>,
+  period: Span,
+  days_needed: Int,
+  in_a_row: Bool = false,  // Only the longest run of days counts.
+  gaps_up_to: Size = 0,    // A gap between covered days counts, if it has no more days than this.
+}
+
+// A day counts if it's covered, or in a short gap. The gap may run outside the period.
+pub spec fn Definition.counts_day(self, counted: [Spell], days: [Int], day: Int) -> Bool {
+  any before in day - @gaps_up_to..=day {
+    is_covered(counted, days, before)
+      and any after in day..=before + @gaps_up_to + 1 { is_covered(counted, days, after) }
+  }
+}
+
+// Returns the count that a reading gives.
+pub spec fn Definition.count(self, counted: [Spell], days: [Int]) -> Int {
+  @count_through(counted, days, @period.last)
+}
+
+// Returns the count for the part of the period up to and including `last`.
+pub spec fn Definition.count_through(self, counted: [Spell], days: [Int], last: Int) -> Int {
+  decreases last - @period.first + 1
+
+  if last < @period.first { return 0 }
+  before = @count_through(counted, days, last - 1)
+  if last > @period.last { return before }
+  if @in_a_row { return max(before, @run_ending(counted, days, last)) }
+  before + Int(@counts_day(counted, days, last))
+}
+
+spec fn Definition.run_ending(self, counted: [Spell], days: [Int], last: Int) -> Int {
+  decreases last - @period.first + 1
+
+  if last < @period.first or not @counts_day(counted, days, last) { return 0 }
+  @run_ending(counted, days, last - 1) + 1
+}
+
+// Returns what a count becomes after one more run of days, which may reach outside the period.
+pub fn Definition.with_run(self, count: Int, first: Int, last: Int) -> Int {
+  inside = max(min(last, @period.last) - max(first, @period.first) + 1, 0)
+  if @in_a_row { max(count, inside) } else { count + inside }
+}
 
 // The fewest and the most days of a period that could be covered.
 pub data DayRange { fewest: Int, most: Int }

@@ -1,6 +1,7 @@
 // Small histories, and a slow model that lists all their readings. It calls none of the solver.
 import random
 import ./calendar { Span }
+import ./definition { Definition }
 import ./history { History, Statement, VagueDate }
 import ./ordering { Order }
 import ./spells { End, Spell }
@@ -110,6 +111,10 @@ fn has_circle(pairs: [(Int, Int)]) -> Bool {
 
 // Counts the days of the period that are worked in one reading.
 pub fn days_worked(history: History, days: [Int], period: Span) -> Int {
+  worked_days(history, days, period).size
+}
+
+fn worked_days(history: History, days: [Int], period: Span) -> Set<Int> {
   var worked = Set<Int>()
   for statement in history.statements {
     :spell(spell) = statement else continue
@@ -121,5 +126,42 @@ pub fn days_worked(history: History, days: [Int], period: Span) -> Int {
     for day in first..=last { worked.add(day) }
   }
 
-  worked.size
+  worked
+}
+
+// It has either setting or both, and needs 1 day.
+pub fn random_definition(edit rng: random.Rng, end: Int = horizon) -> Definition {
+  gaps_up_to = rng.below(end / 2)
+  in_a_row = gaps_up_to == 0 or rng.below(2) == 0
+  period = random_span(edit rng, end)
+  Definition { name: "", kinds: ["work"], period, days_needed: 1, in_a_row, gaps_up_to }
+}
+
+// Counts the days of work in one reading, with the definition's settings.
+pub fn days_counted(history: History, days: [Int], definition: Definition) -> Int {
+  // Nothing changes before the first of these days, or after the last.
+  known = days + [Int(definition.period.first), Int(definition.period.last)]
+  first = (known.min() else panic("it has the period")) - 1
+  last = (known.max() else panic("it has the period")) + 1
+  worked = worked_days(history, days, Span { first, last }).keys().sorted()
+
+  var counted = List<Int>()
+  for at, day in worked {
+    if at > 0 and day - worked[at - 1] - 1 <= definition.gaps_up_to {
+      for absent in worked[at - 1] + 1..day { counted.push(absent) }
+    }
+
+    counted.push(day)
+  }
+
+  counted.retain(day => definition.period.first <= day <= definition.period.last)
+  if not definition.in_a_row { return counted.size }
+
+  var longest = 0, run = 0
+  for at, day in counted {
+    run = if at > 0 and counted[at - 1] == day - 1 { run + 1 } else { 1 }
+    longest = max(longest, run)
+  }
+
+  longest
 }
