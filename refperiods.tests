@@ -34,6 +34,24 @@ test "a definition that's built without JSON may have an open period" {
   expect assess(person, [ever]) is :classified(found) and found.findings[0].range.fewest == 5
 }
 
+test "a definition that's built without JSON may have either setting, or both" {
+  left = VagueDate { event: 0, span: Span { first: 3, last: 3 }, phrase: "" }
+  back = VagueDate { event: 1, span: Span { first: 5, last: 6 }, phrase: "" }
+  before = Spell { kind: "home", start: none, end: End { event: 0, is_included: false } }
+  after = Spell { kind: "home", start: 1, end: none }
+  person = History {
+    events: ["left", "back"],
+    statements: [:dated(left), :dated(back), :spell(before), :spell(after)],
+  }
+
+  (in_a_row, gaps_up_to, fewest, most) =
+    each((false, 0, 4, 5), (true, 0, 2, 3), (false, 2, 4, 7), (true, 2, 2, 7))
+  period = Span { first: 1, last: 7 }
+  resident = Definition { name: "", kinds: ["home"], period, days_needed: 7, in_a_row, gaps_up_to }
+  expect assess(person, [resident]) is :classified(found)
+    and found.findings[0].range == DayRange { fewest, most }
+}
+
 test "every definition gets its answer, for every history" {
   census = parse_questionnaire(
     `{"census_date": "2021-03-21", "kinds": ["work", "home"], "definitions": [`

@@ -7,7 +7,7 @@ import ./counting
 import ./definition { Answer, DayRange, Definition }
 import ./follow_up { FollowUp }
 import ./history { History }
-import ./spells { Spell, covered_between, days_covered, is_covered }
+import ./spells { Spell }
 import ./timeline { Timeline, narrow }
 
 pub data Finding { range: DayRange, answer: Answer, follow_up: FollowUp? }
@@ -35,7 +35,7 @@ fn find(history: History, timeline: Timeline, definition: Definition) -> Finding
   claim is_right_finding(history, definition, result)
 
   counted = history.spells_of(definition.kinds)
-  range = counting.day_range(timeline, counted, definition.period)
+  range = counting.day_range(timeline, counted, definition)
   answer = definition.answer(range)
   if answer != :uncertain { return Finding { range, answer, follow_up: none } }
 
@@ -87,7 +87,7 @@ spec fn is_exact_window(history: History, event: Int, window: Span) -> Bool {
 }
 
 spec fn days_counted(history: History, definition: Definition, days: [Int]) -> Int {
-  days_covered(history.spells_of(definition.kinds), days, definition.period)
+  definition.count(history.spells_of(definition.kinds), days)
 }
 
 // Every reading's count is inside the range, and some reading reaches each end.

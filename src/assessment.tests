@@ -45,15 +45,19 @@ test "one more date never widens the range" {
   }
 }
 
+fn shifted(history: History, shift: Int) -> History {
+  history_of(history.events.size, history.statements.map(statement => {
+    :dated(date) = statement else return statement
+    dated(date.event, date.span.first + shift, date.span.last + shift)
+  }))
+}
+
 test "a history gets the same answer at either end of the calendar" (seed: u32, any_number: Int) {
   var rng = random.new(seed)
   history = model.random_history(edit rng)
   period = model.random_span(edit rng)
   shift = each(Int(calendar.first_day), calendar.last_day + 1 - model.horizon)
-  far = history_of(history.events.size, history.statements.map(statement => {
-    :dated(date) = statement else return statement
-    dated(date.event, date.span.first + shift, date.span.last + shift)
-  }))
+  far = shifted(history, shift)
 
   // A caller of the library may ask for any number of days, even none.
   far_period = Span { first: period.first + shift, last: period.last + shift }
@@ -103,4 +107,31 @@ fn answer_by_day(readings: [List<Int>], meeting: [List<Int>], event: Int) -> Lis
 
 fn share_settled(answers: [(Int, Answer)]) -> F64 {
   F64(answers.count(((_, answer)) => answer != :uncertain)) / F64(answers.size)
+}
+
+test "with runs and gaps, the range is from the lowest count of any reading to the highest" {
+  var rng = random.new(12)
+  for _ in 0..3000 {
+    history = model.random_history(edit rng)
+    definition = model.random_definition(edit rng)
+    range = (finding_of(history, definition) else continue).range
+    counts = model.readings(history).map(days => model.days_counted(history, days, definition))
+    expect range.fewest == counts.min() and range.most == counts.max()
+  }
+}
+
+// A caller of the library may allow a gap of any length, next to either end of the calendar.
+test "with runs and gaps, a history gets the same answer at either end of the calendar" {
+  var rng = random.new(13)
+  shift = each(Int(calendar.first_day), calendar.last_day + 1 - model.horizon)
+  for _ in 0..1000 {
+    history = model.random_history(edit rng)
+    var definition = model.random_definition(edit rng)
+    if rng.below(4) == 0 { definition.gaps_up_to = 1 << 56 }
+
+    period = Span { first: definition.period.first + shift, last: definition.period.last + shift }
+    expected = finding_of(history, definition)
+    found = finding_of(shifted(history, shift), Definition { ..definition, period })
+    expect found?.range == expected?.range and found?.answer == expected?.answer
+  }
 }

@@ -10,7 +10,7 @@ spec fn is_summary(
 ) -> Bool {
   timeline.earliest.size == history.events.size and every days: List<Int> {
     timeline.allows(days) == history.is_reading(days)
-      and days_covered(counted, days, definition.period) == days_counted(history, definition, days)
+      and definition.count(counted, days) == days_counted(history, definition, days)
   }
 }
 

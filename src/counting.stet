@@ -1,40 +1,60 @@
-// Finds the fewest and the most days of a period that some spells could cover.
+// Finds the fewest and the most days that some spells could count toward a definition.
 part counting_proofs
 
+import ./breaks
 import ./calendar { Day, Span }
-import ./definition { DayRange }
+import ./definition { DayRange, Definition }
 import ./ordering { at_most, headroom, keeps }
+import ./runs
 import ./spells { End, Spell, covered_between, days_covered, is_covered }
 import ./timeline { Timeline }
 
 // Every reading's count is inside the range, and some reading reaches each end.
-pub spec fn is_range(timeline: Timeline, counted: [Spell], period: Span, range: DayRange) -> Bool {
+pub spec fn is_range(
+  timeline: Timeline,
+  counted: [Spell],
+  definition: Definition,
+  range: DayRange,
+) -> Bool {
   (every days: List<Int> {
     if timeline.allows(days) {
-      range.fewest <= days_covered(counted, days, period) <= range.most
+      range.fewest <= definition.count(counted, days) <= range.most
     }
   })
     and (any days: List<Int> {
-      timeline.allows(days) and days_covered(counted, days, period) == range.fewest
+      timeline.allows(days) and definition.count(counted, days) == range.fewest
     })
     and any days: List<Int> {
-      timeline.allows(days) and days_covered(counted, days, period) == range.most
+      timeline.allows(days) and definition.count(counted, days) == range.most
     }
 }
 
-pub fn day_range(timeline: Timeline, counted: [Spell], period: Span) -> DayRange {
+pub fn day_range(timeline: Timeline, counted: [Spell], definition: Definition) -> DayRange {
   proved require every spell in counted { timeline.knows(spell) }
-  claim is_range(timeline, counted, period, result)
+  claim is_range(timeline, counted, definition, result)
 
-  DayRange { fewest: fewest(timeline, counted, period), most: most(timeline, counted, period) }
+  if definition.is_plain() {
+    return DayRange {
+      fewest: fewest(timeline, counted, definition.period),
+      most: most(timeline, counted, definition.period),
+    }
+  }
+
+  // One reading covers each day that any does, and covering more never lowers a count.
+  DayRange {
+    fewest: breaks.fewest(timeline, counted, definition),
+    most: runs.count(timeline.earliest, timeline.latest, counted, definition),
+  }
 }
 
-// Counts the covered days of the period in one reading.
-pub fn in_reading(days: [Int], counted: [Spell], period: Span) -> Int {
-  claim result == days_covered(counted, days, period)
+// Returns the count that one reading gives.
+pub fn in_reading(days: [Int], counted: [Spell], definition: Definition) -> Int {
+  claim result == definition.count(counted, days)
+
+  if not definition.is_plain() { return runs.count(days, days, counted, definition) }
 
   var count = 0
-  for day in period.first..period.last + 1 {
+  for day in definition.period.first..definition.period.last + 1 {
     if any_under_way(counted, days, day) { count += 1 }
   }
 

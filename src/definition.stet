@@ -1,5 +1,5 @@
 // A census's time threshold, and the answer that a range of days gives to it.
-import ./calendar { Span }
+import ./calendar { Span, first_day, last_day }
 import ./spells { Spell, is_covered }
 
 // It's met if spells of these kinds give a count of at least `days_needed` days of the period.
@@ -10,6 +10,17 @@ pub data Definition {
   days_needed: Int,
   in_a_row: Bool = false,  // Only the longest run of days counts.
   gaps_up_to: Size = 0,    // A gap between covered days counts, if it has no more days than this.
+}
+
+// Says that it has neither setting, so its count is just the number of covered days.
+pub fn Definition.is_plain(self) -> Bool { not @in_a_row and @gaps_up_to == 0 }
+
+// Returns the days on which a spell can matter: the period, and a gap's length on each side.
+pub fn Definition.reach(self) -> Span {
+  Span {
+    first: max(@period.first - @gaps_up_to, first_day),
+    last: min(@period.last + @gaps_up_to, last_day),
+  }
 }
 
 // A day counts if it's covered, or in a short gap. The gap may run outside the period.

@@ -6,7 +6,7 @@ import ./counting
 import ./definition { Answer, DayRange, Definition }
 import ./ordering { Event }
 import ./reply_ranges { range_after_each }
-import ./spells { Spell, days_covered }
+import ./spells { Spell }
 import ./timeline { Timeline }
 
 // What the answer becomes if the person can only say that the event was somewhere in this span.
@@ -46,13 +46,13 @@ pub spec fn is_answer_after(
   may_meet = any days: List<Int> {
     timeline.allows(days)
       and days[event] == day
-      and days_covered(counted, days, definition.period) >= definition.days_needed
+      and definition.count(counted, days) >= definition.days_needed
   }
 
   may_miss = any days: List<Int> {
     timeline.allows(days)
       and days[event] == day
-      and days_covered(counted, days, definition.period) < definition.days_needed
+      and definition.count(counted, days) < definition.days_needed
   }
 
   (may_meet, may_miss) == (answer != :no, answer != :yes)
@@ -95,7 +95,7 @@ pub spec fn is_in_doubt(timeline: Timeline, counted: [Spell], definition: Defini
 }
 
 spec fn meets(counted: [Spell], definition: Definition, days: [Int]) -> Bool {
-  days_covered(counted, days, definition.period) >= definition.days_needed
+  definition.count(counted, days) >= definition.days_needed
 }
 
 // Says that moving the event can change the answer, with no other moved unless it has to be.
@@ -113,10 +113,10 @@ pub spec fn has_bearing(
   }
 }
 
-// Says that the event isn't known to the day, and may be in the period.
-pub fn is_askable(timeline: Timeline, event: Event, period: Span) -> Bool {
+// Says that the event isn't known to the day, and may be within the definition's reach.
+pub fn is_askable(timeline: Timeline, event: Event, reach: Span) -> Bool {
   (first, last) = (timeline.earliest[event], timeline.latest[event])
-  first < last and first <= period.last and period.first <= last
+  first < last and first <= reach.last and reach.first <= last
 }
 
 pub fn choose(timeline: Timeline, counted: [Spell], definition: Definition) -> FollowUp? {
@@ -125,7 +125,7 @@ pub fn choose(timeline: Timeline, counted: [Spell], definition: Definition) -> F
 
   claim result is some(chosen)
     and chosen.is_exact(timeline, counted, definition)
-    and is_askable(timeline, chosen.event, definition.period)
+    and is_askable(timeline, chosen.event, definition.reach())
     and has_bearing(timeline, counted, definition, chosen.event)
   claim if result is some(chosen) and chosen.needs_more_dates() {
     every event in 0..timeline.earliest.size { cannot_settle(timeline, counted, definition, event) }
@@ -174,8 +174,8 @@ fn vaguest_reply(
     none => can_settle(timeline, counted, definition, event)
   }
 
-  replies = likely_replies(timeline.window(event), definition.period)
-  ranges = range_after_each(timeline, counted, definition.period, event, replies)
+  replies = likely_replies(timeline.window(event), definition.reach())
+  ranges = range_after_each(timeline, counted, definition, event, replies)
   at = ranges.find_max_by(range => (definition.answer(range) == :uncertain, range.width()))
     else panic("a window has a day")
   if definition.answer(ranges[at]) == :uncertain { replies.first + at } else { none }
@@ -200,12 +200,12 @@ fn worst_to_best(timeline: Timeline, counted: [Spell], definition: Definition) -
     }
 
     invariant every done in 0..event {
-      if is_askable(timeline, done, definition.period) {
+      if is_askable(timeline, done, definition.reach()) {
         any candidate in candidates { candidate.asked.event == done }
       }
     }
 
-    if is_askable(timeline, event, definition.period) {
+    if is_askable(timeline, event, definition.reach()) {
       candidates.push(weigh(timeline, counted, definition, event))
     }
   }
@@ -221,8 +221,8 @@ fn weigh(timeline: Timeline, counted: [Spell], definition: Definition, event: Ev
   claim if result.asked.needs_more_dates() { cannot_settle(timeline, counted, definition, event) }
 
   window = timeline.window(event)
-  replies = likely_replies(window, definition.period)
-  ranges = range_after_each(timeline, counted, definition.period, event, replies)
+  replies = likely_replies(window, definition.reach())
+  ranges = range_after_each(timeline, counted, definition, event, replies)
   answers = ranges.map(range => definition.answer(range))
   proof answers_hold(timeline, counted, definition, event, replies, ranges, answers)
 
@@ -231,7 +231,7 @@ fn weigh(timeline: Timeline, counted: [Spell], definition: Definition, event: Ev
   worth: Worth = (
     F64(settled) / F64(ranges.size),
     -F64(doubt) / F64(ranges.size),
-    swing(timeline, counted, definition.period, event),
+    swing(timeline, counted, definition, event),
     -event,
   )
 
@@ -280,15 +280,15 @@ fn outcomes_of(event: Event, window: Span, replies: Span, answers: [Answer]) -> 
 }
 
 // An open end would outweigh every other reply with its thousands of years, so it only gets as many
-// days as the period has.
-fn likely_replies(window: Span, period: Span) -> Span {
+// days as the definition's reach has.
+fn likely_replies(window: Span, reach: Span) -> Span {
   var first: Int = window.first, last: Int = window.last
   if first == first_day {
-    first = max(first, min(period.first, window.last) - period.size())
+    first = max(first, min(reach.first, window.last) - reach.size())
   }
 
   if last == last_day {
-    last = min(last, max(period.last, window.first) + period.size())
+    last = min(last, max(reach.last, window.first) + reach.size())
   }
 
   Span { first, last }
@@ -297,13 +297,13 @@ fn likely_replies(window: Span, period: Span) -> Span {
 // With two equally vague jobs, no one reply need narrow the range at all. This still tells their
 // dates from those that don't matter: it's how far the count moves when the event crosses its
 // window, while the others stay as early, or as late, as they can.
-fn swing(timeline: Timeline, counted: [Spell], period: Span, event: Event) -> Int {
+fn swing(timeline: Timeline, counted: [Spell], definition: Definition, event: Event) -> Int {
   window = timeline.window(event)
   delayed = timeline.restricted(event, Span { first: window.last, last: window.last }).earliest
   advanced = timeline.restricted(event, Span { first: window.first, last: window.first }).latest
-  by_delay = counting.in_reading(delayed, counted, period)
-    - counting.in_reading(timeline.earliest, counted, period)
-  by_advance = counting.in_reading(advanced, counted, period)
-    - counting.in_reading(timeline.latest, counted, period)
+  by_delay = counting.in_reading(delayed, counted, definition)
+    - counting.in_reading(timeline.earliest, counted, definition)
+  by_advance = counting.in_reading(advanced, counted, definition)
+    - counting.in_reading(timeline.latest, counted, definition)
   max(by_delay.abs(), by_advance.abs())
 }

@@ -9,7 +9,7 @@ fn follow_up_of(days_needed: Int, statements: [Statement]) -> FollowUp? {
   definition = Definition { name: "", kinds: ["work", "home"], period: hundred_days, days_needed }
   timeline = narrow(history) else panic("it's consistent")
   counted = history.spells_of(definition.kinds)
-  range = counting.day_range(timeline, counted, hundred_days)
+  range = counting.day_range(timeline, counted, definition)
   expect definition.answer(range) == :uncertain
   choose(timeline, counted, definition)
 }

@@ -15,7 +15,7 @@ proof fn unaskable_cannot_settle(
   definition: Definition,
   event: Event,
 ) {
-  require event < timeline.earliest.size, not is_askable(timeline, event, definition.period)
+  require event < timeline.earliest.size, not is_askable(timeline, event, definition.reach())
   require is_in_doubt(timeline, counted, definition)
 
   claim cannot_settle(timeline, counted, definition, event)
@@ -28,13 +28,12 @@ proof fn unaskable_cannot_settle(
         any twin: List<Int> {
           timeline.allows(twin)
             and twin[event] == day
-            and days_covered(counted, twin, definition.period)
-              == days_covered(counted, days, definition.period)
+            and definition.count(counted, twin) == definition.count(counted, days)
         }
       }
     } by {
       if days[event] != day {
-        reply_ranges.outside_has_a_twin(timeline, counted, definition.period, days, event, day)
+        reply_ranges.outside_has_a_twin(timeline, counted, definition, days, event, day)
       }
     }
   }
@@ -51,18 +50,12 @@ proof fn answers_hold(
   answers: [Answer],
 ) {
   require timeline.admits(event, replies.first), timeline.admits(event, replies.last)
-  require replies.first == timeline.earliest[event] or replies.first < definition.period.first
-  require replies.last == timeline.latest[event] or replies.last > definition.period.last
+  require replies.first == timeline.earliest[event] or replies.first < definition.reach().first
+  require replies.last == timeline.latest[event] or replies.last > definition.reach().last
   require ranges.size == replies.size() == answers.size
   require every at, range in ranges {
-    reply_ranges.is_range_after(
-      timeline,
-      counted,
-      definition.period,
-      event,
-      replies.first + at,
-      range,
-    ) and answers[at] == definition.answer(range)
+    reply_ranges.is_range_after(timeline, counted, definition, event, replies.first + at, range)
+      and answers[at] == definition.answer(range)
   }
 
   claim every day in timeline.earliest[event]..=timeline.latest[event] {
@@ -78,9 +71,7 @@ proof fn answers_hold(
     reply = nearest(replies, day)
     range = ranges[reply - replies.first]
     if reply != day {
-      reply_ranges.same_side_same_range(
-        timeline, counted, definition.period, event, reply, day, range,
-      )
+      reply_ranges.same_side_same_range(timeline, counted, definition, event, reply, day, range)
     }
   }
 }
@@ -92,7 +83,7 @@ spec fn FollowUp.is_fit_to_ask(
   definition: Definition,
 ) -> Bool {
   @is_exact(timeline, counted, definition)
-    and is_askable(timeline, @event, definition.period)
+    and is_askable(timeline, @event, definition.reach())
     and if @needs_more_dates() { cannot_settle(timeline, counted, definition, @event) }
 }
 
@@ -105,7 +96,7 @@ spec fn lists_each_askable(
 ) -> Bool {
   (every asked in listed { asked.is_fit_to_ask(timeline, counted, definition) })
     and every event in 0..timeline.earliest.size {
-      if is_askable(timeline, event, definition.period) {
+      if is_askable(timeline, event, definition.reach()) {
         any asked in listed { asked.event == event }
       }
     }
@@ -124,7 +115,7 @@ proof fn none_can_settle(
   claim every event in 0..timeline.earliest.size {
     cannot_settle(timeline, counted, definition, event)
   } by {
-    if not is_askable(timeline, event, definition.period) {
+    if not is_askable(timeline, event, definition.reach()) {
       unaskable_cannot_settle(timeline, counted, definition, event)
     }
   }
@@ -215,7 +206,7 @@ proof fn askable_dates_decide(
 ) {
   require known.is_part_of(timeline)
   require every event in 0..timeline.earliest.size {
-    if is_askable(timeline, event, definition.period) {
+    if is_askable(timeline, event, definition.reach()) {
       known.earliest[event] == known.latest[event]
     }
   }

@@ -49,7 +49,7 @@ proof fn most_is_fullest(
   day: Int,
   range: DayRange,
 ) {
-  require is_range_after(timeline, counted, period, event, day, range)
+  require is_plain_range_after(timeline, counted, period, event, day, range)
   require every spell in counted { timeline.knows(spell) }
 
   claim range.most

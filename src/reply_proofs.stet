@@ -1,6 +1,33 @@
 // Why the ranges that are filled in are exact.
 part of reply_ranges
 
+// This is `is_range_after` for a definition with neither setting.
+spec fn is_plain_range_after(
+  timeline: Timeline,
+  counted: [Spell],
+  period: Span,
+  event: Event,
+  day: Int,
+  range: DayRange,
+) -> Bool {
+  timeline.admits(event, day)
+    and (every days: List<Int> {
+      if timeline.allows(days) and days[event] == day {
+        range.fewest <= days_covered(counted, days, period) <= range.most
+      }
+    })
+    and (any days: List<Int> {
+      timeline.allows(days)
+        and days[event] == day
+        and days_covered(counted, days, period) == range.fewest
+    })
+    and any days: List<Int> {
+      timeline.allows(days)
+        and days[event] == day
+        and days_covered(counted, days, period) == range.most
+    }
+}
+
 // Says that the stretch is inside the period, and that no window or period starts or ends in it.
 spec fn is_quiet(timeline: Timeline, period: Span, stretch: Span) -> Bool {
   period.first < stretch.first
@@ -31,13 +58,13 @@ proof fn line_is_exact(
 ) {
   require is_quiet(timeline, period, stretch), every spell in counted { timeline.knows(spell) }
   require stretch.first < day < stretch.last, 0 <= steps <= stretch.last - day
-  require is_range_after(timeline, counted, period, event, day - 1, previous)
-  require is_range_after(timeline, counted, period, event, day, next)
-  require is_range_after(timeline, counted, period, event, stretch.last, final)
+  require is_plain_range_after(timeline, counted, period, event, day - 1, previous)
+  require is_plain_range_after(timeline, counted, period, event, day, next)
+  require is_plain_range_after(timeline, counted, period, event, stretch.last, final)
   require is_in_line(previous, next, stretch.last - day, final),
     is_in_line(previous, next, steps, range)
 
-  claim is_range_after(timeline, counted, period, event, day + steps, range)
+  claim is_plain_range_after(timeline, counted, period, event, day + steps, range)
 
   reply = day + steps
   slope = next.fewest - previous.fewest
@@ -134,23 +161,23 @@ pub spec fn is_same_side(period: Span, one: Int, other: Int) -> Bool {
 pub proof fn same_side_same_range(
   timeline: Timeline,
   counted: [Spell],
-  period: Span,
+  definition: Definition,
   event: Event,
   from: Int,
   to: Int,
   range: DayRange,
 ) {
-  require is_range_after(timeline, counted, period, event, from, range)
-  require timeline.admits(event, to), is_same_side(period, from, to)
+  require is_range_after(timeline, counted, definition, event, from, range)
+  require timeline.admits(event, to), is_same_side(definition.reach(), from, to)
 
-  claim is_range_after(timeline, counted, period, event, to, range)
+  claim is_range_after(timeline, counted, definition, event, to, range)
 
   prove every days: List<Int> {
     if timeline.allows(days) and days[event] == to {
-      range.fewest <= days_covered(counted, days, period) <= range.most
+      range.fewest <= definition.count(counted, days) <= range.most
     }
   } by {
-    outside_has_a_twin(timeline, counted, period, days, event, from)
+    outside_has_a_twin(timeline, counted, definition, days, event, from)
   }
 
   prove every days: List<Int> {
@@ -158,11 +185,11 @@ pub proof fn same_side_same_range(
       any twin: List<Int> {
         timeline.allows(twin)
           and twin[event] == to
-          and days_covered(counted, twin, period) == days_covered(counted, days, period)
+          and definition.count(counted, twin) == definition.count(counted, days)
       }
     }
   } by {
-    outside_has_a_twin(timeline, counted, period, days, event, to)
+    outside_has_a_twin(timeline, counted, definition, days, event, to)
   }
 }
 
@@ -178,18 +205,20 @@ spec fn shifted_outside(timeline: Timeline, days: [Int], period: Span, day: Int)
 pub proof fn outside_has_a_twin(
   timeline: Timeline,
   counted: [Spell],
-  period: Span,
+  definition: Definition,
   days: [Int],
   event: Event,
   to: Int,
 ) {
-  require timeline.allows(days), timeline.admits(event, to), is_same_side(period, days[event], to)
+  require timeline.allows(days),
+    timeline.admits(event, to),
+    is_same_side(definition.reach(), days[event], to)
 
-  spec twin = shifted_outside(timeline, days, period, to)
+  spec twin = shifted_outside(timeline, days, definition.reach(), to)
   claim timeline.allows(twin) and twin[event] == to
-  claim days_covered(counted, twin, period) == days_covered(counted, days, period)
+  claim definition.count(counted, twin) == definition.count(counted, days)
 
-  prove every day in period.first..=period.last {
+  prove every day in definition.reach().first..=definition.reach().last {
     is_covered(counted, twin, day) == is_covered(counted, days, day)
   }
 }

@@ -3,7 +3,7 @@ part reply_proofs, reply_fewest_proofs, reply_most_proofs
 
 import ./calendar { Day, Span }
 import ./counting
-import ./definition { DayRange }
+import ./definition { DayRange, Definition }
 import ./ordering { Event }
 import ./spells { Spell, covered_between, days_covered, is_covered }
 import ./timeline { Timeline }
@@ -13,7 +13,7 @@ import ./timeline { Timeline }
 pub spec fn is_range_after(
   timeline: Timeline,
   counted: [Spell],
-  period: Span,
+  definition: Definition,
   event: Event,
   day: Int,
   range: DayRange,
@@ -21,18 +21,16 @@ pub spec fn is_range_after(
   timeline.admits(event, day)
     and (every days: List<Int> {
       if timeline.allows(days) and days[event] == day {
-        range.fewest <= days_covered(counted, days, period) <= range.most
+        range.fewest <= definition.count(counted, days) <= range.most
       }
     })
     and (any days: List<Int> {
       timeline.allows(days)
         and days[event] == day
-        and days_covered(counted, days, period) == range.fewest
+        and definition.count(counted, days) == range.fewest
     })
     and any days: List<Int> {
-      timeline.allows(days)
-        and days[event] == day
-        and days_covered(counted, days, period) == range.most
+      timeline.allows(days) and days[event] == day and definition.count(counted, days) == range.most
     }
 }
 
@@ -41,7 +39,7 @@ pub spec fn is_range_after(
 pub fn range_after_each(
   timeline: Timeline,
   counted: [Spell],
-  period: Span,
+  definition: Definition,
   event: Event,
   replies: Span,
 ) -> List<DayRange> {
@@ -50,26 +48,30 @@ pub fn range_after_each(
 
   claim result.size == replies.size()
   claim every at, range in result {
-    is_range_after(timeline, counted, period, event, replies.first + at, range)
+    is_range_after(timeline, counted, definition, event, replies.first + at, range)
   }
 
+  reach = definition.reach()
   var ranges = List<DayRange>()
   while ranges.size < replies.size() {
     first = replies.first + ranges.size
-    if first < period.first or first > period.last {
-      // All the days on one side of the period leave the same range.
-      last = if first < period.first { min(replies.last, period.first - 1) } else { replies.last }
-      range = range_after(timeline, counted, period, event, first)
+    if first < reach.first or first > reach.last {
+      // All the days on one side of the definition's reach leave the same range.
+      last = if first < reach.first { min(replies.last, reach.first - 1) } else { replies.last }
+      range = range_after(timeline, counted, definition, event, first)
       prove every day in first..=last {
-        is_range_after(timeline, counted, period, event, day, range)
+        is_range_after(timeline, counted, definition, event, day, range)
       } by {
-        same_side_same_range(timeline, counted, period, event, first, day, range)
+        same_side_same_range(timeline, counted, definition, event, first, day, range)
       }
 
       ranges += List.filled(last - first + 1, range)
+    } else if definition.is_plain() {
+      stretch = quiet_stretch(timeline, definition.period, Span { first, last: replies.last })
+      ranges += straight_run(timeline, counted, definition, event, stretch)
     } else {
-      stretch = quiet_stretch(timeline, period, Span { first, last: replies.last })
-      ranges += straight_run(timeline, counted, period, event, stretch)
+      // With runs or gaps, a range can jump on any day. But each is quick to find.
+      ranges.push(range_after(timeline, counted, definition, event, first))
     }
   }
 
@@ -79,14 +81,18 @@ pub fn range_after_each(
 fn range_after(
   timeline: Timeline,
   counted: [Spell],
-  period: Span,
+  definition: Definition,
   event: Event,
   day: Day,
 ) -> DayRange {
   proved require every spell in counted { timeline.knows(spell) }
-  claim is_range_after(timeline, counted, period, event, day, result)
+  claim is_range_after(timeline, counted, definition, event, day, result)
 
-  counting.day_range(timeline.restricted(event, Span { first: day, last: day }), counted, period)
+  counting.day_range(
+    timeline.restricted(event, Span { first: day, last: day }),
+    counted,
+    definition,
+  )
 }
 
 // Returns the days at the start of `rest` on which no window or period starts or ends. If one does
@@ -108,34 +114,34 @@ fn quiet_stretch(timeline: Timeline, period: Span, rest: Span) -> Span {
 fn straight_run(
   timeline: Timeline,
   counted: [Spell],
-  period: Span,
+  definition: Definition,
   event: Event,
   stretch: Span,
 ) -> List<DayRange> {
   proved require every spell in counted { timeline.knows(spell) }
-  proved require stretch.size() == 1 or is_quiet(timeline, period, stretch)
+  proved require stretch.size() == 1 or is_quiet(timeline, definition.period, stretch)
 
   claim 1 <= result.size <= stretch.size()
   claim every at, range in result {
-    is_range_after(timeline, counted, period, event, stretch.first + at, range)
+    is_range_after(timeline, counted, definition, event, stretch.first + at, range)
   }
 
-  previous = range_after(timeline, counted, period, event, stretch.first)
+  previous = range_after(timeline, counted, definition, event, stretch.first)
   if stretch.size() == 1 { return [previous] }
 
   day = stretch.first + 1
-  next = range_after(timeline, counted, period, event, day)
+  next = range_after(timeline, counted, definition, event, day)
   var length = stretch.last - day
   while length > 0 {
     run = Span { first: stretch.first, last: day + length }
-    final = range_after(timeline, counted, period, event, run.last)
+    final = range_after(timeline, counted, definition, event, run.last)
     if in_line(previous, next, length) == final {
       filled = List.filled_by(length + 1, days => in_line(previous, next, days))
       prove every days, range in filled {
-        is_range_after(timeline, counted, period, event, day + days, range)
+        is_range_after(timeline, counted, definition, event, day + days, range)
       } by {
         line_is_exact(
-          timeline, counted, period, event, run, day, previous, next, final, days, range,
+          timeline, counted, definition.period, event, run, day, previous, next, final, days, range,
         )
       }
 

@@ -3,19 +3,23 @@ import ./history { History }
 import ./model { dated, history_of, job, stay }
 import ./timeline { narrow }
 
+fn plain(kinds: [Text], period: Span) -> Definition {
+  Definition { name: "", kinds: copy kinds, period, days_needed: 1 }
+}
+
 // Adds each possible reply to the history in turn, and counts afresh.
-fn check_every_reply(history: History, kinds: [Text], period: Span) {
+fn check_every_reply(history: History, definition: Definition) {
   timeline = narrow(history) else return
-  counted = history.spells_of(kinds)
+  counted = history.spells_of(definition.kinds)
   for event in 0..history.events.size {
     window = timeline.window(event)
     expected = List.filled_by(window.size(), offset => {
       reply = dated(event, window.first + offset, window.first + offset)
       precise = narrow(history_of(history.events.size, history.statements + [reply]))
-      counting.day_range(precise else panic("the day is in the window"), counted, period)
+      counting.day_range(precise else panic("the day is in the window"), counted, definition)
     })
 
-    expect range_after_each(timeline, counted, period, event, window) == expected
+    expect range_after_each(timeline, counted, definition, event, window) == expected
   }
 }
 
@@ -23,7 +27,15 @@ test "the ranges that are filled in are those that each reply would really give"
   var rng = random.new(5)
   for _ in 0..1500 {
     history = model.random_history(edit rng, 40)
-    check_every_reply(history, ["work"], model.random_span(edit rng, 40))
+    check_every_reply(history, plain(["work"], model.random_span(edit rng, 40)))
+  }
+}
+
+test "with runs and gaps too, each reply gets the range that it would really give" {
+  var rng = random.new(11)
+  for _ in 0..1500 {
+    history = model.random_history(edit rng, 40)
+    check_every_reply(history, model.random_definition(edit rng, 40))
   }
 }
 
@@ -31,10 +43,8 @@ test "the fewest days can bend two days after a window ends" {
   // The second job can share day 10 with the first, but only if the stay after it ends by day 11.
   first_job = [dated(0, 1, 1), dated(1, 10, 10), job(0, 1)]
   rest = [dated(2, 1, 30), dated(3, 1, 30), dated(4, 1, 30), job(2, 3), stay(3, 4)]
-  check_every_reply(history_of(5, first_job[..] + rest), ["work", "home"], Span {
-    first: 1,
-    last: 30,
-  })
+  definition = plain(["work", "home"], Span { first: 1, last: 30 })
+  check_every_reply(history_of(5, first_job[..] + rest), definition)
 }
 
 test "the fewest days can bend on the day before a window starts, however long the period" {
@@ -44,6 +54,7 @@ test "the fewest days can bend on the day before a window starts, however long t
   history = history_of(5, together[..] + [dated(3, 1, 200_000), dated(4, 1, 200_000), job(3, 4)])
   timeline = narrow(history) else panic("it's consistent")
   period = Span { first: 1, last: 200_000 }
-  ranges = range_after_each(timeline, history.spells_of(["work", "home"]), period, 4, period)
+  definition = plain(["work", "home"], period)
+  ranges = range_after_each(timeline, history.spells_of(definition.kinds), definition, 4, period)
   expect ranges[99_996..100_001].map(range => range.fewest) == [2, 2, 1, 1, 2]
 }
