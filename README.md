@@ -30,7 +30,7 @@ was lost. A closed pipe, as with `| head`, ends it quietly with 141.
 }
 ```
 - `threshold` is `any`, `most` (more than half), `all`, or a least number, such as `90 days`. The
-  days needn't be in a row, and a day that several spells cover counts once.
+  days needn't be in a row unless you ask for that, and a day that several spells cover counts once.
 - A `period` needs a first day, and has to end on or before census day. Otherwise the questionnaire
   is refused, whatever the threshold. So write `this year to census day` for `this year`,
   `2016 to census day` for "since 2016", and `past 120 years` for "ever". A period that starts on
@@ -39,6 +39,27 @@ was lost. A closed pipe, as with `| head`, ends it quietly with 141.
 - Weeks start on Monday, unless you add a line such as `"week_starts": "sunday"`.
 - Spring is March to May, and summer, autumn (or fall) and winter follow, three months each. To
   replace them all, add `"seasons": [{"name": "monsoon", "first_month": 6, "last_month": 9}]`.
+
+### Days in a row, and short absences
+A definition has two optional settings, which work alone or together. These ask who has lived here
+"continuously for twelve months, apart from short absences", and who has "ever lived abroad for a
+year at a stretch":
+```json
+{"name": "resident", "counts": ["living here"], "period": "past 12 months", "threshold": "all",
+ "in_a_row": true, "gaps_up_to": "30 days"},
+{"name": "a year abroad", "counts": ["living abroad"], "period": "past 120 years",
+ "threshold": "365 days", "in_a_row": true}
+```
+- A *gap* is a whole stretch of days that no counted spell covers, with a covered day on each side.
+  So the time before someone first arrives, or after they leave for good, isn't one. One covered day
+  splits a gap in two, and a spell that covers no days doesn't.
+- Every day of a gap that's no longer than `gaps_up_to` counts, and no day of a longer one does.
+- A gap is measured whole, but only its days inside the period count. So someone who's away on census
+  day, and returns soon enough, is still resident.
+- `gaps_up_to` is from `1 day` to `366 days`. The period, made that much wider on each side, mustn't
+  reach 0000-01-01 or 9999-12-31.
+- With `in_a_row`, the count is the longest run of counted days inside the period, short gaps
+  included. Spells that meet or overlap make one run, even if they're of different counted kinds.
 
 ## The histories
 ```json
@@ -98,8 +119,9 @@ fn main() {
   }
 }
 ```
-The limit on periods is the reader's, so a `Definition` that you build yourself is assessed over
-whatever period you give it.
+A `Definition` that you build yourself may have `in_a_row: true`, and a number of days such as
+`gaps_up_to: 30`. They're false and 0 if you leave them out. The limits on periods and gaps are the
+reader's, so it's assessed with whatever period and length of gap you give it.
 
 ## What's proved, and what's tested
 A *reading* gives every event an exact day, in a way that agrees with all that was said. These are

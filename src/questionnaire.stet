@@ -7,6 +7,8 @@ import ./input { InvalidInput, check_kind, read_phrase, refuse_repeats }
 import ./phrases { Season, Vocabulary, Weekday }
 import ./spells { Spell, days_covered }
 
+const longest_gap = 366
+
 // `kinds` lists every kind of spell, so that a misspelled one is refused and not just uncounted.
 pub data Questionnaire { vocabulary: Vocabulary, kinds: List<Text>, definitions: List<Definition> }
 
@@ -25,7 +27,15 @@ data QuestionnaireFile is Json {
   definitions: List<DefinitionEntry>,
 }
 
-data DefinitionEntry { name: Text, counts: Kinds, period: Text, threshold: Text }
+data DefinitionEntry {
+  name: Text,
+  counts: Kinds,
+  period: Text,
+  threshold: Text,
+  in_a_row: Bool = false,
+  gaps_up_to: Text?,
+}
+
 type Kinds = List<Text> where not it.is_empty(), "must name a kind of spell"
 
 pub fn parse(source: [u8]) -> Questionnaire {
@@ -67,7 +77,8 @@ fn DefinitionEntry.resolve(self, vocabulary: Vocabulary, kinds: [Text]) -> Defin
   for kind in @counts { check_kind(kind, kinds) }
   period = read_period(vocabulary, @period)
   days_needed = read_threshold(@threshold, period.size())
-  Definition { name: @name, kinds: @counts, period, days_needed }
+  gaps_up_to = if @gaps_up_to is some(gap) { read_gap(gap, period) } else { 0 }
+  Definition { name: @name, kinds: @counts, period, days_needed, in_a_row: @in_a_row, gaps_up_to }
 }
 
 fn read_period(vocabulary: Vocabulary, phrase: Str) -> Span {
@@ -90,8 +101,7 @@ fn read_threshold(threshold: Str, period_size: Int) -> Int {
     ["any"] => 1
     ["most"] => period_size / 2 + 1
     ["all"] => period_size
-    [count, "day" | "days"] => count.to_int()
-    else => none
+    else => number_of_days(threshold)
   }
 
   // Any other number would give everybody the same answer.
@@ -99,6 +109,21 @@ fn read_threshold(threshold: Str, period_size: Int) -> Int {
   fail InvalidInput {
     message: "the threshold \"{threshold}\" isn't any, most, all, or from 1 to {period_size} days",
   }
+}
+
+fn read_gap(gap: Str, period: Span) -> Size {
+  if number_of_days(gap) is some(days) and 1 <= days <= longest_gap {
+    if first_day < period.first - days and period.last + days < last_day { return days }
+    fail InvalidInput { message: "the gap \"{gap}\" reaches an end of the calendar" }
+  }
+
+  fail InvalidInput { message: "the gap \"{gap}\" isn't from 1 to {longest_gap} days" }
+}
+
+fn number_of_days(phrase: Str) -> Int? {
+  lowered = phrase.lower_ascii()
+  [count, "day" | "days"] = lowered.words().list() else return none
+  count.to_int()
 }
 
 // What happens after census day changes no count, so no answer can rest on it.

@@ -114,3 +114,46 @@ test "a repeated kind or season is refused" {
     + `{"name": "Wet", "first_month": 9, "last_month": 11}], "kinds"`
   expect refusal(`"kinds"`, seasons) == `more than one season is named "wet"`
 }
+
+// Returns the sample's settings, with these members added to its definition.
+fn settings(members: Str) -> (Bool, Int) {
+  definition = parse(sample.replace(`"most"`, `"most"` + members)).definitions[0]
+  (definition.in_a_row, definition.gaps_up_to)
+}
+
+test "the two settings are optional, and work alone or together" {
+  expect settings(each("", `, "in_a_row": false`)) == (false, 0)
+  expect settings(`, "in_a_row": true`) == (true, 0)
+  expect settings(`, "gaps_up_to": "1 day"`) == (false, 1)
+  expect settings(`, "in_a_row": true, "gaps_up_to": " 366  DAYS"`) == (true, 366)
+}
+
+// Returns the message for the sample with this period, threshold and gap.
+fn gap_refusal(period: Str, threshold: Str, gap: Str) -> Text {
+  period_refusal("9999-12-31", period, "{threshold}\", \"gaps_up_to\": \"{gap}")
+}
+
+test "a gap has to be from 1 to 366 days, which is checked before the calendar's ends" {
+  gap = each(
+    "0 days",
+    "-1 days",
+    "367 Days",
+    "99999999999999999999 days",
+    "3 months",
+    "30",
+    "any",
+    "",
+  )
+  expect gap_refusal(each("2020", "0000-01-02"), "any", gap)
+    == "definition \"d\": the gap \"{gap}\" isn't from 1 to 366 days"
+}
+
+test "a gap is checked after the threshold" {
+  expect gap_refusal("2020", "half", "3 months").starts_with(`definition "d": the threshold "half"`)
+}
+
+test "a gap mustn't reach either end of the calendar" {
+  expect gap_refusal("0000-02-01 to 9999-11-30", "any", "30 Days") == "accepted"
+  expect gap_refusal(each("0000-01-31 to 2020", "2020 to 9999-12-01"), "any", "30 Days")
+    == `definition "d": the gap "30 Days" reaches an end of the calendar`
+}

@@ -6,10 +6,19 @@ import ./history { History, Statement }
 import ./respondents { Respondent }
 
 pub fn of_definitions(definitions: [Definition]) -> Text {
-  joined(section("Definitions", definitions.map(definition => {
-    needed = "at least {definition.days_needed.with_noun("day")} of {definition.period.size().with_commas()}"
-    "{definition.name}: {needed} ({definition.period.describe()})"
-  })))
+  joined(section("Definitions", definitions.map(definition => definition_line(definition))))
+}
+
+fn definition_line(definition: Definition) -> Text {
+  needed = with_manner(definition.days_needed.with_noun("day"), definition)
+  period = "{definition.period.size().with_commas()} ({definition.period.describe()})"
+  line = "{definition.name}: at least {needed} of {period}"
+  if definition.gaps_up_to == 0 { return line }
+  "{line}, counting gaps of up to {definition.gaps_up_to.with_noun("day")}"
+}
+
+fn with_manner(days: Str, definition: Definition) -> Text {
+  if definition.in_a_row { "{days} in a row" } else { days }
 }
 
 // The assessment has to be of this respondent's history, against these definitions.
@@ -36,7 +45,8 @@ fn classification_lines(
 }
 
 fn finding_lines(finding: Finding, definition: Definition, events: [Text]) -> List<Text> {
-  answer = "{definition.name}: {finding.answer.name} ({describe_range(finding.range)})"
+  days = with_manner(describe_range(finding.range), definition)
+  answer = "{definition.name}: {finding.answer.name} ({days})"
   asked = finding.follow_up else return [answer]
   question = "Ask when \"{events[asked.event]}\" was"
   if asked.needs_more_dates() {

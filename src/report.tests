@@ -17,3 +17,14 @@ test "a long period's days are written with commas" {
   expect of_definitions([Definition { name: "d", kinds: [], period, days_needed: 1001 }])
     == "Definitions\n  d: at least 1,001 days of 2,000 (1970-01-01 to 1975-06-23)\n"
 }
+
+test "a definition shows each setting that it uses" {
+  (in_a_row, gaps_up_to, expected) = each(
+    (true, 0, "2 days in a row of 3 (1970-01-01 to 1970-01-03)"),
+    (false, 1, "2 days of 3 (1970-01-01 to 1970-01-03), counting gaps of up to 1 day"),
+    (true, 9, "2 days in a row of 3 (1970-01-01 to 1970-01-03), counting gaps of up to 9 days"),
+  )
+  period = Span { first: 0, last: 2 }
+  definition = Definition { name: "d", kinds: [], period, days_needed: 2, in_a_row, gaps_up_to }
+  expect definition_line(definition) == "d: at least {expected}"
+}
