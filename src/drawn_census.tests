@@ -2,9 +2,11 @@
 // nothing of the program's.
 import random
 
-// Days are numbered from 0 to `far_future`. No phrase tells the days before day 1 apart, so day 0
-// stands for them all, and the last day does the same at the other end.
+// Days are numbered from 0 to `far_future`. No phrase or gap tells the days before day 1 apart, so
+// day 0 stands for them all, and the last day does the same at the other end.
 pub const dates: List<Text> = [
+  "2020-02-23",
+  "2020-02-24",
   "2020-02-25",
   "2020-02-26",
   "2020-02-27",
@@ -14,11 +16,12 @@ pub const dates: List<Text> = [
   "2020-03-02",
   "2020-03-03",
   "2020-03-04",
+  "2020-03-05",
 ]
 
 pub const far_past = 0
-pub const far_future = 8
-pub const census_day = 6
+pub const far_future = 11
+pub const census_day = 8
 const kinds: List<Text> = ["work", "home", "study"]
 const event_names: List<Text> = ["moved", "hired", "quit", "born"]
 
@@ -30,6 +33,8 @@ pub data Question {
   period: Phrase,
   threshold: Text,
   days_needed: Int,
+  in_a_row: Bool = false,
+  gaps_up_to: Int = 0,
 }
 
 pub type Ending = through(Int) | until(Int) | ongoing
@@ -44,7 +49,7 @@ pub data Person {
 }
 
 fn draw_closed_phrase(edit rng: random.Rng) -> Phrase {
-  (a, b) = (1 + rng.below(7), 1 + rng.below(7))
+  (a, b) = (3 + rng.below(7), 3 + rng.below(7))
   (first, last) = (min(a, b), max(a, b))
   size = last - first + 1
   text = if last == census_day {
@@ -57,7 +62,7 @@ fn draw_closed_phrase(edit rng: random.Rng) -> Phrase {
 }
 
 fn draw_phrase(edit rng: random.Rng) -> Phrase {
-  day = 2 + rng.below(5)
+  day = 4 + rng.below(5)
   match rng.below(10) {
     0 => Phrase { text: "before {dates[day]}", first: far_past, last: day - 1 }
     1 => Phrase { text: "after {dates[day]}", first: day + 1, last: far_future }
@@ -89,6 +94,12 @@ pub fn draw_question(edit rng: random.Rng, name: Str) -> Question {
 
   kind_count = 1 + rng.below(kinds.size)
   Question { name, counts: draw_some(edit rng, kinds, kind_count), period, threshold, days_needed }
+}
+
+// Gives the question either setting, or both.
+pub fn draw_settings(edit rng: random.Rng, question: Question) -> Question {
+  gaps_up_to = rng.below(3)
+  Question { ..question, in_a_row: gaps_up_to == 0 or rng.below(2) == 0, gaps_up_to }
 }
 
 // An event may have no date, an open one or two, and the history may contradict itself.
@@ -126,18 +137,32 @@ fn member(name: Str, value: Str) -> Text { "{quoted(name)}: {value}" }
 fn quoted(text: Str) -> Text { "\"{text}\"" }
 
 pub fn questionnaire_json(questions: [Question]) -> Text {
-  definitions = questions.map(question => object([
-    member("name", quoted(question.name)),
-    member("counts", array(question.counts.map(kind => quoted(kind)))),
-    member("period", quoted(question.period.text)),
-    member("threshold", quoted(question.threshold)),
-  ]))
+  definitions = questions.map(
+    question => object(
+      [
+        member("name", quoted(question.name)),
+        member("counts", array(question.counts.map(kind => quoted(kind)))),
+        member("period", quoted(question.period.text)),
+        member("threshold", quoted(question.threshold)),
+      ][..] + settings_json(question)
+    )
+  )
 
   object([
     member("census_date", quoted(dates[census_day])),
     member("kinds", array(kinds.map(kind => quoted(kind)))),
     member("definitions", array(definitions)),
   ])
+}
+
+fn settings_json(question: Question) -> List<Text> {
+  var members = List<Text>()
+  if question.in_a_row { members.push(member("in_a_row", "true")) }
+  if question.gaps_up_to > 0 {
+    members.push(member("gaps_up_to", quoted("{question.gaps_up_to} days")))
+  }
+
+  members
 }
 
 pub fn histories_json(people: [Person]) -> Text {

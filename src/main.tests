@@ -56,6 +56,11 @@ test "from the two files to the report, it agrees with a model" (seed: u32) with
       }
     }
 
+    for at in 0..3 {
+      renamed = Question { ..questions[at], name: "with settings {at}" }
+      questions.push(drawn_census.draw_settings(edit rng, renamed))
+    }
+
     ran = run_drawn(questions, people)
     sections = ran.stdout.replace("\n\n", "\n|").split('|').list()
     expect ran.stderr == "" and sections.size == 1 + people.size

@@ -86,14 +86,25 @@ fn covers(stint: Stint, days: [Int], day: Int) -> Bool {
 }
 
 fn count_in(days: [Int], person: Person, question: Question) -> Int {
-  var count = 0
-  for day in question.period.first..=question.period.last {
-    if person.stints.any(stint => question.counts.has(stint.kind) and covers(stint, days, day)) {
-      count += 1
-    }
+  covered = List.filled_by(far_future + 1, day => {
+    person.stints.any(stint => question.counts.has(stint.kind) and covers(stint, days, day))
+  })
+
+  var counts = List<Bool>()
+  for stretch in covered.chunks_by(is_covered => is_covered) {
+    is_at_an_end = counts.is_empty() or counts.size + stretch.size == covered.size
+    is_short_gap = not is_at_an_end and stretch.size <= question.gaps_up_to
+    counts.grow_by(stretch.size, stretch[0] or is_short_gap)
   }
 
-  count
+  var total = 0, run = 0, longest = 0
+  for day in question.period.first..=question.period.last {
+    total += Int(counts[day])
+    run = if counts[day] { run + 1 } else { 0 }
+    longest = max(longest, run)
+  }
+
+  if question.in_a_row { longest } else { total }
 }
 
 // A reading, with the days that it counts toward one question.
@@ -118,10 +129,11 @@ fn by_reply(readings: [Counted], event: Int) -> List<List<Counted>> {
 fn worth_of(readings: [Counted], question: Question, event: Int) -> (F64, F64, Int) {
   left = by_reply(readings, event)
   (first, last) = extremes(readings.map(reading => reading.days[event]))
-  period = question.period
-  size = period.last - period.first + 1
-  from = if first == far_past { min(period.first, last) - size } else { first }
-  to = if last == far_future { max(period.last, first) + size } else { last }
+  start = question.period.first - question.gaps_up_to
+  end = question.period.last + question.gaps_up_to
+  size = end - start + 1
+  from = if first == far_past { min(start, last) - size } else { first }
+  to = if last == far_future { max(end, first) + size } else { last }
 
   var settled = 0, width = 0
   for reply in from..=to {
@@ -195,7 +207,7 @@ pub fn person_text(person: Person, questions: [Question]) -> Text? {
     (fewest, most) = extremes(counted.map(reading => reading.count))
     range = if fewest == most { days_text(most) } else { "{fewest} to {most} days" }
     answer = answer_of(counted, question)
-    text += "    {question.name}: {answer} ({range})\n"
+    text += "    {question.name}: {answer} ({range}{row_text(question)})\n"
     if answer == "uncertain" { text += follow_up_text(counted, person, question) }
   }
 
@@ -213,11 +225,20 @@ pub fn definitions_text(questions: [Question]) -> Text {
   var text = "Definitions\n"
   for question in questions {
     (first, last) = (question.period.first, question.period.last)
-    needed = "at least {days_text(question.days_needed)} of {last - first + 1}"
-    text += "  {question.name}: {needed} ({span_text(first, last)})\n"
+    needed = "at least {days_text(question.days_needed)}{row_text(question)} of {last - first + 1}"
+    text += "  {question.name}: {needed} ({span_text(first, last)})"
+    if question.gaps_up_to > 0 {
+      text += ", counting gaps of up to {days_text(question.gaps_up_to)}"
+    }
+
+    text += "\n"
   }
 
   text
+}
+
+fn row_text(question: Question) -> Str {
+  if question.in_a_row { " in a row" } else { "" }
 }
 
 fn days_text(count: Int) -> Text {
