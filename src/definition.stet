@@ -1,6 +1,8 @@
 // A census's time threshold, and the answer that a range of days gives to it.
+part definition_proofs
+
 import ./calendar { Span, first_day, last_day }
-import ./spells { Spell, is_covered }
+import ./spells { Spell, covered_between, days_covered, is_covered }
 
 // It's met if spells of these kinds give a count of at least `days_needed` days of the period.
 pub data Definition {
@@ -33,12 +35,15 @@ pub spec fn Definition.counts_day(self, counted: [Spell], days: [Int], day: Int)
 
 // Returns the count that a reading gives.
 pub spec fn Definition.count(self, counted: [Spell], days: [Int]) -> Int {
+  opaque
+
   @count_through(counted, days, @period.last)
 }
 
 // Returns the count for the part of the period up to and including `last`.
 pub spec fn Definition.count_through(self, counted: [Spell], days: [Int], last: Int) -> Int {
   decreases last - @period.first + 1
+  claim result >= 0
 
   if last < @period.first { return 0 }
   before = @count_through(counted, days, last - 1)
@@ -49,6 +54,7 @@ pub spec fn Definition.count_through(self, counted: [Spell], days: [Int], last: 
 
 spec fn Definition.run_ending(self, counted: [Spell], days: [Int], last: Int) -> Int {
   decreases last - @period.first + 1
+  claim result >= 0
 
   if last < @period.first or not @counts_day(counted, days, last) { return 0 }
   @run_ending(counted, days, last - 1) + 1
@@ -56,6 +62,8 @@ spec fn Definition.run_ending(self, counted: [Spell], days: [Int], last: Int) ->
 
 // Returns what a count becomes after one more run of days, which may reach outside the period.
 pub fn Definition.with_run(self, count: Int, first: Int, last: Int) -> Int {
+  claim result == @after_run(count, first, last)
+
   inside = max(min(last, @period.last) - max(first, @period.first) + 1, 0)
   if @in_a_row { max(count, inside) } else { count + inside }
 }

@@ -1,17 +1,43 @@
 // Counts days a run at a time, for definitions that allow gaps or ask for days in a row. Its time
 // doesn't depend on the period's length.
+part runs_proofs
+
 import ./calendar { far_future, far_past }
-import ./definition { Definition }
-import ./spells { Spell }
+import ./definition { Definition, count_is_final, count_only_grows, run_adds }
+import ./spells { Spell, is_covered }
 
 // The days that a spell covers. Unlike a Span, it may reach outside the calendar.
 data Stretch { first: Int, last: Int }
 
+spec fn stretches_over(spell: Spell, starts: [Int], ends: [Int], day: Int) -> Bool {
+  (if spell.start is some(start) { start < starts.size and starts[start] <= day })
+    and if spell.end is some(end) {
+      end.event < ends.size and day < ends[end.event] + Int(end.is_included)
+    }
+}
+
+// Says that the reading covers just the days that the spells would, from `starts` to `ends`.
+pub spec fn covers_the_same(counted: [Spell], days: [Int], starts: [Int], ends: [Int]) -> Bool {
+  every day: Int {
+    is_covered(counted, days, day)
+      == any spell in counted { stretches_over(spell, starts, ends, day) }
+  }
+}
+
 // Returns the count if each spell takes the day of its start from `starts`, and of its end from
 // `ends`. For one reading, those are the same.
 pub fn count(starts: [Int], ends: [Int], counted: [Spell], definition: Definition) -> Int {
+  claim every days: List<Int> {
+    if covers_the_same(counted, days, starts, ends) { result == definition.count(counted, days) }
+  }
+
+  stretches = stretches_of(starts, ends, counted)
   var total = 0, run = Stretch { first: far_past, last: far_past }
-  for stretch in stretches_of(starts, ends, counted) {
+  for at, stretch in stretches {
+    invariant every done in stretches[..at] { done.last <= run.last }
+    invariant is_tally_of(definition, counted, stretches, total, run)
+
+    proof tally_goes_on(definition, counted, stretches, at, total, run)
     if stretch.first > run.last + definition.gaps_up_to + 1 {
       total = definition.with_run(total, run.first, run.last)
       run = copy stretch
@@ -20,13 +46,32 @@ pub fn count(starts: [Int], ends: [Int], counted: [Spell], definition: Definitio
     }
   }
 
+  proof tally_ends(definition, counted, stretches, total, run)
   definition.with_run(total, run.first, run.last)
 }
 
 // They're in order of their first days. A spell with no days is left out, so it splits no gap.
 fn stretches_of(starts: [Int], ends: [Int], counted: [Spell]) -> List<Stretch> {
+  claim every days: List<Int> {
+    if covers_the_same(counted, days, starts, ends) { lists_covered_days(result, counted, days) }
+  }
+
   var stretches = List<Stretch>()
-  for spell in counted {
+  for at, spell in counted {
+    invariant every stretch in stretches {
+      stretch.first <= stretch.last and every day in stretch.first..=stretch.last {
+        any each in counted { stretches_over(each, starts, ends, day) }
+      }
+    }
+
+    invariant every done in counted[..at] {
+      every day in far_past..=far_future {
+        if stretches_over(done, starts, ends, day) {
+          any stretch in stretches { stretch.first <= day <= stretch.last }
+        }
+      }
+    }
+
     first = if spell.start is some(start) { starts[start] } else { far_past }
     last = if spell.end is some(end) {
       ends[end.event] - Int(not end.is_included)

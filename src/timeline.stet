@@ -13,6 +13,7 @@ pub type Timeline {
 }
   claim at_most(@earliest, @latest) and keeps(@earliest, @orders, 0) and keeps(@latest, @orders, 0)
   claim @places.size == @earliest.size and keeps(@places, @orders, 1)
+  claim (every day in @earliest { first_day <= day }) and every day in @latest { day <= last_day }
 
 pub spec fn Timeline.allows(self, days: [Int]) -> Bool {
   at_most(@earliest, days) and at_most(days, @latest) and keeps(days, @orders, 0)
