@@ -3,7 +3,9 @@ part counting_proofs
 
 import ./breaks
 import ./calendar { Day, Span }
-import ./definition { DayRange, Definition }
+import ./definition {
+  DayRange, Definition, covering_more_counts_for_more, plain_counts_covered_days,
+}
 import ./ordering { at_most, headroom, keeps }
 import ./runs
 import ./spells { End, Spell, covered_between, days_covered, is_covered }
@@ -34,17 +36,35 @@ pub fn day_range(timeline: Timeline, counted: [Spell], definition: Definition) -
   claim is_range(timeline, counted, definition, result)
 
   if definition.is_plain() {
+    proof plain_counts_covered_days(definition, counted)
     return DayRange {
       fewest: fewest(timeline, counted, definition.period),
       most: most(timeline, counted, definition.period),
     }
   }
 
-  // One reading covers each day that any does, and covering more never lowers a count.
   DayRange {
     fewest: breaks.fewest(timeline, counted, definition),
-    most: runs.count(timeline.earliest, timeline.latest, counted, definition),
+    most: most_in_runs(timeline, counted, definition),
   }
+}
+
+// One reading covers each day that any does, and covering more never lowers a count.
+fn most_in_runs(timeline: Timeline, counted: [Spell], definition: Definition) -> Int {
+  proved require every spell in counted { timeline.knows(spell) }
+
+  claim every days: List<Int> {
+    if timeline.allows(days) { definition.count(counted, days) <= result }
+  }
+
+  claim any days: List<Int> {
+    timeline.allows(days) and definition.count(counted, days) == result
+  }
+
+  spec fullest = fullest_reading(timeline, counted, calendar.first_day, calendar.last_day + 1)
+  proof fullest_counts_for_most(timeline, counted, definition, fullest)
+
+  runs.count(timeline.earliest, timeline.latest, counted, definition)
 }
 
 // Returns the count that one reading gives.
@@ -53,6 +73,7 @@ pub fn in_reading(days: [Int], counted: [Spell], definition: Definition) -> Int 
 
   if not definition.is_plain() { return runs.count(days, days, counted, definition) }
 
+  proof plain_counts_covered_days(definition, counted)
   var count = 0
   for day in definition.period.first..definition.period.last + 1 {
     if any_under_way(counted, days, day) { count += 1 }

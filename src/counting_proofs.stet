@@ -85,6 +85,37 @@ proof fn fullest_covers_all(timeline: Timeline, counted: [Spell], first: Int, en
   }
 }
 
+proof fn fullest_counts_for_most(
+  timeline: Timeline,
+  counted: [Spell],
+  definition: Definition,
+  fullest: [Int],
+) {
+  require every spell in counted { timeline.knows(spell) }
+  require fullest == fullest_reading(timeline, counted, calendar.first_day, calendar.last_day + 1)
+
+  claim timeline.allows(fullest)
+  claim runs.covers_the_same(counted, fullest, timeline.earliest, timeline.latest)
+  claim every days: List<Int> {
+    if timeline.allows(days) {
+      definition.count(counted, days) <= definition.count(counted, fullest)
+    }
+  }
+
+  fullest_covers_all(timeline, counted, calendar.first_day, calendar.last_day + 1)
+  prove every day: Int {
+    is_covered(counted, fullest, day) == any spell in counted { could_cover(timeline, spell, day) }
+  }
+
+  prove every days: List<Int> {
+    if timeline.allows(days) {
+      definition.count(counted, days) <= definition.count(counted, fullest)
+    }
+  } by {
+    covering_more_counts_for_more(definition, counted, days, fullest)
+  }
+}
+
 // Says that `low` is nowhere above `high`, apart from its values that are at or below the level.
 spec fn at_most_above(level: Int, low: [Int], high: [Int]) -> Bool {
   low.size == high.size and every event in 0..low.size { low[event] <= max(level, high[event]) }

@@ -3,7 +3,7 @@ part follow_up_proofs
 
 import ./calendar { Day, Span, first_day, last_day }
 import ./counting
-import ./definition { Answer, DayRange, Definition }
+import ./definition { Answer, DayRange, Definition, only_reach_matters }
 import ./ordering { Event }
 import ./reply_ranges { range_after_each }
 import ./spells { Spell }

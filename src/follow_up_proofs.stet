@@ -212,4 +212,12 @@ proof fn askable_dates_decide(
   }
 
   claim not is_in_doubt(known, counted, definition)
+
+  prove every days: List<Int> {
+    if known.allows(days) {
+      definition.count(counted, days) == definition.count(counted, known.earliest)
+    }
+  } by {
+    only_reach_matters(definition, counted, days, known.earliest)
+  }
 }

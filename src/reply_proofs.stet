@@ -154,10 +154,6 @@ proof fn regrouping_is_allowed(
   claim timeline.allows(regrouped(days, stretch, move))
 }
 
-pub spec fn is_same_side(period: Span, one: Int, other: Int) -> Bool {
-  max(one, other) < period.first or min(one, other) > period.last
-}
-
 pub proof fn same_side_same_range(
   timeline: Timeline,
   counted: [Spell],
@@ -218,9 +214,7 @@ pub proof fn outside_has_a_twin(
   claim timeline.allows(twin) and twin[event] == to
   claim definition.count(counted, twin) == definition.count(counted, days)
 
-  prove every day in definition.reach().first..=definition.reach().last {
-    is_covered(counted, twin, day) == is_covered(counted, days, day)
-  }
+  only_reach_matters(definition, counted, days, twin)
 }
 
 // Counts the period's covered days on both sides of the stretch.

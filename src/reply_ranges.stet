@@ -3,7 +3,9 @@ part reply_proofs, reply_fewest_proofs, reply_most_proofs
 
 import ./calendar { Day, Span }
 import ./counting
-import ./definition { DayRange, Definition }
+import ./definition {
+  DayRange, Definition, is_same_side, only_reach_matters, plain_counts_covered_days,
+}
 import ./ordering { Event }
 import ./spells { Spell, covered_between, days_covered, is_covered }
 import ./timeline { Timeline }
@@ -119,6 +121,7 @@ fn straight_run(
   stretch: Span,
 ) -> List<DayRange> {
   proved require every spell in counted { timeline.knows(spell) }
+  proved require definition.is_plain()
   proved require stretch.size() == 1 or is_quiet(timeline, definition.period, stretch)
 
   claim 1 <= result.size <= stretch.size()
@@ -126,6 +129,7 @@ fn straight_run(
     is_range_after(timeline, counted, definition, event, stretch.first + at, range)
   }
 
+  proof plain_counts_covered_days(definition, counted)
   previous = range_after(timeline, counted, definition, event, stretch.first)
   if stretch.size() == 1 { return [previous] }
 
