@@ -93,3 +93,25 @@ pub proof fn precision_never_widens(
     }
   }
 }
+
+// Allowing longer gaps never lowers either end of a range, and asking for days in a row never
+// raises either.
+pub proof fn loosening_never_lowers(
+  person: History,
+  definitions: [Definition],
+  strict: Size,
+  loose: Size,
+) {
+  require strict < definitions.size, loose < definitions.size
+  require definitions[loose].is_as_loose_as(definitions[strict])
+
+  claim if assess(person, definitions) returns assessed {
+    if assessed is :classified(found) {
+      found.findings[strict].range.fewest <= found.findings[loose].range.fewest
+        and found.findings[strict].range.most <= found.findings[loose].range.most
+    }
+  }
+
+  counted = person.spells_of(definitions[strict].kinds)
+  definition.looser_counts_for_more(definitions[strict], definitions[loose], counted)
+}

@@ -25,6 +25,15 @@ pub fn Definition.reach(self) -> Span {
   }
 }
 
+// Says that it counts the same spells over the same period, allows gaps that are at least as long,
+// and only asks for days in a row if the other does.
+pub spec fn Definition.is_as_loose_as(self, other: Definition) -> Bool {
+  @kinds == other.kinds
+    and @period == other.period
+    and @gaps_up_to >= other.gaps_up_to
+    and (other.in_a_row or not @in_a_row)
+}
+
 // A day counts if it's covered, or in a short gap. The gap may run outside the period.
 pub spec fn Definition.counts_day(self, counted: [Spell], days: [Int], day: Int) -> Bool {
   any before in day - @gaps_up_to..=day {

@@ -50,6 +50,14 @@ proof fn more_days_count_for_more(
   }
 }
 
+pub proof fn looser_counts_for_more(strict: Definition, loose: Definition, counted: [Spell]) {
+  require loose.is_as_loose_as(strict)
+
+  claim every days: List<Int> { strict.count(counted, days) <= loose.count(counted, days) } by {
+    more_days_count_for_more(strict, loose, counted, days, days, strict.period.last)
+  }
+}
+
 // Says that `other` covers each day that `one` does, of those that a gap could reach.
 pub spec fn Definition.sees_no_more(self, counted: [Spell], one: [Int], other: [Int]) -> Bool {
   every day in @period.first - @gaps_up_to..=@period.last + @gaps_up_to {
