@@ -58,7 +58,10 @@ pub fn assess(history: History, definitions: [Definition]) -> Assessment {
 pub fn parse_questionnaire(source: [u8]) -> Questionnaire fails InvalidInput {
   claim same as questionnaire.parse
   claim if succeeds {
-    every each in result.definitions { questionnaire.is_knowable(each.period, result.vocabulary) }
+    every each in result.definitions {
+      questionnaire.is_knowable(each.period, result.vocabulary)
+        and questionnaire.has_room_for_gaps(each)
+    }
   }
 
   questionnaire.parse(source)

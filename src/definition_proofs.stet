@@ -77,6 +77,37 @@ pub proof fn covering_more_counts_for_more(
   more_days_count_for_more(definition, definition, counted, one, other, definition.period.last)
 }
 
+// Says that the two readings cover the same days, from a gap's length before the period up to
+// `last`.
+pub spec fn Definition.sees_the_same(
+  self,
+  counted: [Spell],
+  one: [Int],
+  other: [Int],
+  last: Int,
+) -> Bool {
+  every day in @period.first - @gaps_up_to..=last {
+    is_covered(counted, one, day) == is_covered(counted, other, day)
+  }
+}
+
+// What happens after a day doesn't matter if no gap from the period can run past that day.
+pub proof fn same_days_same_count(
+  definition: Definition,
+  counted: [Spell],
+  one: [Int],
+  other: [Int],
+  last: Int,
+) {
+  require definition.sees_the_same(counted, one, other, last), last >= definition.period.last
+  require last >= definition.period.last + definition.gaps_up_to or is_covered(counted, one, last)
+
+  claim definition.count(counted, one) == definition.count(counted, other)
+
+  more_days_count_for_more(definition, definition, counted, one, other, definition.period.last)
+  more_days_count_for_more(definition, definition, counted, other, one, definition.period.last)
+}
+
 pub spec fn is_same_side(span: Span, one: Int, other: Int) -> Bool {
   max(one, other) < span.first or min(one, other) > span.last
 }

@@ -2,10 +2,10 @@
 import json { Json }
 import time
 import ./calendar { Span, first_day, last_day }
-import ./definition { Definition }
+import ./definition { Definition, same_days_same_count }
 import ./input { InvalidInput, check_kind, read_phrase, refuse_repeats }
 import ./phrases { Season, Vocabulary, Weekday }
-import ./spells { Spell, days_covered }
+import ./spells { Spell, days_covered, is_covered }
 
 const longest_gap = 366
 
@@ -17,6 +17,12 @@ pub spec fn is_knowable(period: Span, vocabulary: Vocabulary) -> Bool {
   period.last <= vocabulary.census_date.day_number()
     and first_day < period.first
     and period.last < last_day
+}
+
+// Says that no gap that counts can reach an end of the calendar.
+pub spec fn has_room_for_gaps(definition: Definition) -> Bool {
+  first_day < definition.period.first - definition.gaps_up_to
+    and definition.period.last + definition.gaps_up_to < last_day
 }
 
 data QuestionnaireFile is Json {
@@ -41,6 +47,10 @@ type Kinds = List<Text> where not it.is_empty(), "must name a kind of spell"
 pub fn parse(source: [u8]) -> Questionnaire {
   claim if succeeds {
     every definition in result.definitions { is_knowable(definition.period, result.vocabulary) }
+  }
+
+  claim if succeeds {
+    every definition in result.definitions { has_room_for_gaps(definition) }
   }
 
   file = json.decode_strict<QuestionnaireFile>(source) catch e {
@@ -71,7 +81,14 @@ fn DefinitionEntry.resolve(self, vocabulary: Vocabulary, kinds: [Text]) -> Defin
   }
 
   claim if succeeds { 1 <= result.days_needed <= result.period.size() }
-  claim if succeeds { is_knowable(result.period, vocabulary) }
+  claim if succeeds {
+    is_knowable(result.period, vocabulary) and has_room_for_gaps(result)
+  }
+
+  claim if succeeds {
+    result.in_a_row == @in_a_row
+      and if @gaps_up_to is none { result.gaps_up_to == 0 } else { 1 <= result.gaps_up_to <= 366 }
+  }
 
   refuse_repeats("kind", @counts)
   for kind in @counts { check_kind(kind, kinds) }
@@ -126,7 +143,7 @@ fn number_of_days(phrase: Str) -> Int? {
   count.to_int()
 }
 
-// What happens after census day changes no count, so no answer can rest on it.
+// What happens after census day never changes how many days of a period are covered.
 pub proof fn later_days_never_count(source: [u8], counted: [Spell], one: [Int], other: [Int]) {
   claim if parse(source) returns census {
     if agree_up_to(census.vocabulary.census_date.day_number(), one, other) {
@@ -136,6 +153,46 @@ pub proof fn later_days_never_count(source: [u8], counted: [Spell], one: [Int], 
       }
     }
   }
+}
+
+// A date after census day only matters to someone who's away on census day, and only if it's soon
+// enough to end a gap that counts. So with no gaps, it never does.
+pub proof fn later_days_only_end_gaps(source: [u8], counted: [Spell], one: [Int], other: [Int]) {
+  claim if parse(source) returns census {
+    every definition in census.definitions {
+      if differ_too_late(
+        census.vocabulary.census_date.day_number(),
+        definition,
+        counted,
+        one,
+        other,
+      ) {
+        definition.count(counted, one) == definition.count(counted, other)
+      }
+    }
+  }
+
+  prove every definition: Definition {
+    every day in definition.period.last..=last_day {
+      if differ_too_late(day, definition, counted, one, other) {
+        definition.count(counted, one) == definition.count(counted, other)
+      }
+    }
+  } by {
+    last = if is_covered(counted, one, day) { day } else { day + definition.gaps_up_to }
+    same_days_same_count(definition, counted, one, other, last)
+  }
+}
+
+spec fn differ_too_late(
+  census_day: Int,
+  definition: Definition,
+  counted: [Spell],
+  one: [Int],
+  other: [Int],
+) -> Bool {
+  wait = if is_covered(counted, one, census_day) { 0 } else { definition.gaps_up_to }
+  agree_up_to(census_day + wait, one, other)
 }
 
 // Says that two readings differ only in dates that both put after the day.
@@ -152,7 +209,22 @@ pub proof fn calendar_ends_never_matter(source: [u8], counted: [Spell], days: [I
   claim if parse(source) returns census {
     every definition in census.definitions {
       days_covered(counted, days, definition.period)
-        == days_covered(counted, nearest, definition.period)
+          == days_covered(counted, nearest, definition.period)
+        and definition.count(counted, days) == definition.count(counted, nearest)
     }
+  }
+
+  prove every definition: Definition {
+    if has_room_for_gaps(definition) {
+      definition.count(counted, days) == definition.count(counted, nearest)
+    }
+  } by {
+    same_days_same_count(
+      definition,
+      counted,
+      days,
+      nearest,
+      definition.period.last + definition.gaps_up_to,
+    )
   }
 }
