@@ -125,13 +125,15 @@ reader's, so it's assessed with whatever period and length of gap you give it.
 
 ## What's proved, and what's tested
 A *reading* gives every event an exact day, in a way that agrees with all that was said. These are
-proved of whatever the `assess` in refperiods.stet returns:
+proved of whatever the `assess` in refperiods.stet returns, with either setting, both or neither:
 - A history that's classified gets an answer for every definition, in their order.
 - A yes or a no holds for every reading, and an answer is uncertain only if two readings disagree.
 - Every reading's count of days is in the range, and some reading reaches each end. The same goes
   for each narrowed date.
 - If a history keeps its events and spells and allows no new reading, as after a more precise answer,
   its range is no wider.
+- Allowing longer gaps never lowers either end of a range, and asking for days in a row never raises
+  either.
 - A history is classified exactly when it doesn't contradict itself. Otherwise the statements that
   are reported are its own, they can't all be true, and without any one of them the others agree.
 - Every uncertain answer, and no other, names a date to ask about. It isn't known to the day, and it
@@ -146,33 +148,39 @@ proved of whatever the `assess` in refperiods.stet returns:
 
 These are proved of a questionnaire that's accepted:
 - Every period has a first and a last day, and ends on or before census day.
-- Moving a date from one day after census day to another changes no count of days.
+- No period reaches an end of the calendar, even if it's made `gaps_up_to` days wider on each side.
+- Moving a date from one day after census day to another changes no count of days, unless gaps are
+  allowed and no counted spell covers census day. Even then it changes none if both days are more
+  than `gaps_up_to` days after census day.
 - A date beyond either end of the calendar would count just as that end does, so a longer calendar
   would allow no new count.
 
 Two other steps of reading the files are proved, for an entry that's accepted:
 - A definition keeps just the kinds that it lists, all of them known, and its threshold is from one
-  day to the length of its period.
+  day to the length of its period. It keeps `in_a_row`, and allows gaps exactly when `gaps_up_to` is
+  given, and then of 1 to 366 days.
 - A spell keeps its kind and each end that it names, and an end is open only if that was stated.
 
 Each function in refperiods.stet is proved to give any result or refusal that the command's own does.
 So what's proved or tested of those results holds for other projects too.
 
 The proofs stop there. They take the meaning of a reading and of a covered day from
-[src/history.stet](src/history.stet) and [src/spells.stet](src/spells.stet), and they cover the calls
-that return.
+[src/history.stet](src/history.stet) and [src/spells.stet](src/spells.stet), and that of a reading's
+count, with its gaps and runs, from [src/definition.stet](src/definition.stet). With neither setting,
+that count is proved to be the number of covered days. The proofs cover the calls that return.
 
 These are only tested:
 - that the date named is the best one to ask about, and that neighboring replies with the same
   answer are joined
-- that a period within the limit is accepted
-- the rest of reading the JSON, turning phrases and thresholds into days, wording the report and
-  choosing the exit code
+- that a period or a gap within the limits is accepted
+- the rest of reading the JSON, turning phrases, thresholds and gaps into days, wording the report
+  and choosing the exit code
 - that `assess` doesn't panic, and how long it takes
 
 Indexes, arithmetic and that a `History` names only its own events are checked as it runs.
 
 The tests run the whole command on small random files, and compare its report with a model that
 lists every reading and shares no code with it. Those files have open and missing dates, and
-definitions that count several kinds. Phrases are compared with a calendar that's written out day by
-day, and the scripts in test/ try large inputs, a full disk and the example above.
+definitions that count several kinds, allow gaps and ask for days in a row. Phrases are compared with
+a calendar that's written out day by day, and the scripts in test/ try large inputs, a full disk and
+the example above.
