@@ -31,7 +31,7 @@ pub fn fewest(timeline: Timeline, counted: [Spell], definition: Definition) -> I
   presences = presence.unavoidable(timeline, counted)
   var breaks = List<Break>(), day: Int = definition.period.first - definition.gaps_up_to - 1
   while day <= definition.period.last {
-    invariant first_stop(definition) <= day <= definition.period.last + 1
+    // Some reading does as well as each break so far, and none does better than them all.
     invariant every taken in breaks { taken.is_possible(timeline, counted, definition, presences) }
     invariant every days: List<Int> {
       if timeline.allows(days) { keeps_up(breaks, counted, definition, days, day) }
@@ -63,7 +63,6 @@ pub fn fewest(timeline: Timeline, counted: [Spell], definition: Definition) -> I
     if timeline.allows(days) { best.count <= definition.count(counted, days) }
   } by {
     run_has_a_plan(counted, definition, days, breaks, day, plans, day, day)
-    count_is_final(definition, counted, days, day)
   }
 
   best.count
@@ -75,9 +74,7 @@ fn next_stop(day: Int, presences: [Presence], definition: Definition) -> (Int, I
   claim is_next_stop(day, presences, definition, result.0, result.1)
 
   var next: Int = definition.period.last + 1, due = far_future
-  for at, each in presences {
-    invariant is_next_stop(day, presences[..at], definition, next, due)
-
+  for each in presences {
     if each.lasts_to <= day { continue }
     next = min(next, each.lasts_to)
     due = min(due, each.begun_by)
@@ -121,12 +118,7 @@ fn unbeaten(plans: [Plan]) -> List<Plan> {
   }
 
   var kept = List<Plan>()
-  for at, plan in plans {
-    invariant every other in kept { plans.has(other) }
-    invariant every done in plans[..at] {
-      any other in kept { other.is_as_good_as(done) }
-    }
-
+  for plan in plans {
     if kept.any(other => other.is_as_good_as(plan)) { continue }
     kept.retain(other => not plan.is_as_good_as(other))
     kept.push(plan)

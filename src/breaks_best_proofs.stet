@@ -90,14 +90,8 @@ proof fn run_has_a_plan(
   } else if definition.counts_day(counted, days, first - 1) {
     run_has_a_plan(counted, definition, days, breaks, day, plans, first - 1, last)
   } else {
-    prove not is_covered(counted, days, first - 1)
     start = break_around(counted, definition, days, first - 1, first - 1)
     (from, to) = (min(start, day), start + definition.gaps_up_to)
-    break_never_counts(counted, definition, days, start, to)
-    prove first > definition.period.last or definition.counts_day(counted, days, first)
-    prove first > definition.period.last or to == first - 1
-    prove is_break(counted, definition, days, from, to)
-    prove has_match(breaks, from, to, definition.count_through(counted, days, from - 1))
     count_only_grows(definition, counted, days, from - 1, first - 1)
     run_adds(definition, counted, days, first, last)
   }
@@ -126,15 +120,9 @@ proof fn later_break_has_a_plan(
   claim has_match(breaks, first, last, count)
     or any plan in plans { plan.last < first and plan.count <= count }
 
-  if day == first_stop(definition) { return }
-  if at == first {
-    prove is_break(counted, definition, days, day, last)
-    prove has_match(breaks, day, last, definition.count_through(counted, days, day - 1))
-    count_only_grows(definition, counted, days, day - 1, first - 1)
-  } else if is_covered(counted, days, at) {
-    prove definition.counts_day(counted, days, at)
+  if day == first_stop(definition) or at == first { return }
+  if is_covered(counted, days, at) {
     run_has_a_plan(counted, definition, days, breaks, day, plans, at, at)
-    count_only_grows(definition, counted, days, at, first - 1)
   } else {
     later_break_has_a_plan(counted, definition, days, breaks, day, plans, first, last, at + 1)
   }
@@ -166,14 +154,8 @@ proof fn stop_keeps_up(
       }
     }
   } by {
-    count = definition.count_through(counted, days, first - 1)
     if first > day {
       later_break_has_a_plan(counted, definition, days, breaks, day, plans, first, last, day)
-      prove decides(timeline, counted, presences, first, last)
-      unfold decides(timeline, counted, presences, first, last)
-      prove last < due
     }
-
-    prove has_match(breaks, first, last, count) or has_match(added, first, last, count)
   }
 }

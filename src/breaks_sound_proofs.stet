@@ -74,11 +74,6 @@ proof fn one_run_is_possible(
   prove every other: List<Int> { definition.count_through(counted, other, day) <= plan.count } by {
     run_adds(definition, counted, other, far_past, day)
   }
-
-  prove is_prompt_after(timeline, timeline.earliest, day)
-  prove plan.is_kept_by(counted, definition, timeline.earliest)
-
-  unfold plan.is_possible(timeline, counted, definition)
 }
 
 proof fn next_run_is_possible(
@@ -97,14 +92,12 @@ proof fn next_run_is_possible(
 
   (first, last) = (taken.plan.last + 1, min(taken.due, plan.last) - 1)
   prove decides(timeline, counted, presences, first, last)
-  unfold decides(timeline, counted, presences, first, last)
   prove every days: List<Int> {
     if is_prompt_after(timeline, days, first - 1)
         and taken.plan.is_kept_by(counted, definition, days) {
       plan.is_possible(timeline, counted, definition)
     }
   } by {
-    prove presence.can_be_freed(timeline, counted, days, first, last)
     prove every freed: List<Int> {
       if is_free(counted, freed, first, last) and covers_no_more(counted, freed, days, first) {
         plan.is_kept_by(counted, definition, freed)
@@ -112,11 +105,7 @@ proof fn next_run_is_possible(
     } by {
       freeing_keeps_the_plan(counted, definition, taken.plan, last, plan, days, freed)
     }
-
-    unfold plan.is_possible(timeline, counted, definition)
   }
-
-  unfold taken.plan.is_possible(timeline, counted, definition)
 }
 
 proof fn freeing_keeps_the_plan(
@@ -139,22 +128,9 @@ proof fn freeing_keeps_the_plan(
       definition.count_through(counted, other, plan.last) <= plan.count
     }
   } by {
-    prove covers_no_more(counted, other, days, earlier.last)
-    break_never_counts(counted, definition, other, earlier.last + 1, last)
     count_only_grows(definition, counted, other, earlier.last, last)
     run_adds(definition, counted, other, last + 1, plan.last)
   }
-}
-
-proof fn break_never_counts(
-  counted: [Spell],
-  definition: Definition,
-  days: [Int],
-  first: Int,
-  last: Int,
-) {
-  require is_free(counted, days, first, last), last - first >= definition.gaps_up_to
-  claim every day in first..=last { not definition.counts_day(counted, days, day) }
 }
 
 proof fn whole_plan_has_a_reading(
@@ -171,9 +147,6 @@ proof fn whole_plan_has_a_reading(
   prove every days: List<Int> {
     if plan.is_kept_by(counted, definition, days) { definition.count(counted, days) <= plan.count }
   } by {
-    prove covers_no_more(counted, days, days, plan.last)
     count_is_final(definition, counted, days, plan.last)
   }
-
-  unfold plan.is_possible(timeline, counted, definition)
 }

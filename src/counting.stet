@@ -73,7 +73,6 @@ pub fn in_reading(days: [Int], counted: [Spell], definition: Definition) -> Int 
 
   if not definition.is_plain() { return runs.count(days, days, counted, definition) }
 
-  proof plain_counts_covered_days(definition, counted)
   var count = 0
   for day in definition.period.first..definition.period.last + 1 {
     if any_under_way(counted, days, day) { count += 1 }

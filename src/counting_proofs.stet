@@ -103,9 +103,6 @@ proof fn fullest_counts_for_most(
   }
 
   fullest_covers_all(timeline, counted, calendar.first_day, calendar.last_day + 1)
-  prove every day: Int {
-    is_covered(counted, fullest, day) == any spell in counted { could_cover(timeline, spell, day) }
-  }
 
   prove every days: List<Int> {
     if timeline.allows(days) {

@@ -18,10 +18,7 @@ proof fn plain_count_through(definition: Definition, counted: [Spell], days: [In
   claim definition.count_through(counted, days, last)
     == covered_between(counted, days, definition.period.first, last + 1)
 
-  if last >= definition.period.first {
-    plain_count_through(definition, counted, days, last - 1)
-    prove definition.counts_day(counted, days, last) == is_covered(counted, days, last)
-  }
+  if last >= definition.period.first { plain_count_through(definition, counted, days, last - 1) }
 }
 
 // A count doesn't fall if more days count, or if they no longer have to be in a row.
@@ -162,11 +159,7 @@ pub proof fn count_is_final(definition: Definition, counted: [Spell], days: [Int
 
   claim definition.count(counted, days) == definition.count_through(counted, days, last)
 
-  if last > definition.period.last {
-    count_is_final(definition, counted, days, last - 1)
-  } else {
-    count_only_grows(definition, counted, days, last, definition.period.last)
-  }
+  if last > definition.period.last { count_is_final(definition, counted, days, last - 1) }
 }
 
 // This is `with_run`, for numbers of any size.

@@ -69,14 +69,12 @@ proof fn free_stretch_is_allowed(
   prove every spell in counted { keeps_clear(spell, days, first, last) } by {
     day = if spell.start is some(start) { min(max(days[start], first), last) } else { first }
     prove not is_covered(counted, days, day)
-    prove not spell.covers(days, day)
   }
 
   up = gathered(days, first, last, first, far_future)
   down = gathered(days, first, last, far_past, last + 1)
   prove is_squeezed_up(timeline, counted, up)
   prove is_squeezed_down(timeline, counted, down)
-  prove at_most(earliest, up) and at_most(down, latest)
 }
 
 // Says that the spell is over before the stretch, starts after it, or has no days.
@@ -130,14 +128,11 @@ proof fn allowed_stretch_can_be_freed(
   freed = cleared(timeline, earliest, latest, days, first, last)
   prove is_prompt_after(timeline, freed, last + 1)
   prove every spell in counted { keeps_clear(spell, freed, first, last) }
-  prove is_free(counted, freed, first, last)
   prove every spell in counted {
     every day: Int {
       if day < first and spell.covers(freed, day) { spell.covers(days, day) }
     }
   }
-
-  prove covers_no_more(counted, freed, days, first)
 }
 
 proof fn what_is_left_decides(
@@ -174,7 +169,5 @@ proof fn what_is_left_decides(
         allowed_stretch_can_be_freed(timeline, counted, earliest, latest, days, first, last)
       }
     }
-
-    unfold decides(timeline, counted, presences, first, last)
   }
 }

@@ -34,7 +34,7 @@ pub fn count(starts: [Int], ends: [Int], counted: [Spell], definition: Definitio
   stretches = stretches_of(starts, ends, counted)
   var total = 0, run = Stretch { first: far_past, last: far_past }
   for at, stretch in stretches {
-    invariant every done in stretches[..at] { done.last <= run.last }
+    // `total` is the count before the run, and each of the run's days counts.
     invariant is_tally_of(definition, counted, stretches, total, run)
 
     proof tally_goes_on(definition, counted, stretches, at, total, run)

@@ -55,44 +55,9 @@ proof fn long_gap_ends_a_run(
   )
 
   next = stretches[at]
-  prove every day in run.last + 1..min(next.first, far_future) {
-    not is_covered(counted, days, day)
-  }
-
-  prove every day in run.last + 1..=min(next.first - 1, definition.period.last) {
-    not definition.counts_day(counted, days, day)
-  }
 
   run_adds(definition, counted, days, run.first, run.last)
   count_only_grows(definition, counted, days, run.last, next.first - 1)
-  prove every day in next.first..=next.last { definition.counts_day(counted, days, day) } by {
-    prove is_covered(counted, days, day)
-  }
-}
-
-proof fn short_gap_joins_a_run(
-  definition: Definition,
-  counted: [Spell],
-  days: [Int],
-  next: Stretch,
-  total: Int,
-  run: Stretch,
-) {
-  require is_tally(definition, counted, days, total, run)
-  require next.first <= min(next.last, run.last + definition.gaps_up_to + 1)
-  require every day in next.first..=next.last { is_covered(counted, days, day) }
-
-  claim is_tally(definition, counted, days, total, Stretch {
-    ..run,
-    last: max(run.last, next.last),
-  })
-
-  prove is_covered(counted, days, next.first)
-  prove every day in max(run.last + 1, definition.period.first)..=next.last {
-    definition.counts_day(counted, days, day)
-  } by {
-    prove day < next.first or is_covered(counted, days, day)
-  }
 }
 
 spec fn is_tally_of(
@@ -144,17 +109,6 @@ proof fn tally_goes_on(
     } by {
       long_gap_ends_a_run(definition, counted, days, stretches, at, total, run)
     }
-  } else {
-    prove every days: List<Int> {
-      if lists_covered_days(stretches, counted, days) {
-        is_tally(definition, counted, days, total, Stretch {
-          ..run,
-          last: max(run.last, next.last),
-        })
-      }
-    } by {
-      short_gap_joins_a_run(definition, counted, days, next, total, run)
-    }
   }
 }
 
@@ -174,7 +128,6 @@ proof fn tally_ends(
     }
   } by {
     run_adds(definition, counted, days, run.first, run.last)
-    prove every day in run.last + 1..=far_future { not is_covered(counted, days, day) }
     count_is_final(definition, counted, days, run.last)
   }
 }
