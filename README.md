@@ -54,8 +54,8 @@ year at a stretch":
   So the time before someone first arrives, or after they leave for good, isn't one. One covered day
   splits a gap in two, and a spell that covers no days doesn't.
 - Every day of a gap that's no longer than `gaps_up_to` counts, and no day of a longer one does.
-- A gap is measured whole, but only its days inside the period count. So someone who's away on census
-  day, and returns soon enough, is still resident.
+- A gap is measured whole, but only its days inside the period count. So someone who's away on
+  census day, and returns soon enough, is still resident.
 - `gaps_up_to` is from `1 day` to `366 days`. The period, made that much wider on each side, mustn't
   reach 0000-01-01 or 9999-12-31.
 - With `in_a_row`, the count is the longest run of counted days inside the period, short gaps
@@ -166,8 +166,9 @@ So what's proved or tested of those results holds for other projects too.
 
 The proofs stop there. They take the meaning of a reading and of a covered day from
 [src/history.stet](src/history.stet) and [src/spells.stet](src/spells.stet), and that of a reading's
-count, with its gaps and runs, from [src/definition.stet](src/definition.stet). With neither setting,
-that count is proved to be the number of covered days. The proofs cover the calls that return.
+count, with its gaps and runs, from [src/definition.stet](src/definition.stet). With neither
+setting, that count is proved to be the number of covered days. The proofs cover the calls that
+return.
 
 These are only tested:
 - that the date named is the best one to ask about, and that neighboring replies with the same
@@ -181,6 +182,6 @@ Indexes, arithmetic and that a `History` names only its own events are checked a
 
 The tests run the whole command on small random files, and compare its report with a model that
 lists every reading and shares no code with it. Those files have open and missing dates, and
-definitions that count several kinds, allow gaps and ask for days in a row. Phrases are compared with
-a calendar that's written out day by day, and the scripts in test/ try large inputs, a full disk and
-the example above.
+definitions that count several kinds, allow gaps and ask for days in a row. Phrases are compared
+with a calendar that's written out day by day, and the scripts in test/ try large inputs, a full
+disk and the example above.
