@@ -1,10 +1,14 @@
 # Notes
 
 ## Open questions about the spec
-None.
+- What should be asked once every date that can change the answer is in `already_asked`? Rule 7
+  wants a date, so for now the best one is asked about again.
+- What if only a date in `already_asked` could settle a question by itself? For now it still gives
+  way to one that can change the answer, whose only reply is `uncertain`. By rule 8, the report
+  doesn't then say that it will take more than one date.
 
 ## Rules that must always hold
-These hold for days in a row and with gaps too.
+These hold for days in a row, with gaps, and whatever is in `already_asked`.
 
 1. A yes or a no is given only when it holds for every reading of the vague dates.
 2. An answer is uncertain only when one reading says yes and another says no.
@@ -22,6 +26,8 @@ These hold for days in a row and with gaps too.
     that README.md lists.
 11. Allowing longer gaps never lowers either end of a range, and asking for days in a row never
     raises either.
+12. `already_asked` never changes a narrowed date, a range, an answer or the statements that are
+    reported as clashing. Its order means nothing, and an empty list is the same as none.
 
 ## Other rules
 - Events in a known order may share a day: someone can move in the morning and start work after
@@ -50,6 +56,13 @@ These hold for days in a row and with gaps too.
 - If no one date can settle a question, the dates are supposed to become known in that ranking, worst
   first, each on the earliest day that leaves the answer uncertain and the range widest. The first
   that has no such day is asked about. That's nearly always the best one that can change the answer.
+- `already_asked` only changes a question if it has the date that would be asked about without it.
+  That gives way to the best date outside the list that can settle the question, or that's found to
+  be able to change the answer.
+- To find that out, the other dates are supposed to become known, best first, each on a day chosen as
+  above. Before that, each is tried on the first and last days that leave the answer uncertain, to
+  see if the date's own first or last day would then settle it. If one has no such day, the search
+  is made once more, starting with that one. It seldom misses a date, but then that's passed over.
 - When replies are weighed, a date's open end counts for as many days as the period has, or as the
   calendar has left if that's fewer. For this, the period is `gaps_up_to` days wider on each side.
 - A questionnaire's own season takes the place of a month or a third of a year with the same name.
