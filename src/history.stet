@@ -29,8 +29,13 @@ fn Statement.names_events_below(self, count: Int) -> Bool {
 }
 
 // `events` holds each event's name. An event may have any number of vague dates.
-pub data History { events: List<Text>, statements: List<Statement> }
-  where every statement in statements { statement.names_events_below(events.size) }
+pub data History {
+  events: List<Text>,
+  statements: List<Statement>,
+  already_asked: List<Event> = [],  // This only bears on which follow-up question is picked.
+}
+  where every statement in statements { statement.names_events_below(events.size) },
+    every event in already_asked { event < events.size }
 
 pub fn History.spells_of(self, kinds: [Text]) -> List<Spell> {
   claim every spell: Spell {
@@ -77,7 +82,7 @@ pub fn History.without(self, at: Size) -> History {
 
   var statements = @statements
   _ = statements.remove(at)
-  History { events: @events, statements }
+  History { events: @events, statements, already_asked: @already_asked }
 }
 
 // Says that `longer` is about the same events, and has all of this history's statements.

@@ -13,6 +13,7 @@ data HistoryEntry is Json {
   dates: Map<Text, List<Text>> = Map(),  // Each event, with all that was said of when it happened.
   order: List<Chain> = [],
   spells: List<SpellEntry>,
+  already_asked: List<Text> = [],
 }
 
 type Chain = List<Text> where it.size >= 2, "must name at least two events"
@@ -64,7 +65,22 @@ fn HistoryEntry.resolve(self, census: Questionnaire) -> History {
     statements.push(:spell(spell))
   }
 
-  History { events, statements }
+  already_asked = events_asked(@already_asked, events)
+  History { events, statements, already_asked }
+}
+
+fn events_asked(names: [Text], events: [Text]) -> List<Event> {
+  var asked = List<Event>()
+  for name in names {
+    event = event_named(name, events)
+    if asked.has(event) {
+      fail InvalidInput { message: "\"{name}\" is in already_asked more than once" }
+    }
+
+    asked.push(event)
+  }
+
+  asked
 }
 
 fn SpellEntry.resolve(self, events: [Text]) -> Spell {

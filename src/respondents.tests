@@ -86,3 +86,20 @@ test "a history has to list its spells, and have a name of its own" {
   expect refusal(`"spells": []}, {"name": "Ana", "spells": []`)
     == `more than one history is named "Ana"`
 }
+
+fn with_asked(names: Str) -> Text {
+  `"dates": {"left": ["1970-01-05"], "back": []}, "spells": [], "already_asked": [` + names + "]"
+}
+
+test "any event may have been asked about, and that states nothing" {
+  history = history_with(with_asked(`"back", "left"`))
+  unasked = history_with(`"dates": {"left": ["1970-01-05"], "back": []}, "spells": []`)
+  expect history == History { ..unasked, already_asked: [1, 0] }
+  expect history_with(with_asked("")) == unasked
+}
+
+test "already_asked names the history's own events, once each" {
+  expect refusal(with_asked(`"left", "bak"`)) == `history "Ana": "bak" isn't listed under dates`
+  expect refusal(with_asked(`"back", "left", "back"`))
+    == `history "Ana": "back" is in already_asked more than once`
+}
