@@ -73,3 +73,20 @@ fn answers_of(person: Respondent, census: Questionnaire) -> List<(Answer, Int, I
   :classified(found) = assess(person.history, census.definitions) else panic("it's consistent")
   found.findings.map(finding => (finding.answer, finding.range.fewest, finding.range.most))
 }
+
+test "a history that's built without JSON may list the dates that were asked about" {
+  hired = VagueDate { event: 0, span: Span { first: 1, last: 2 }, phrase: "" }
+  quit = VagueDate { event: 1, span: Span { first: 6, last: 7 }, phrase: "" }
+  job = Spell { kind: "work", start: 0, end: End { event: 1, is_included: true } }
+  fresh = History {
+    events: ["hired", "quit"],
+    statements: [:dated(hired), :dated(quit), :spell(job)],
+  }
+
+  period = Span { first: 1, last: 7 }
+  all_week = Definition { name: "", kinds: ["work"], period, days_needed: 7 }
+
+  (person, event) = each((fresh, 0), (History { ..fresh, already_asked: [0] }, 1))
+  expect assess(person, [all_week]) is :classified(found)
+    and found.findings[0].follow_up?.event == event
+}

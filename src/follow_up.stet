@@ -119,7 +119,14 @@ pub fn is_askable(timeline: Timeline, event: Event, reach: Span) -> Bool {
   first < last and first <= reach.last and reach.first <= last
 }
 
-pub fn choose(timeline: Timeline, counted: [Spell], definition: Definition) -> FollowUp? {
+// A date that's already been asked about gives way to the next best. If there's none, it's asked
+// about again, since an uncertain answer always gets a question.
+pub fn choose(
+  timeline: Timeline,
+  counted: [Spell],
+  definition: Definition,
+  already_asked: [Event],
+) -> FollowUp? {
   proved require every spell in counted { timeline.knows(spell) }
   proved require is_in_doubt(timeline, counted, definition)
 
@@ -132,6 +139,23 @@ pub fn choose(timeline: Timeline, counted: [Spell], definition: Definition) -> F
   }
 
   ranked = worst_to_best(timeline, counted, definition)
+  best = try best_of(timeline, counted, definition, ranked)
+  if not already_asked.has(best.event) { return best }
+
+  for next in reverse ranked {
+    if already_asked.has(next.event) { continue }
+    if not next.needs_more_dates() { return next }
+  }
+
+  best
+}
+
+fn best_of(
+  timeline: Timeline,
+  counted: [Spell],
+  definition: Definition,
+  ranked: [FollowUp],
+) -> FollowUp? {
   if ranked.last_where(asked => not asked.needs_more_dates()) is some(best) {
     proof settling_shows_bearing(timeline, counted, definition, best)
     return best

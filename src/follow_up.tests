@@ -4,14 +4,14 @@ import ./timeline { narrow }
 
 const hundred_days = Span { first: 1, last: 100 }
 
-fn follow_up_of(days_needed: Int, statements: [Statement]) -> FollowUp? {
+fn follow_up_of(days_needed: Int, statements: [Statement], asked: [Event] = []) -> FollowUp? {
   history = history_of(12, statements)
   definition = Definition { name: "", kinds: ["work", "home"], period: hundred_days, days_needed }
   timeline = narrow(history) else panic("it's consistent")
   counted = history.spells_of(definition.kinds)
   range = counting.day_range(timeline, counted, definition)
   expect definition.answer(range) == :uncertain
-  choose(timeline, counted, definition)
+  choose(timeline, counted, definition, asked)
 }
 
 test "the date that's likeliest to settle the question is asked about" {
@@ -105,4 +105,21 @@ test "an open end counts for as many days as the period has" {
     == Span { first: -99, last: 200 }
   expect likely_replies(Span { first: -900, last: 900 }, hundred_days)
     == Span { first: -900, last: 900 }
+}
+
+test "a date that's been asked about gives way, until they all have been" {
+  statements = [dated(0, 1, 40), dated(1, 45, 80), job(0, 1)]
+  best = follow_up_of(50, statements)
+  expect best?.event == 0
+  expect follow_up_of(50, statements, [0])?.event == 1
+  expect follow_up_of(50, statements, [1]) == best
+  expect follow_up_of(50, statements, [0, 1]) == best
+  expect follow_up_of(50, statements, [1, 0]) == best
+}
+
+test "a date doesn't give way to one that's exact, or can't change the answer" {
+  // Stay 1 moves the count, but only stay 0 can cover day 50.
+  dates = [dated(0, 1, 60), dated(1, 1, 40), dated(2, 51, 51), dated(3, 1, 100)]
+  stays = [stay(none, 0), stay(none, 1), stay(2, none)]
+  expect follow_up_of(100, dates[..] + stays, [0])?.event == 0
 }
