@@ -1,11 +1,11 @@
 // Picks the date that's most worth asking about, by trying each reply that could be given.
-part follow_up_proofs
+part bearing, follow_up_proofs
 
 import ./calendar { Day, Span, first_day, last_day }
 import ./counting
 import ./definition { Answer, DayRange, Definition, only_reach_matters }
 import ./ordering { Event }
-import ./reply_ranges { range_after_each }
+import ./reply_ranges { range_after, range_after_each }
 import ./spells { Spell }
 import ./timeline { Timeline }
 
@@ -13,7 +13,13 @@ import ./timeline { Timeline }
 pub data Outcome { span: Span, answer: Answer }
 
 // The outcomes split the event's window at each day on which the answer changes.
-pub data FollowUp { event: Event, outcomes: List<Outcome> }
+pub data FollowUp {
+  event: Event,
+  outcomes: List<Outcome>,
+
+  // No reply to this would settle anything, but a date that's already been asked about could.
+  another_could_settle: Bool = false,
+}
 
 // Says that the outcomes run from the first day to the last, with no gap and no overlap.
 pub spec fn FollowUp.splits(self, first: Int, last: Int) -> Bool {
@@ -25,8 +31,11 @@ pub spec fn FollowUp.splits(self, first: Int, last: Int) -> Bool {
     }
 }
 
+// Says that no day of any one date would settle the question.
+pub fn FollowUp.needs_more_dates(self) -> Bool { @settles_nothing() and not @another_could_settle }
+
 // Says that no reply to this question would settle anything.
-pub fn FollowUp.needs_more_dates(self) -> Bool {
+internal fn FollowUp.settles_nothing(self) -> Bool {
   claim result == every outcome in @outcomes { outcome.answer == :uncertain }
 
   @outcomes.all(outcome => outcome.answer == :uncertain)
@@ -142,9 +151,15 @@ pub fn choose(
   best = try best_of(timeline, counted, definition, ranked)
   if not already_asked.has(best.event) { return best }
 
+  best_first = ranked.map(asked => asked.event).reversed()
   for next in reverse ranked {
     if already_asked.has(next.event) { continue }
-    if not next.needs_more_dates() { return next }
+    if not next.settles_nothing() { return next }
+
+    others = best_first.filter(event => event != next.event)
+    if finds_bearing(timeline, counted, definition, next.event, others) {
+      return FollowUp { ..next, another_could_settle: not best.settles_nothing() }
+    }
   }
 
   best
@@ -156,7 +171,7 @@ fn best_of(
   definition: Definition,
   ranked: [FollowUp],
 ) -> FollowUp? {
-  if ranked.last_where(asked => not asked.needs_more_dates()) is some(best) {
+  if ranked.last_where(asked => not asked.settles_nothing()) is some(best) {
     proof settling_shows_bearing(timeline, counted, definition, best)
     return best
   }
@@ -172,37 +187,47 @@ fn best_of(
       known.earliest[supposed.event] == known.latest[supposed.event]
     }
 
-    day = vaguest_reply(known, counted, definition, asked.event) else {
+    open = open_replies(known, counted, definition, asked.event) else {
       proof reply_shows_bearing(timeline, known, counted, definition, asked.event)
       return asked
     }
 
-    known = known.restricted(asked.event, Span { first: day, last: day })
+    known = known.restricted(asked.event, Span { first: open.vaguest, last: open.vaguest })
   }
 
   proof askable_dates_decide(timeline, known, counted, definition)
   none
 }
 
-// Of the replies that leave the answer uncertain, returns the first that leaves the widest range.
-fn vaguest_reply(
+// Three of the replies that leave the answer uncertain. The vaguest is the first that leaves the
+// widest range.
+data OpenReplies { first: Day, last: Day, vaguest: Day }
+
+// Returns none if every reply settles the question.
+fn open_replies(
   timeline: Timeline,
   counted: [Spell],
   definition: Definition,
   event: Event,
-) -> Day? {
+) -> OpenReplies? {
   proved require every spell in counted { timeline.knows(spell) }
 
   claim match result {
-    some(day) => is_answer_after(timeline, counted, definition, event, day, :uncertain)
+    some(open) => every day in [open.first, open.last, open.vaguest] {
+      is_answer_after(timeline, counted, definition, event, day, :uncertain)
+    }
     none => can_settle(timeline, counted, definition, event)
   }
 
   replies = likely_replies(timeline.window(event), definition.reach())
   ranges = range_after_each(timeline, counted, definition, event, replies)
-  at = ranges.find_max_by(range => (definition.answer(range) == :uncertain, range.width()))
-    else panic("a window has a day")
-  if definition.answer(ranges[at]) == :uncertain { replies.first + at } else { none }
+  open =
+    List.filled_by(ranges.size, at => at).filter(at => definition.answer(ranges[at]) == :uncertain)
+  OpenReplies {
+    first: replies.first + try open.first(),
+    last: replies.first + try open.last(),
+    vaguest: replies.first + try open.max_by(at => ranges[at].width()),
+  }
 }
 
 // In order of importance: the share of replies that settle the question, how narrow a range they
@@ -242,7 +267,7 @@ fn weigh(timeline: Timeline, counted: [Spell], definition: Definition, event: Ev
   proved require every spell in counted { timeline.knows(spell) }
 
   claim result.asked.event == event and result.asked.is_exact(timeline, counted, definition)
-  claim if result.asked.needs_more_dates() { cannot_settle(timeline, counted, definition, event) }
+  claim if result.asked.settles_nothing() { cannot_settle(timeline, counted, definition, event) }
 
   window = timeline.window(event)
   replies = likely_replies(window, definition.reach())
@@ -268,7 +293,7 @@ fn outcomes_of(event: Event, window: Span, replies: Span, answers: [Answer]) -> 
   proved require answers.size == replies.size()
 
   claim result.event == event and result.splits(window.first, window.last)
-  claim result.needs_more_dates() == every answer in answers { answer == :uncertain }
+  claim result.settles_nothing() == every answer in answers { answer == :uncertain }
   claim every outcome in result.outcomes { outcome.agrees_with(window, replies, answers) }
 
   var outcomes = List<Outcome>(), first: Int = window.first

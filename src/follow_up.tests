@@ -123,3 +123,31 @@ test "a date doesn't give way to one that's exact, or can't change the answer" {
   stays = [stay(none, 0), stay(none, 1), stay(2, none)]
   expect follow_up_of(100, dates[..] + stays, [0])?.event == 0
 }
+
+test "a date gives way to one that can change the answer, but can't settle it alone" {
+  next = follow_up_of(50, [dated(0, 1, 40), dated(1, 60, 80), job(0, 1)], [0])
+  outcome = Outcome { span: Span { first: 60, last: 80 }, answer: :uncertain }
+  expect next == FollowUp { event: 1, outcomes: [outcome], another_could_settle: true }
+  expect next?.needs_more_dates() == false
+}
+
+test "if no one date can settle it, each that matters is asked about in turn" {
+  // Stay 0 moves the count most, but can't change the answer.
+  first_half = [dated(0, 1, 40), dated(1, -999, 51), dated(2, -999, 51)]
+  second_half = [dated(3, 51, 2000), dated(4, 51, 2000)]
+  stays = [stay(none, 0), stay(none, 1), stay(none, 2), stay(3, none), stay(4, none)]
+  var asked = List<Event>()
+  for _ in 0..5 {
+    next = follow_up_of(100, first_half[..] + second_half + stays, asked) else panic("it's open")
+    expect next.needs_more_dates()
+    asked.push(next.event)
+  }
+
+  expect asked == [1, 2, 3, 4, 1]
+}
+
+test "a side job is asked about, though it only matters if the main job began late" {
+  main_job = [dated(0, 1, 100), dated(1, 1, 100), job(0, 1)]
+  side_job = [dated(2, 20, 20), dated(3, 21, 25), job(2, 3)]
+  expect follow_up_of(50, main_job[..] + side_job, [0, 1])?.event == 3
+}

@@ -84,7 +84,7 @@ spec fn FollowUp.is_fit_to_ask(
 ) -> Bool {
   @is_exact(timeline, counted, definition)
     and is_askable(timeline, @event, definition.reach())
-    and if @needs_more_dates() { cannot_settle(timeline, counted, definition, @event) }
+    and if @settles_nothing() { cannot_settle(timeline, counted, definition, @event) }
 }
 
 // Says that there's an exact follow-up for each askable date, and for no other.
@@ -110,7 +110,7 @@ proof fn none_can_settle(
 ) {
   require is_in_doubt(timeline, counted, definition)
   require lists_each_askable(timeline, counted, definition, listed)
-  require every asked in listed { asked.needs_more_dates() }
+  require every asked in listed { asked.settles_nothing() }
 
   claim every event in 0..timeline.earliest.size {
     cannot_settle(timeline, counted, definition, event)
@@ -141,7 +141,7 @@ proof fn settling_shows_bearing(
   asked: FollowUp,
 ) {
   require is_in_doubt(timeline, counted, definition)
-  require asked.is_exact(timeline, counted, definition), not asked.needs_more_dates()
+  require asked.is_exact(timeline, counted, definition), not asked.settles_nothing()
 
   claim has_bearing(timeline, counted, definition, asked.event)
 

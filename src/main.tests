@@ -767,6 +767,20 @@ test "a date gives way for every definition, and its reply still counts" with sc
   with_tool(() => expect_report(definitions, [hal], expected))
 }
 
+test "the report doesn't say that one date won't do, if one that was asked about would"
+    with scenarios {
+  job = `"dates": {"hired": ["2020"], "quit": ["December 2020"]},`
+    + `"spells": [{"kind": "work", "from": "hired", "through": "quit"}]`
+  with_tool(() => {
+    ran = run_census([worked_30_days], [interviewed("Lou", job, `["hired"]`)])
+    expect ran.stdout.lines().last_items(3) == [
+      "    worked 30 days: uncertain (1 to 366 days)",
+      `      Ask when "quit" was`,
+      "        if 2020-12-01 to 2020-12-31: uncertain",
+    ]
+  })
+}
+
 test "dates that have been asked about still clash" with scenarios {
   ida = interviewed("Ida", absence(`["August 2020"]`), `["left", "back"]`)
   expected = """

@@ -80,7 +80,7 @@ pub fn range_after_each(
   ranges
 }
 
-fn range_after(
+pub fn range_after(
   timeline: Timeline,
   counted: [Spell],
   definition: Definition,
