@@ -6,6 +6,9 @@
 - What if only a date in `already_asked` could settle a question by itself? For now it still gives
   way to one that can change the answer, whose only reply is `uncertain`. By rule 8, the report
   doesn't then say that it will take more than one date.
+- Is it all right that a date that can't settle a question alone is sometimes passed over, though it
+  could change the answer? To be sure would mean trying all the dates' days together. The search
+  below misses such a date in about 1 in 400 small random questions that are uncertain.
 
 ## Rules that must always hold
 These hold for days in a row, with gaps, and whatever is in `already_asked`.
@@ -59,10 +62,10 @@ These hold for days in a row, with gaps, and whatever is in `already_asked`.
 - `already_asked` only changes a question if it has the date that would be asked about without it.
   That gives way to the best date outside the list that can settle the question, or that's found to
   be able to change the answer.
-- To find that out, the other dates are supposed to become known, best first, each on a day chosen as
-  above. Before that, each is tried on the first and last days that leave the answer uncertain, to
-  see if the date's own first or last day would then settle it. If one has no such day, the search
-  is made once more, starting with that one. It seldom misses a date, but then that's passed over.
+- To find that out, the other dates are supposed to become known, best first: each on the first day
+  that leaves the answer uncertain, and then, in a second search, each on the last. At every step,
+  both those days are tried with the date's own first and last days, to see if that settles it. A
+  search that comes to a date with no such day is made once more, starting with that one.
 - When replies are weighed, a date's open end counts for as many days as the period has, or as the
   calendar has left if that's fewer. For this, the period is `gaps_up_to` days wider on each side.
 - A questionnaire's own season takes the place of a month or a third of a year with the same name.

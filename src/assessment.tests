@@ -135,3 +135,32 @@ test "with runs and gaps, a history gets the same answer at either end of the ca
     expect found?.range == expected?.range and found?.answer == expected?.answer
   }
 }
+
+// Unlike the report's model, this knows nothing of how such dates are searched for.
+test "someone who never knows is asked about the dates that can change the answer, and no other" {
+  var rng = random.new(17), missed = 0, total = 0
+  for _ in 0..3000 {
+    var history = model.random_history(edit rng), definition = model.random_definition(edit rng)
+    if rng.below(2) == 0 { definition = needing(1, "work", definition.period) }
+    definition.days_needed = 1 + rng.below(definition.period.size())
+    first = finding_of(history, definition) else continue
+    if first.answer != :uncertain { continue }
+
+    var finding = first
+    while finding.follow_up is some(next) and not history.already_asked.has(next.event) {
+      history = History { ..history, already_asked: history.already_asked + [next.event] }
+      finding = finding_of(history, definition) else panic("it's still consistent")
+      expect finding.range == first.range and finding.answer == :uncertain
+      expect finding.follow_up?.needs_more_dates() == first.follow_up?.needs_more_dates()
+    }
+
+    expect finding == first
+    mattering = model.events_that_matter(history, definition)
+    expect history.already_asked.all(event => mattering.has(event))
+    total += mattering.size
+    missed += mattering.size - history.already_asked.size
+  }
+
+  // The search isn't exhaustive (see NOTES.md). It misses one landmark here.
+  expect (missed, total) == (1, 684)
+}

@@ -4,6 +4,8 @@ part of follow_up
 // A search stops at another date if each of that one's days would settle the question.
 type Search = found | stopped_at(Event) | exhausted
 
+type Side = early | late
+
 // Trying every day of all the other dates together would take far too long. So a true is certain,
 // but a false only says that no such case was found.
 fn finds_bearing(
@@ -13,38 +15,56 @@ fn finds_bearing(
   event: Event,
   others: [Event],
 ) -> Bool {
-  match search(timeline, counted, definition, event, others) {
-    :found => true
-    :exhausted => false
-    :stopped_at(decider) => {
-      // It may only have decided everything because of the days that were supposed before it.
-      reordered = [decider] + others.filter(other => other != decider)
-      search(timeline, counted, definition, event, reordered) == :found
+  for side in Side.all {
+    match search(timeline, counted, definition, event, others, side) {
+      :found => return true
+      :exhausted => {}
+      :stopped_at(decider) => {
+        // It may only have decided everything because of the days that were supposed before it.
+        reordered = [decider] + others.filter(other => other != decider)
+        if search(timeline, counted, definition, event, reordered, side) == :found { return true }
+      }
     }
   }
+
+  false
 }
 
-// Supposes that the other dates become known in turn. At the ends of a date's open replies, the
-// question is all but settled, so that's where the event is likeliest to tip it.
+// Supposes that the other dates become known in turn, each on one side of its open replies. At
+// either side the question is all but settled, so that's where the event is likeliest to tip it.
 fn search(
   timeline: Timeline,
   counted: [Spell],
   definition: Definition,
   event: Event,
   others: [Event],
+  side: Side,
 ) -> Search {
   var known = timeline
   for other in others {
     open = open_replies(known, counted, definition, other) else return :stopped_at(other)
-    for day in [open.first, open.last] {
-      borderline = known.restricted(other, Span { first: day, last: day })
-      if settles_at_an_end(borderline, counted, definition, event) { return :found }
-    }
-
-    known = known.restricted(other, Span { first: open.vaguest, last: open.vaguest })
+    early = known.restricted(other, Span { first: open.first, last: open.first })
+    late = known.restricted(other, Span { first: open.last, last: open.last })
+    if settles_at_an_end(early, counted, definition, event) { return :found }
+    if settles_at_an_end(late, counted, definition, event) { return :found }
+    known = if side == :early { early } else { late }
   }
 
   :exhausted
+}
+
+// Returns the span from the first reply that leaves the answer uncertain to the last, if any does.
+fn open_replies(
+  timeline: Timeline,
+  counted: [Spell],
+  definition: Definition,
+  event: Event,
+) -> Span? {
+  replies = likely_replies(timeline.window(event), definition.reach())
+  ranges = range_after_each(timeline, counted, definition, event, replies)
+  first = try ranges.find_where(range => definition.answer(range) == :uncertain)
+  last = try ranges.find_last_where(range => definition.answer(range) == :uncertain)
+  Span { first: replies.first + first, last: replies.first + last }
 }
 
 fn settles_at_an_end(

@@ -46,6 +46,7 @@ pub data Person {
   phrases: List<List<Phrase>>,  // All that was said of each event.
   chains: List<List<Int>>,
   stints: List<Stint>,
+  already_asked: List<Int>? = none,
 }
 
 fn draw_closed_phrase(edit rng: random.Rng) -> Phrase {
@@ -131,6 +132,13 @@ pub fn draw_person(edit rng: random.Rng, name: Str) -> Person {
   Person { name, events: draw_some(edit rng, event_names, count), phrases, chains, stints }
 }
 
+// Lists none, some or all of the person's events as already asked about, in any order.
+pub fn draw_asked(edit rng: random.Rng, person: Person) -> Person {
+  count = rng.below(person.events.size + 1)
+  positions = List.filled_by(person.events.size, event => event)
+  Person { ..person, already_asked: draw_some(edit rng, positions, count) }
+}
+
 fn array(items: [Text]) -> Text { "[" + items.join(", ") + "]" }
 fn object(members: [Text]) -> Text { `{` + members.join(", ") + "}" }
 fn member(name: Str, value: Str) -> Text { "{quoted(name)}: {value}" }
@@ -185,10 +193,15 @@ fn history_json(person: Person) -> Text {
     },
   ]))
 
-  object([
+  var members: List<Text> = [
     member("name", quoted(person.name)),
     member("dates", object(said)),
     member("order", array(person.chains.map(chain => array(chain.map(event => names[event]))))),
     member("spells", array(spells)),
-  ])
+  ]
+  if person.already_asked is some(asked) {
+    members.push(member("already_asked", array(asked.map(event => names[event]))))
+  }
+
+  object(members)
 }

@@ -187,47 +187,37 @@ fn best_of(
       known.earliest[supposed.event] == known.latest[supposed.event]
     }
 
-    open = open_replies(known, counted, definition, asked.event) else {
+    day = vaguest_reply(known, counted, definition, asked.event) else {
       proof reply_shows_bearing(timeline, known, counted, definition, asked.event)
       return asked
     }
 
-    known = known.restricted(asked.event, Span { first: open.vaguest, last: open.vaguest })
+    known = known.restricted(asked.event, Span { first: day, last: day })
   }
 
   proof askable_dates_decide(timeline, known, counted, definition)
   none
 }
 
-// Three of the replies that leave the answer uncertain. The vaguest is the first that leaves the
-// widest range.
-data OpenReplies { first: Day, last: Day, vaguest: Day }
-
-// Returns none if every reply settles the question.
-fn open_replies(
+// Of the replies that leave the answer uncertain, returns the first that leaves the widest range.
+fn vaguest_reply(
   timeline: Timeline,
   counted: [Spell],
   definition: Definition,
   event: Event,
-) -> OpenReplies? {
+) -> Day? {
   proved require every spell in counted { timeline.knows(spell) }
 
   claim match result {
-    some(open) => every day in [open.first, open.last, open.vaguest] {
-      is_answer_after(timeline, counted, definition, event, day, :uncertain)
-    }
+    some(day) => is_answer_after(timeline, counted, definition, event, day, :uncertain)
     none => can_settle(timeline, counted, definition, event)
   }
 
   replies = likely_replies(timeline.window(event), definition.reach())
   ranges = range_after_each(timeline, counted, definition, event, replies)
-  open =
-    List.filled_by(ranges.size, at => at).filter(at => definition.answer(ranges[at]) == :uncertain)
-  OpenReplies {
-    first: replies.first + try open.first(),
-    last: replies.first + try open.last(),
-    vaguest: replies.first + try open.max_by(at => ranges[at].width()),
-  }
+  at = ranges.find_max_by(range => (definition.answer(range) == :uncertain, range.width()))
+    else panic("a window has a day")
+  if definition.answer(ranges[at]) == :uncertain { replies.first + at } else { none }
 }
 
 // In order of importance: the share of replies that settle the question, how narrow a range they

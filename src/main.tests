@@ -46,7 +46,12 @@ fn run_drawn(questions: [Question], people: [Person]) -> CommandResult {
 test "from the two files to the report, it agrees with a model" (seed: u32) with scenarios {
   var rng = random.new(seed)
   var questions = ["c", "a", "b"].map(name => drawn_census.draw_question(edit rng, name))
-  people = ["Zoe", "Ana", "Max"].map(name => drawn_census.draw_person(edit rng, name))
+  var people = ["Zoe", "Ana", "Max"].map(name => drawn_census.draw_person(edit rng, name))
+  for at in 0..3 {
+    renamed = Person { ..people[at], name: "asked before {at}" }
+    people.push(drawn_census.draw_asked(edit rng, renamed))
+  }
+
   with_tool(() => {
     // A question that's refused is drawn again, so that every seed gets as far as a report.
     for at in 0..questions.size {

@@ -165,3 +165,27 @@ pub fn days_counted(history: History, days: [Int], definition: Definition) -> In
 
   longest
 }
+
+// Lists the events that can turn the answer by moving a day, with those that then have to move.
+pub fn events_that_matter(history: History, definition: Definition) -> List<Size> {
+  pairs = ordered_pairs(history)
+  meets = Map.of(readings(history), days => {
+    (days, days_counted(history, days, definition) >= definition.days_needed)
+  })
+
+  List<Size>.filled_by(history.events.size, event => event).filter(event => {
+    meets.any((days, is_met) => [-1, 1].any(step => {
+      is_met != (meets.get(nudged(days, event, step, pairs)) else return false)
+    }))
+  })
+}
+
+fn nudged(days: [Int], event: Int, step: Int, pairs: [(Int, Int)]) -> List<Int> {
+  var moved = copy days
+  moved[event] += step
+  while pairs.find_where(((a, b)) => moved[a] > moved[b]) is some(at) {
+    moved[if step > 0 { pairs[at].1 } else { pairs[at].0 }] += step
+  }
+
+  moved
+}

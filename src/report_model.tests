@@ -153,10 +153,15 @@ fn worth_of(readings: [Counted], question: Question, event: Int) -> (F64, F64, I
 fn earliest_count(readings: [Counted]) -> Int { readings[0].count }
 fn latest_count(readings: [Counted]) -> Int { readings[readings.size - 1].count }
 
+// Returns the readings that each reply would leave, for the replies that leave the answer open.
+fn left_open(readings: [Counted], question: Question, event: Int) -> List<List<Counted>> {
+  by_reply(readings, event)
+    .filter(rest => not rest.is_empty() and answer_of(rest, question) == "uncertain")
+}
+
 // Gives each event in turn the day that leaves the most doubt, and returns the first that has none.
 fn first_to_decide(readings: [Counted], question: Question, events: [Int]) -> Int {
-  open = by_reply(readings, events[0])
-    .filter(rest => not rest.is_empty() and answer_of(rest, question) == "uncertain")
+  open = left_open(readings, question, events[0])
   widths = open.map(rest => {
     (fewest, most) = extremes(rest.map(reading => reading.count))
     most - fewest
@@ -166,16 +171,61 @@ fn first_to_decide(readings: [Counted], question: Question, events: [Int]) -> In
   first_to_decide(open[widest], question, events[1..])
 }
 
-fn follow_up_text(readings: [Counted], person: Person, question: Question) -> Text {
-  worths = List.filled_by(person.events.size, event => worth_of(readings, question, event))
-  if worths.all(worth => worth.0 == 0.0) {
-    worst_first = List.filled_by(worths.size, at => at).reversed().sorted_by(at => worths[at])
-    name = person.events[first_to_decide(readings, question, worst_first)]
-    return "      Ask when \"{name}\" was, though it will take more than one date to settle this\n"
+type Trial = matters | hangs_on(Int) | shows_nothing
+
+fn trial_of(
+  readings: [Counted],
+  question: Question,
+  event: Int,
+  others: [Int],
+  is_late: Bool,
+) -> Trial {
+  other = others.first() else return :shows_nothing
+  open = left_open(readings, question, other)
+  if open.is_empty() { return :hangs_on(other) }
+
+  sides = [open[0], open[open.size - 1]]
+  for rest in sides {
+    (first, last) = extremes(rest.map(reading => reading.days[event]))
+    left = by_reply(rest, event)
+    if [first, last].any(day => answer_of(left[day], question) != "uncertain") { return :matters }
   }
 
-  event =
-    worths.find_where(worth => worths.all(other => other <= worth)) else panic("one is the highest")
+  trial_of(sides[Int(is_late)], question, event, others[1..], is_late)
+}
+
+fn is_found_to_matter(readings: [Counted], question: Question, event: Int, ranked: [Int]) -> Bool {
+  others = ranked.filter(other => other != event)
+  [false, true].any(is_late => {
+    trial = trial_of(readings, question, event, others, is_late)
+    :hangs_on(first) = trial else return trial == :matters
+    reordered = others.sorted_by(other => other != first)
+    trial_of(readings, question, event, reordered, is_late) == :matters
+  })
+}
+
+fn follow_up_text(readings: [Counted], person: Person, question: Question) -> Text {
+  worths = List.filled_by(person.events.size, event => worth_of(readings, question, event))
+  worst_first = List.filled_by(worths.size, at => at).reversed().sorted_by(at => worths[at])
+  ranked = worst_first.reversed()
+  takes_several = worths.all(worth => worth.0 == 0.0)
+  var event = if takes_several {
+    first_to_decide(readings, question, worst_first)
+  } else {
+    ranked[0]
+  }
+
+  if person.already_asked is some(asked) and asked.has(event) {
+    event = ranked.first_where(next => {
+      not asked.has(next)
+        and (worths[next].0 > 0.0 or is_found_to_matter(readings, question, next, ranked))
+    }) else event
+  }
+
+  if takes_several {
+    name = person.events[event]
+    return "      Ask when \"{name}\" was, though it will take more than one date to settle this\n"
+  }
 
   var replies = List<(Int, Text)>()
   for day, rest in by_reply(readings, event) {
