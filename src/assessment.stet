@@ -123,8 +123,8 @@ spec fn is_right_answer(history: History, definition: Definition, answer: Answer
 }
 
 // The date isn't known to the day, and bears on the answer. Each day that it could have been is
-// listed once, with the answer that it would give. If none would settle the question, no day of any
-// other date would.
+// listed once, with the answer that it would give. If none would settle the question, or if it's
+// been asked about before, no date that's still to be asked about would settle it.
 spec fn is_sound_follow_up(history: History, definition: Definition, asked: FollowUp) -> Bool {
   (any window: Span {
     is_exact_window(history, asked.event, window)
@@ -137,9 +137,11 @@ spec fn is_sound_follow_up(history: History, definition: Definition, asked: Foll
         is_right_reply(history, definition, asked.event, day, outcome.answer)
       }
     })
-    and if (every outcome in asked.outcomes { outcome.answer == :uncertain }) {
-      needs_several_dates(history, definition)
-    }
+    and asked.needs_more_dates() == needs_several_dates(history, definition)
+    and if history.already_asked.has(asked.event)
+        or (every outcome in asked.outcomes { outcome.answer == :uncertain }) {
+          no_new_date_settles(history, definition)
+        }
 }
 
 // Moving the event can turn a yes to a no or back, with no other event moved unless it has to be.
@@ -188,6 +190,18 @@ spec fn needs_several_dates(history: History, definition: Definition) -> Bool {
   every truth: List<Int> {
     if history.is_reading(truth) {
       every event, day in truth { is_right_reply(history, definition, event, day, :uncertain) }
+    }
+  }
+}
+
+// The same, of just the events that haven't been asked about.
+spec fn no_new_date_settles(history: History, definition: Definition) -> Bool {
+  every truth: List<Int> {
+    if history.is_reading(truth) {
+      every event, day in truth {
+        history.already_asked.has(event)
+          or is_right_reply(history, definition, event, day, :uncertain)
+      }
     }
   }
 }

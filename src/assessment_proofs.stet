@@ -22,12 +22,11 @@ proof fn follow_up_is_sound(
   asked: FollowUp,
 ) {
   require is_summary(history, definition, timeline, counted)
-  require asked.is_exact(timeline, counted, definition)
-  require timeline.earliest[asked.event] < timeline.latest[asked.event]
-  require follow_up.has_bearing(timeline, counted, definition, asked.event)
-  require if asked.needs_more_dates() {
+  require asked.is_worth_asking(timeline, counted, definition)
+  require if history.already_asked.has(asked.event) or asked.settles_nothing() {
     every event in 0..timeline.earliest.size {
-      follow_up.cannot_settle(timeline, counted, definition, event)
+      history.already_asked.has(event)
+        or follow_up.cannot_settle(timeline, counted, definition, event)
     }
   }
 
@@ -43,14 +42,37 @@ proof fn follow_up_is_sound(
     reply_is_right(history, timeline, definition, counted, asked.event, day, outcome.answer)
   }
 
-  if asked.needs_more_dates() {
-    prove every event in 0..timeline.earliest.size {
-      every day in timeline.earliest[event]..=timeline.latest[event] {
-        is_right_reply(history, definition, event, day, :uncertain)
+  prove every event in 0..timeline.earliest.size {
+    follow_up.cannot_settle(timeline, counted, definition, event) == every truth: List<Int> {
+      if history.is_reading(truth) {
+        is_right_reply(history, definition, event, truth[event], :uncertain)
       }
-    } by {
-      reply_is_right(history, timeline, definition, counted, event, day, :uncertain)
     }
+  } by {
+    settles_alike(history, timeline, definition, counted, event)
+  }
+}
+
+proof fn settles_alike(
+  history: History,
+  timeline: Timeline,
+  definition: Definition,
+  counted: [Spell],
+  event: Size,
+) {
+  require is_summary(history, definition, timeline, counted), event < timeline.earliest.size
+
+  claim follow_up.cannot_settle(timeline, counted, definition, event) == every truth: List<Int> {
+    if history.is_reading(truth) {
+      is_right_reply(history, definition, event, truth[event], :uncertain)
+    }
+  }
+
+  prove every day in timeline.earliest[event]..=timeline.latest[event] {
+    history.is_reading(timeline.around(day))
+      and timeline.around(day)[event] == day
+      and follow_up.is_answer_after(timeline, counted, definition, event, day, :uncertain)
+        == is_right_reply(history, definition, event, day, :uncertain)
   }
 }
 

@@ -15,6 +15,10 @@ fn finds_bearing(
   event: Event,
   others: [Event],
 ) -> Bool {
+  proved require every spell in counted { timeline.knows(spell) }
+
+  claim if result { has_bearing(timeline, counted, definition, event) }
+
   for side in Side.all {
     match search(timeline, counted, definition, event, others, side) {
       :found => return true
@@ -40,13 +44,27 @@ fn search(
   others: [Event],
   side: Side,
 ) -> Search {
+  proved require every spell in counted { timeline.knows(spell) }
+
+  claim if result == :found { has_bearing(timeline, counted, definition, event) }
+
   var known = timeline
   for other in others {
+    invariant known.is_part_of(timeline)
+
     open = open_replies(known, counted, definition, other) else return :stopped_at(other)
     early = known.restricted(other, Span { first: open.first, last: open.first })
     late = known.restricted(other, Span { first: open.last, last: open.last })
-    if settles_at_an_end(early, counted, definition, event) { return :found }
-    if settles_at_an_end(late, counted, definition, event) { return :found }
+    if settles_at_an_end(early, counted, definition, event) {
+      proof reply_shows_bearing(timeline, early, counted, definition, event)
+      return :found
+    }
+
+    if settles_at_an_end(late, counted, definition, event) {
+      proof reply_shows_bearing(timeline, late, counted, definition, event)
+      return :found
+    }
+
     known = if side == :early { early } else { late }
   }
 
@@ -60,6 +78,13 @@ fn open_replies(
   definition: Definition,
   event: Event,
 ) -> Span? {
+  proved require every spell in counted { timeline.knows(spell) }
+
+  claim if result is some(open) {
+    is_answer_after(timeline, counted, definition, event, open.first, :uncertain)
+      and is_answer_after(timeline, counted, definition, event, open.last, :uncertain)
+  }
+
   replies = likely_replies(timeline.window(event), definition.reach())
   ranges = range_after_each(timeline, counted, definition, event, replies)
   first = try ranges.find_where(range => definition.answer(range) == :uncertain)
@@ -73,6 +98,10 @@ fn settles_at_an_end(
   definition: Definition,
   event: Event,
 ) -> Bool {
+  proved require every spell in counted { timeline.knows(spell) }
+
+  claim if result { can_settle(timeline, counted, definition, event) }
+
   window = timeline.window(event)
   [window.first, window.last].any(day => {
     definition.answer(range_after(timeline, counted, definition, event, day)) != :uncertain

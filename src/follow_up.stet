@@ -128,6 +128,22 @@ pub fn is_askable(timeline: Timeline, event: Event, reach: Span) -> Bool {
   first < last and first <= reach.last and reach.first <= last
 }
 
+// Says that the question is exact and can change the answer, and that it calls for more dates just
+// when no one date would do.
+internal spec fn FollowUp.is_worth_asking(
+  self,
+  timeline: Timeline,
+  counted: [Spell],
+  definition: Definition,
+) -> Bool {
+  @is_exact(timeline, counted, definition)
+    and is_askable(timeline, @event, definition.reach())
+    and has_bearing(timeline, counted, definition, @event)
+    and @needs_more_dates() == every event in 0..timeline.earliest.size {
+      cannot_settle(timeline, counted, definition, event)
+    }
+}
+
 // A date that's already been asked about gives way to the next best. If there's none, it's asked
 // about again, since an uncertain answer always gets a question.
 pub fn choose(
@@ -139,44 +155,60 @@ pub fn choose(
   proved require every spell in counted { timeline.knows(spell) }
   proved require is_in_doubt(timeline, counted, definition)
 
-  claim result is some(chosen)
-    and chosen.is_exact(timeline, counted, definition)
-    and is_askable(timeline, chosen.event, definition.reach())
-    and has_bearing(timeline, counted, definition, chosen.event)
-  claim if result is some(chosen) and chosen.needs_more_dates() {
-    every event in 0..timeline.earliest.size { cannot_settle(timeline, counted, definition, event) }
+  claim result is some(chosen) and chosen.is_worth_asking(timeline, counted, definition)
+  claim if result is some(chosen)
+      and (already_asked.has(chosen.event) or chosen.settles_nothing()) {
+    every event in 0..timeline.earliest.size {
+      already_asked.has(event) or cannot_settle(timeline, counted, definition, event)
+    }
   }
 
   ranked = worst_to_best(timeline, counted, definition)
   best = try best_of(timeline, counted, definition, ranked)
   if not already_asked.has(best.event) { return best }
 
-  best_first = ranked.map(asked => asked.event).reversed()
-  for next in reverse ranked {
-    if already_asked.has(next.event) { continue }
-    if not next.settles_nothing() { return next }
+  unasked = ranked.filter(next => not already_asked.has(next.event))
+  if unasked.last_where(next => not next.settles_nothing()) is some(next) {
+    proof settling_is_worth_asking(timeline, counted, definition, next)
+    return next
+  }
 
+  proof none_can_settle(timeline, counted, definition, ranked, already_asked)
+
+  best_first = ranked.map(asked => asked.event).reversed()
+  for next in reverse unasked {
     others = best_first.filter(event => event != next.event)
     if finds_bearing(timeline, counted, definition, next.event, others) {
-      return FollowUp { ..next, another_could_settle: not best.settles_nothing() }
+      chosen = FollowUp { ..next, another_could_settle: not best.needs_more_dates() }
+      proof stand_in_is_worth_asking(timeline, counted, definition, best, next, chosen)
+      return chosen
     }
   }
 
   best
 }
 
+// Returns the question for someone who hasn't been asked about any date.
 fn best_of(
   timeline: Timeline,
   counted: [Spell],
   definition: Definition,
   ranked: [FollowUp],
 ) -> FollowUp? {
+  proved require every spell in counted { timeline.knows(spell) }
+  proved require is_in_doubt(timeline, counted, definition)
+  proved require lists_each_askable(timeline, counted, definition, ranked)
+
+  claim result is some(best)
+    and best.is_worth_asking(timeline, counted, definition)
+    and not best.another_could_settle
+
   if ranked.last_where(asked => not asked.settles_nothing()) is some(best) {
-    proof settling_shows_bearing(timeline, counted, definition, best)
+    proof settling_is_worth_asking(timeline, counted, definition, best)
     return best
   }
 
-  proof none_can_settle(timeline, counted, definition, ranked)
+  proof none_can_settle(timeline, counted, definition, ranked, [])
 
   // No one date will do, and even the best may only move counts that are far from the threshold.
   // So this supposes that the dates become known, worst first, until the answer hangs on the next.
@@ -257,6 +289,7 @@ fn weigh(timeline: Timeline, counted: [Spell], definition: Definition, event: Ev
   proved require every spell in counted { timeline.knows(spell) }
 
   claim result.asked.event == event and result.asked.is_exact(timeline, counted, definition)
+  claim not result.asked.another_could_settle
   claim if result.asked.settles_nothing() { cannot_settle(timeline, counted, definition, event) }
 
   window = timeline.window(event)
@@ -283,6 +316,7 @@ fn outcomes_of(event: Event, window: Span, replies: Span, answers: [Answer]) -> 
   proved require answers.size == replies.size()
 
   claim result.event == event and result.splits(window.first, window.last)
+  claim not result.another_could_settle
   claim result.settles_nothing() == every answer in answers { answer == :uncertain }
   claim every outcome in result.outcomes { outcome.agrees_with(window, replies, answers) }
 

@@ -84,6 +84,7 @@ spec fn FollowUp.is_fit_to_ask(
 ) -> Bool {
   @is_exact(timeline, counted, definition)
     and is_askable(timeline, @event, definition.reach())
+    and not @another_could_settle
     and if @settles_nothing() { cannot_settle(timeline, counted, definition, @event) }
 }
 
@@ -107,13 +108,14 @@ proof fn none_can_settle(
   counted: [Spell],
   definition: Definition,
   listed: [FollowUp],
+  left_out: [Event],
 ) {
   require is_in_doubt(timeline, counted, definition)
   require lists_each_askable(timeline, counted, definition, listed)
-  require every asked in listed { asked.settles_nothing() }
+  require every asked in listed { left_out.has(asked.event) or asked.settles_nothing() }
 
   claim every event in 0..timeline.earliest.size {
-    cannot_settle(timeline, counted, definition, event)
+    left_out.has(event) or cannot_settle(timeline, counted, definition, event)
   } by {
     if not is_askable(timeline, event, definition.reach()) {
       unaskable_cannot_settle(timeline, counted, definition, event)
@@ -134,18 +136,34 @@ spec fn can_settle(
   }
 }
 
-proof fn settling_shows_bearing(
+proof fn settling_is_worth_asking(
   timeline: Timeline,
   counted: [Spell],
   definition: Definition,
   asked: FollowUp,
 ) {
   require is_in_doubt(timeline, counted, definition)
-  require asked.is_exact(timeline, counted, definition), not asked.settles_nothing()
+  require asked.is_fit_to_ask(timeline, counted, definition), not asked.settles_nothing()
 
-  claim has_bearing(timeline, counted, definition, asked.event)
+  claim asked.is_worth_asking(timeline, counted, definition)
 
   reply_shows_bearing(timeline, timeline, counted, definition, asked.event)
+}
+
+proof fn stand_in_is_worth_asking(
+  timeline: Timeline,
+  counted: [Spell],
+  definition: Definition,
+  best: FollowUp,
+  next: FollowUp,
+  chosen: FollowUp,
+) {
+  require best.is_worth_asking(timeline, counted, definition)
+  require next.is_fit_to_ask(timeline, counted, definition), next.settles_nothing()
+  require has_bearing(timeline, counted, definition, next.event)
+  require chosen == FollowUp { ..next, another_could_settle: not best.needs_more_dates() }
+
+  claim chosen.is_worth_asking(timeline, counted, definition)
 }
 
 // A reading that a reply rules out must change its answer when it's moved to fit the reply.
