@@ -118,3 +118,26 @@ pub proof fn loosening_never_lowers(
   counted = person.spells_of(definitions[strict].kinds)
   definition.looser_counts_for_more(definitions[strict], definitions[loose], counted)
 }
+
+// Being asked about a date changes nothing but the follow-up questions.
+pub proof fn asking_tells_nothing(one: History, other: History, definitions: [Definition]) {
+  require one.events == other.events, one.statements == other.statements
+
+  claim if assess(one, definitions) returns first and assess(other, definitions) returns second {
+    if first is :contradictory(_) { second == first }
+  }
+
+  claim if assess(one, definitions) returns first and assess(other, definitions) returns second {
+    if first is :classified(found) {
+      second is :classified(same)
+        and found.windows == same.windows
+        and every at in 0..definitions.size {
+          found.findings[at].range == same.findings[at].range
+            and found.findings[at].answer == same.findings[at].answer
+        }
+    }
+  }
+
+  prove every days: List<Int> { one.is_reading(days) == other.is_reading(days) }
+  prove every each in definitions { one.spells_of(each.kinds) == other.spells_of(each.kinds) }
+}

@@ -22,7 +22,9 @@ pub fn assess(history: History, definitions: [Definition]) -> Assessment {
   claim terminates
   claim is_right_assessment(history, definitions, result)
 
-  timeline = narrow(history) else return :contradictory(clash.isolate(history))
+  timeline = narrow(history)
+    else return :contradictory(clash.isolate(History { ..history, already_asked: [] }))
+
   :classified(Classification {
     windows: List.filled_by(history.events.size, event => timeline.window(event)),
     findings: definitions.map(definition => find(history, timeline, definition)),

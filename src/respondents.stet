@@ -70,6 +70,10 @@ fn HistoryEntry.resolve(self, census: Questionnaire) -> History {
 }
 
 fn events_asked(names: [Text], events: [Text]) -> List<Event> {
+  // A list is accepted just if it names known events, once each, and then they're all kept.
+  claim succeeds == every at, name in names { events.has(name) and not names[..at].has(name) }
+  claim if succeeds { result.map(event => events[event]) == names }
+
   var asked = List<Event>()
   for name in names {
     event = event_named(name, events)
