@@ -83,6 +83,18 @@ year at a stretch":
 - A history can't state a length, and a spell's two ends have to be different events. So one shift
   "last week" counts as 1 to 7 days.
 
+### When someone says "I don't know"
+Add the event to their history's `already_asked`, and the next report moves on to the next best date:
+```json
+"dates": {"left": ["June 2020"], "back": ["early July 2020"]},
+"already_asked": ["left"]
+```
+- The list may name any of the history's events, once each, in any order. It only changes which
+  question is asked. Any reply, however vague, still goes under `dates`, and counts in full.
+- The next date may be one that can't settle the question alone. Its only reply is then `uncertain`.
+  The report says that it will take more than one date only if no date would do, asked about or not.
+- If no other date is found that can change the answer, the best one is asked about again.
+
 ## Phrases for dates and periods
 | Phrase | Its days |
 |-|-|
@@ -123,6 +135,10 @@ A `Definition` that you build yourself may have `in_a_row: true`, and a number o
 `gaps_up_to: 30`. They're false and 0 if you leave them out. The limits on periods and gaps are the
 reader's, so it's assessed with whatever period and length of gap you give it.
 
+A `History` that you build yourself may have a list such as `already_asked: [0]`, of positions in its
+`events`. It's empty if you leave it out. To tell whether no one date would settle a question, call
+the follow-up's `needs_more_dates()`, which allows for the dates in that list too.
+
 ## What's proved, and what's tested
 A *reading* gives every event an exact day, in a way that agrees with all that was said. These are
 proved of whatever the `assess` in refperiods.stet returns, with either setting, both or neither:
@@ -141,8 +157,12 @@ proved of whatever the `assess` in refperiods.stet returns, with either setting,
   date moved unless the orders force that.
 - The replies under that question list each day that the date could be, once. Each day has exactly
   the answer that it would give, so it's uncertain only if two readings with that day disagree.
-- If every reply is uncertain, no exact day of any one date would settle the question. That's when
-  the report says that it will take more than one date.
+- `needs_more_dates()` is true exactly when no exact day of any one date would settle the question.
+  That's when the report says that it will take more than one date.
+- If every reply is uncertain, or the date is in `already_asked`, no exact day of any one date outside
+  that list would settle the question.
+- `already_asked` never changes a narrowed date, a range, an answer or the statements that are
+  reported as clashing.
 
 `assess` is also proved never to loop forever, though that sets no limit on its time.
 
@@ -155,11 +175,12 @@ These are proved of a questionnaire that's accepted:
 - A date beyond either end of the calendar would count just as that end does, so a longer calendar
   would allow no new count.
 
-Two other steps of reading the files are proved, for an entry that's accepted:
+Three other steps of reading the files are proved, for an entry that's accepted:
 - A definition keeps just the kinds that it lists, all of them known, and its threshold is from one
   day to the length of its period. It keeps `in_a_row`, and allows gaps exactly when `gaps_up_to` is
   given, and then of 1 to 366 days.
 - A spell keeps its kind and each end that it names, and an end is open only if that was stated.
+- `already_asked` keeps each event that it names, all of them known and none repeated.
 
 Each function in refperiods.stet is proved to give any result or refusal that the command's own does.
 So what's proved or tested of those results holds for other projects too.
@@ -173,6 +194,8 @@ return.
 These are only tested:
 - that the date named is the best one to ask about, and that neighboring replies with the same
   answer are joined
+- that the order of `already_asked` means nothing, and that a date in it gives way to one that can
+  change the answer but can't settle it alone. The search for those misses a few (see NOTES.md)
 - that a period or a gap within the limits is accepted
 - the rest of reading the JSON, turning phrases, thresholds and gaps into days, wording the report
   and choosing the exit code
@@ -181,7 +204,7 @@ These are only tested:
 Indexes, arithmetic and that a `History` names only its own events are checked as it runs.
 
 The tests run the whole command on small random files, and compare its report with a model that
-lists every reading and shares no code with it. Those files have open and missing dates, and
-definitions that count several kinds, allow gaps and ask for days in a row. Phrases are compared
-with a calendar that's written out day by day, and the scripts in test/ try large inputs, a full
-disk and the example above.
+lists every reading and shares no code with it. Those files have open and missing dates, dates
+that have been asked about, and definitions that count several kinds, allow gaps and ask for days in
+a row. Phrases are compared with a calendar that's written out day by day, and the scripts in test/
+try large inputs, a full disk and the example above.
