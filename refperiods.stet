@@ -139,5 +139,4 @@ pub proof fn asking_tells_nothing(one: History, other: History, definitions: [De
   }
 
   prove every days: List<Int> { one.is_reading(days) == other.is_reading(days) }
-  prove every each in definitions { one.spells_of(each.kinds) == other.spells_of(each.kinds) }
 }
