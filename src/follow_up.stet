@@ -32,7 +32,12 @@ pub spec fn FollowUp.splits(self, first: Int, last: Int) -> Bool {
 }
 
 // Says that no day of any one date would settle the question.
-pub fn FollowUp.needs_more_dates(self) -> Bool { @settles_nothing() and not @another_could_settle }
+pub fn FollowUp.needs_more_dates(self) -> Bool {
+  claim result
+    == (not @another_could_settle and every outcome in @outcomes { outcome.answer == :uncertain })
+
+  @settles_nothing() and not @another_could_settle
+}
 
 // Says that no reply to this question would settle anything.
 internal fn FollowUp.settles_nothing(self) -> Bool {
