@@ -140,8 +140,11 @@ A `History` that you build yourself may have a list such as `already_asked: [0]`
 the follow-up's `needs_more_dates()`, which allows for the dates in that list too.
 
 ## What's proved, and what's tested
-A *reading* gives every event an exact day, in a way that agrees with all that was said. These are
-proved of whatever the `assess` in refperiods.stet returns, with either setting, both or neither:
+A *reading* gives every event an exact day, in a way that agrees with all that was said. A history
+*contradicts itself* if it has no reading, or if its orders and spells put events in a circle, even
+events that could share a day.
+
+These are proved of the library's `assess`, with or without `in_a_row` and `gaps_up_to`:
 - A history that's classified gets an answer for every definition, in their order.
 - A yes or a no holds for every reading, and an answer is uncertain only if two readings disagree.
 - Every reading's count of days is in the range, and some reading reaches each end. The same goes
@@ -158,9 +161,8 @@ proved of whatever the `assess` in refperiods.stet returns, with either setting,
 - The replies under that question list each day that the date could be, once. Each day has exactly
   the answer that it would give, so it's uncertain only if two readings with that day disagree.
 - `needs_more_dates()` is true exactly when no exact day of any one date would settle the question.
-  That's when the report says that it will take more than one date.
-- If every reply is uncertain, or the date is in `already_asked`, no exact day of any one date outside
-  that list would settle the question.
+- If a date outside `already_asked` could settle the question alone, the date asked about is one
+  that could, and it's outside that list too.
 - `already_asked` never changes a narrowed date, a range, an answer or the statements that are
   reported as clashing.
 
@@ -182,8 +184,8 @@ Three other steps of reading the files are proved, for an entry that's accepted:
 - A spell keeps its kind and each end that it names, and an end is open only if that was stated.
 - `already_asked` keeps each event that it names, all of them known and none repeated.
 
-Each function in refperiods.stet is proved to give any result or refusal that the command's own does.
-So what's proved or tested of those results holds for other projects too.
+The library's functions are proved to give the same results and refusals as those that the command
+calls. So what's proved or tested of those holds for other projects too.
 
 The proofs stop there. They take the meaning of a reading and of a covered day from
 [src/history.stet](src/history.stet) and [src/spells.stet](src/spells.stet), and that of a reading's
@@ -192,13 +194,15 @@ setting, that count is proved to be the number of covered days. The proofs cover
 return.
 
 These are only tested:
-- that the date named is the best one to ask about, and that neighboring replies with the same
-  answer are joined
-- that the order of `already_asked` means nothing, and that a date in it gives way to one that can
-  change the answer but can't settle it alone. The search for those misses a few (see NOTES.md)
+- that the date named is the best one to ask about. Among dates that can't settle the question alone,
+  it sometimes isn't. So a date in `already_asked` may be asked about again while another could still
+  change the answer, as in about 1 in 60 of the uncertain interviews in [REVIEWS.md](REVIEWS.md)
+- that the order of `already_asked` means nothing, and that neighboring replies with the same answer
+  are joined
 - that a period or a gap within the limits is accepted
-- the rest of reading the JSON, turning phrases, thresholds and gaps into days, wording the report
-  and choosing the exit code
+- that every definition, date, order, spell and `already_asked` list in the files reaches `assess`
+- the rest of reading the JSON, and turning phrases, thresholds and gaps into days
+- that the report says what `assess` found, and the exit code
 - that `assess` doesn't panic, and how long it takes
 
 Indexes, arithmetic and that a `History` names only its own events are checked as it runs.
