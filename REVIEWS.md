@@ -47,3 +47,67 @@ No bug found. But a gap that NOTES.md names is commoner than it says, and is the
    been asked about, or that it has nothing else to suggest. An interviewer who records the second
    "I don't know" as they did the first has the whole file refused, since the name is then in
    `already_asked` twice. Should the report mark a repeat?
+
+## 2027-01-08, of 62fcca6
+One bug found, and it's one of time. No answer was wrong. The two points above are still open.
+
+### Bug: one more "I don't know" turns a report of 3 seconds into one of over 2 minutes
+Ana has had ten jobs, and knows the years of each. She's been abroad three times, and only knows
+that she last left before 2004. The question is "ever abroad", written as README.md advises:
+
+```json
+{"census_date": "2021-03-21", "kinds": ["abroad", "work"], "definitions": [
+  {"name": "ever abroad", "counts": ["abroad"], "period": "past 120 years", "threshold": "any"}]}
+```
+This prints her history:
+```python
+import json
+
+dates, spells = {}, []
+for n in range(1, 4):
+    dates |= {f"left {n}": [], f"back {n}": []}
+    spells.append({"kind": "abroad", "from": f"left {n}", "until": f"back {n}"})
+dates["left 3"] = ["before 2004"]
+for n in range(1, 11):
+    dates |= {f"hired {n}": [str(1970 + 4 * n)], f"quit {n}": [str(1973 + 4 * n)]}
+    spells.append({"kind": "work", "from": f"hired {n}", "through": f"quit {n}"})
+asked = ["back 3", "back 1", "back 2", "left 1", "left 2", "left 3"]
+print(json.dumps([{"name": "Ana", "dates": dates, "spells": spells, "already_asked": asked}]))
+```
+That list is just the program's own questions, in the order that it asks them.
+
+**The right answer** is the report that she gets with no list, within seconds. Her jobs aren't
+counted, and no order ties them to her stays, so none of their dates can change the answer.
+README.md only warns that a period "of many centuries can take seconds a history".
+
+**The program** gives that report, but takes over two minutes:
+
+| Input | Time |
+|-|-|
+| no list | 2 s |
+| the first one to five names of the list | about 3 s each |
+| **all six names** | **134 s and 161 s, in two runs** |
+| all six, with five jobs | 37 s |
+| all six, with no jobs | 0.1 s |
+| all six, with each date abroad given as `1970 to census day` | 54 s |
+| all six, with README.md's "a year abroad" as the definition | 16 s |
+
+It isn't peculiar to her. I drew 201 life histories of up to 37 dates, with one question each about
+`past 120 years`, and listed the birth and every date of the counted kind as asked. Run four at a
+time, 11 took from 30 to 68 s, though ten of those took under 4 s with no list.
+
+### What else was tried
+- 75,976 histories of 2 to 14 dates, built from known days and then blurred into phrases, with three
+  definitions each. They had ties, open dates, the questionnaire's own seasons, every start of the
+  week, and census days around leap days. A fifth got one more random phrase, and 9,263 of those
+  clashed. In the other four fifths, each true day was in its narrowed date, and a separate
+  day-by-day count agreed with each range, answer and reply. Nothing panicked.
+- The same histories through a build of 9f51124, from before `already_asked`. With no list, the
+  reports were the same byte for byte. A random list changed nothing but the questions.
+- Clashes: an event before itself, statements made twice, and circles in chains of 1,000 events,
+  which took under a second.
+- Times with a list on shorter periods: 52 weekly shifts last year, and 250 histories of 20 dates
+  against `past 10 years`. Each took under half a second. 500 definitions for 200 people took 6 s.
+- Seasons and names that look like the program's own words, characters that reverse or break a line,
+  a byte order mark, CRLF, UTF-16, Latin-1, swapped files, a folder, pipes as files, and closed
+  standard input or output.
