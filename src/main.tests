@@ -786,6 +786,101 @@ test "the report doesn't say that one date won't do, if one that was asked about
   })
 }
 
+test "a date that's been asked about is asked about again, and the report says so" with scenarios {
+  away = absence(`["June 2020"]`)
+  people = [interviewed("Flo", away, `["back", "left"]`), interviewed("Gus", away, `["left"]`)]
+  expected = """
+    Definitions
+      resident: at least 365 days in a row of 365 (2020-03-22 to 2021-03-21), counting gaps of up to 30 days
+
+    Flo
+      Dates
+        left: 2020-06-01 to 2020-06-30
+        back: 2020-07-01 to 2020-07-10
+      Answers
+        resident: uncertain (255 to 365 days in a row)
+          Ask again when "left" was
+            if 2020-06-01 to 2020-06-09: uncertain
+            if 2020-06-10 to 2020-06-30: yes
+
+    Gus
+      Dates
+        left: 2020-06-01 to 2020-06-30
+        back: 2020-07-01 to 2020-07-10
+      Answers
+        resident: uncertain (255 to 365 days in a row)
+          Ask when "back" was
+            if 2020-07-01: yes
+            if 2020-07-02 to 2020-07-10: uncertain
+
+    """
+  with_tool(() => expect_report([resident_with_gaps], people, expected))
+}
+
+test "one definition's question may be a repeat, while another's is new" with scenarios {
+  definitions: List<Text> = [
+    `{"name": "here most", "counts": ["home"], "period": "last year", "threshold": "most"}`,
+    `{"name": "worked most", "counts": ["work"], "period": "last year", "threshold": "most"}`,
+  ]
+  newcomer = `"dates": {"moved": ["summer 2020"], "hired": ["summer 2020"]},`
+    + `"spells": [{"kind": "home", "from": "moved", "ongoing": true},`
+    + `{"kind": "work", "from": "hired", "ongoing": true}]`
+  expected = """
+    Definitions
+      here most: at least 184 days of 366 (2020-01-01 to 2020-12-31)
+      worked most: at least 184 days of 366 (2020-01-01 to 2020-12-31)
+
+    Hal
+      Dates
+        moved: 2020-06-01 to 2020-08-31
+        hired: 2020-06-01 to 2020-08-31
+      Answers
+        here most: uncertain (123 to 214 days)
+          Ask again when "moved" was
+            if 2020-06-01 to 2020-07-01: yes
+            if 2020-07-02 to 2020-08-31: no
+        worked most: uncertain (123 to 214 days)
+          Ask when "hired" was
+            if 2020-06-01 to 2020-07-01: yes
+            if 2020-07-02 to 2020-08-31: no
+
+    """
+  with_tool(() => expect_report(definitions, [interviewed("Hal", newcomer, `["moved"]`)], expected))
+}
+
+// It takes what was said of each date, in their order.
+fn two_jobs(hired_1: Str, quit_1: Str, hired_2: Str, quit_2: Str) -> Text {
+  """
+    "dates": \{"hired 1": ["{hired_1}"], "quit 1": ["{quit_1}"],
+      "hired 2": ["{hired_2}"], "quit 2": ["{quit_2}"]},
+    "order": [["hired 1", "quit 1", "hired 2", "quit 2"]],
+    "spells": [\{"kind": "work", "from": "hired 1", "through": "quit 1"},
+      \{"kind": "work", "from": "hired 2", "through": "quit 2"}]
+    """
+}
+
+test "a repeated question may also take more than one date" with scenarios {
+  definition: Text = `{"name": "worked 122 days", "counts": ["work"], "period": "last year", "threshold": "122 days"}`
+  jobs = two_jobs("January 2020", "March 2020", "June 2020", "August 2020")
+  ida = interviewed("Ida", jobs, `["hired 1", "quit 1", "hired 2", "quit 2"]`)
+  expected = """
+    Definitions
+      worked 122 days: at least 122 days of 366 (2020-01-01 to 2020-12-31)
+
+    Ida
+      Dates
+        hired 1: 2020-01-01 to 2020-01-31
+        quit 1: 2020-03-01 to 2020-03-31
+        hired 2: 2020-06-01 to 2020-06-30
+        quit 2: 2020-08-01 to 2020-08-31
+      Answers
+        worked 122 days: uncertain (64 to 183 days)
+          Ask again when "hired 1" was, though it will take more than one date to settle this
+
+    """
+  with_tool(() => expect_report([definition], [ida], expected))
+}
+
 test "dates that have been asked about still clash" with scenarios {
   ida = interviewed("Ida", absence(`["August 2020"]`), `["left", "back"]`)
   expected = """
