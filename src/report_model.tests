@@ -222,9 +222,10 @@ fn follow_up_text(readings: [Counted], person: Person, question: Question) -> Te
     }) else event
   }
 
+  is_repeat = person.already_asked is some(asked) and asked.has(event)
+  var text = "      Ask {if is_repeat { "again " } else { "" }}when \"{person.events[event]}\" was"
   if takes_several {
-    name = person.events[event]
-    return "      Ask when \"{name}\" was, though it will take more than one date to settle this\n"
+    return "{text}, though it will take more than one date to settle this\n"
   }
 
   var replies = List<(Int, Text)>()
@@ -232,7 +233,6 @@ fn follow_up_text(readings: [Counted], person: Person, question: Question) -> Te
     if not rest.is_empty() { replies.push((day, answer_of(rest, question))) }
   }
 
-  var text = "      Ask when \"{person.events[event]}\" was"
   for run in replies.chunks_by(reply => reply.1) {
     text += "\n        if {span_text(run[0].0, run[run.size - 1].0)}: {run[0].1}"
   }
