@@ -1,11 +1,6 @@
 # Notes
 
 ## Open questions about the spec
-- What should be asked once every date that can change the answer is in `already_asked`? Rule 7
-  wants a date, so for now the best one is asked about again.
-- What if only a date in `already_asked` could settle a question by itself? For now it still gives
-  way to one that can change the answer, whose only reply is `uncertain`. By rule 8, the report
-  doesn't then say that it will take more than one date.
 - Is it all right that a date that can't settle a question alone is sometimes passed over, though it
   could change the answer? To be sure would mean trying all the dates' days together. The search
   below misses such a date in about 1 in 400 small random questions that are uncertain.
@@ -31,6 +26,7 @@ These hold for days in a row, with gaps, and whatever is in `already_asked`.
     raises either.
 12. `already_asked` never changes a narrowed date, a range, an answer or the statements that are
     reported as clashing. Its order means nothing, and an empty list is the same as none.
+13. A question says "again" exactly when its date is in `already_asked`.
 
 ## Other rules
 - Events in a known order may share a day: someone can move in the morning and start work after
@@ -61,7 +57,7 @@ These hold for days in a row, with gaps, and whatever is in `already_asked`.
   that has no such day is asked about. That's nearly always the best one that can change the answer.
 - `already_asked` only changes a question if it has the date that would be asked about without it.
   That gives way to the best date outside the list that can settle the question, or that's found to
-  be able to change the answer.
+  be able to change the answer. It does so even if only it could settle the question alone.
 - To find that out, the other dates are supposed to become known, best first: each on the first day
   that leaves the answer uncertain, and then, in a second search, each on the last. At every step,
   both those days are tried with the date's own first and last days, to see if that settles it. A

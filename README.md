@@ -93,7 +93,10 @@ Add the event to their history's `already_asked`, and the next report moves on t
   question is asked. Any reply, however vague, still goes under `dates`, and counts in full.
 - The next date may be one that can't settle the question alone. Its only reply is then `uncertain`.
   The report says that it will take more than one date only if no date would do, asked about or not.
-- If no other date is found that can change the answer, the best one is asked about again.
+- If no other date is found that can change the answer, the best one is asked about again, and the
+  line reads `Ask again when "left" was`. "Again" means that no other date was found for that
+  definition, though another definition may still have a new question. Don't list the date a second
+  time, since a name that's listed twice is refused.
 
 ## Phrases for dates and periods
 | Phrase | Its days |
@@ -137,7 +140,8 @@ reader's, so it's assessed with whatever period and length of gap you give it.
 
 A `History` that you build yourself may have a list such as `already_asked: [0]`, of positions in its
 `events`. It's empty if you leave it out. To tell whether no one date would settle a question, call
-the follow-up's `needs_more_dates()`, which allows for the dates in that list too.
+the follow-up's `needs_more_dates()`, which allows for the dates in that list too. A question is a
+repeat if its `event` is in the list.
 
 ## What's proved, and what's tested
 A *reading* gives every event an exact day, in a way that agrees with all that was said. A history

@@ -3,6 +3,7 @@ import printf
 import ./assessment { Assessment, Classification, Finding }
 import ./definition { DayRange, Definition }
 import ./history { History, Statement }
+import ./ordering { Event }
 import ./respondents { Respondent }
 
 pub fn of_definitions(definitions: [Definition]) -> Text {
@@ -28,33 +29,41 @@ pub fn of_assessment(
   assessed: Assessment,
 ) -> Text {
   joined(section(respondent.name, match assessed {
-    :classified(found) => classification_lines(found, respondent.history.events, definitions)
+    :classified(found) => classification_lines(found, respondent.history, definitions)
     :contradictory(clash) => clash_lines(clash)
   }))
 }
 
 fn classification_lines(
   found: Classification,
-  events: [Text],
+  history: History,
   definitions: [Definition],
 ) -> List<Text> {
   var dates = List<Text>(), answers = List<Text>()
-  for event, window in found.windows { dates.push("{events[event]}: {window.describe()}") }
-  for at, finding in found.findings { answers += finding_lines(finding, definitions[at], events) }
+  for event, window in found.windows { dates.push("{history.events[event]}: {window.describe()}") }
+  for at, finding in found.findings { answers += finding_lines(finding, definitions[at], history) }
   section("Dates", dates) + section("Answers", answers)
 }
 
-fn finding_lines(finding: Finding, definition: Definition, events: [Text]) -> List<Text> {
+fn finding_lines(finding: Finding, definition: Definition, history: History) -> List<Text> {
   days = with_manner(describe_range(finding.range), definition)
   answer = "{definition.name}: {finding.answer.name} ({days})"
   asked = finding.follow_up else return [answer]
-  question = "Ask when \"{events[asked.event]}\" was"
+  question = question_about(asked.event, history)
   if asked.needs_more_dates() {
     return section(answer, ["{question}, though it will take more than one date to settle this"])
   }
 
   outcomes = asked.outcomes.map(outcome => "if {outcome.span.describe()}: {outcome.answer.name}")
   section(answer, section(question, outcomes))
+}
+
+fn question_about(event: Event, history: History) -> Text {
+  claim result.starts_with("Ask again when") == history.already_asked.has(event)
+
+  name = history.events[event]
+  if history.already_asked.has(event) { return "Ask again when \"{name}\" was" }
+  "Ask when \"{name}\" was"
 }
 
 fn describe_range(range: DayRange) -> Text {

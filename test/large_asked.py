@@ -34,7 +34,8 @@ def worker(name, jobs, idle, phrases, asked):
 for settings in SETTINGS:
     for period, jobs, idle, phrases in [("past 10 years", 5, 10, ["2016"]), ("past 120 years", 1, 2, [])]:
         fresh = run(period, settings, [worker("w", jobs, idle, phrases, 0)])
-        assert run(period, settings, [worker("w", jobs, idle, phrases, 2 * jobs)]) == fresh
+        repeat = fresh.replace("Ask when", "Ask again when")
+        assert run(period, settings, [worker("w", jobs, idle, phrases, 2 * jobs)]) == repeat
 
         last = 2 * jobs - 1
         assert f'Ask when "{last}" was' in run(period, settings, [worker("w", jobs, idle, phrases, last)])
@@ -42,4 +43,4 @@ for settings in SETTINGS:
 assert 'Ask when "99" was' in run("last year", {}, [worker("w", 50, 0, ["2020"], 99)])
 
 report = run("last year", {}, [worker(str(number), 1, 1, ["2020"], 2) for number in range(5_000)])
-assert report.count('Ask when "0" was') == 5_000
+assert report.count('Ask again when "0" was') == 5_000
