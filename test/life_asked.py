@@ -1,0 +1,86 @@
+#!/usr/bin/env python3
+"""With any list, a life history takes at most three times as long as with none, or a second."""
+import json
+import os
+import subprocess
+
+
+def timed(definition, history):
+    """Returns the report, and the processor time that it took."""
+    census = {"census_date": "2021-03-21", "kinds": ["abroad", "work"], "definitions": [definition]}
+    with open("questionnaire.json", "w") as file:
+        json.dump(census, file)
+
+    start = os.times().children_user
+    ran = subprocess.run(
+        [os.environ["PROGRAM"], "questionnaire.json", "-"],
+        input=json.dumps([history]), capture_output=True, text=True, timeout=60,
+    )
+    assert (ran.returncode, ran.stderr) == (0, ""), ran.stderr
+    return ran.stdout, os.times().children_user - start
+
+
+def reports(definition, history, lists):
+    """Returns the report with each list, and checks how long it took."""
+    _, usual_seconds = timed(definition, history)
+    found = []
+    for asked in lists:
+        report, seconds = timed(definition, history | {"already_asked": asked})
+        assert seconds <= max(3 * usual_seconds, 1), (seconds, usual_seconds, definition, history, asked)
+        found.append(report)
+
+    return found
+
+
+def ever(name, kinds, threshold):
+    return {"name": name, "counts": kinds, "period": "past 120 years", "threshold": threshold}
+
+
+def traveler(name, stays, jobs):
+    """Each stay and each job is a pair: what was said of its start, and of its end."""
+    dates, spells = {}, []
+    for kind, start, ending, end, pairs in [
+        ("abroad", "left", "until", "back", stays), ("work", "hired", "through", "quit", jobs),
+    ]:
+        for number, pair in enumerate(pairs, 1):
+            dates[f"{start} {number}"], dates[f"{end} {number}"] = pair
+            spells.append({"kind": kind, "from": f"{start} {number}", ending: f"{end} {number}"})
+
+    return {"name": name, "dates": dates, "spells": spells}
+
+
+def events_of(history, kinds):
+    spells = [spell for spell in history["spells"] if spell["kind"] in kinds]
+    return [spell[end] for spell in spells for end in ["from", "until", "through"] if end in spell]
+
+
+def born_in(year, history):
+    """Adds the birth, and says that the stays came in turn after it, and so did the jobs."""
+    order = [["born"] + events_of(history, [kind]) for kind in ["abroad", "work"]]
+    return history | {"dates": {"born": [str(year)]} | history["dates"], "order": order}
+
+
+def ending_of(report):
+    return report.split("  Answers\n")[1].splitlines()
+
+
+career = [([str(year)], [str(year + 3)]) for year in range(1974, 2019, 4)]
+
+ana = traveler("Ana", [([], []), ([], []), (["before 2004"], [])], career[:10])
+asked = ["back 3", "back 1", "back 2", "left 1", "left 2", "left 3"]
+[report] = reports(ever("ever abroad", ["abroad"], "any"), ana, [asked])
+assert ending_of(report) == [
+    "    ever abroad: uncertain (0 to 43,830 days)",
+    '      Ask again when "back 3" was',
+    "        if 2003-12-31 or earlier: uncertain",
+    "        if 2004-01-01 or later: yes",
+]
+
+bo = born_in(1955, traveler("Bo", [([], []), ([], []), (["1990"], [])], career))
+[report] = reports(ever("long abroad", ["abroad"], "3000 days"), bo, [bo["order"][0]])
+assert ending_of(report) == [
+    "    long abroad: uncertain (0 to 24,187 days)",
+    '      Ask again when "back 3" was',
+    "        if 1990-01-01 to 1999-03-18: uncertain",
+    "        if 1999-03-19 or later: yes",
+]
