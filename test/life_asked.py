@@ -2,6 +2,7 @@
 """With any list, a life history takes at most three times as long as with none, or a second."""
 import json
 import os
+import random
 import subprocess
 
 
@@ -84,3 +85,36 @@ assert ending_of(report) == [
     "        if 1990-01-01 to 1999-03-18: uncertain",
     "        if 1999-03-19 or later: yes",
 ]
+
+SETTINGS = [{}, {"in_a_row": True}, {"gaps_up_to": "30 days"}, {"in_a_row": True, "gaps_up_to": "30 days"}]
+
+
+def drawn_life(rng):
+    """It has up to 37 dates. A job's are known to the year, and a stay's may not be known at all."""
+    def spells(count, vagueness):
+        years = sorted(rng.randrange(1970, 2021) for _ in range(2 * count))
+        said = [rng.choice([[str(year)], [], [f"{year} or earlier"]][:vagueness]) for year in years]
+        return list(zip(said[::2], said[1::2]))
+
+    history = traveler("drawn", spells(rng.randint(1, 3), 3), spells(rng.randint(5, 15), 1))
+    return born_in(1955, history) if rng.random() < 0.7 else history
+
+
+rng = random.Random(1)
+for settings in SETTINGS:
+    for kinds in [["abroad"], ["work"], ["abroad", "work"]] * 2:
+        history = drawn_life(rng)
+        threshold = rng.choice(["any", "365 days", "3000 days", "10000 days"])
+        jobs, counted = events_of(history, ["work"]), events_of(history, kinds)
+        reports(ever("q", kinds, threshold) | settings, history, [
+            [event for event in history["dates"] if event not in jobs],
+            [event for event in history["dates"] if event in counted or rng.random() < 0.5],
+        ])
+
+# Seventeen jobs are counted, and so have to be searched, but none is long enough to matter.
+short_jobs = [([str(year)], [str(year + 1)]) for year in range(1970, 2021, 3)]
+history = traveler("restless", [(["1950"], ["1960"])], short_jobs)
+for settings in [SETTINGS[1], SETTINGS[3]]:
+    definition = ever("q", ["abroad", "work"], "3650 days") | settings
+    [report] = reports(definition, history, [["left 1", "back 1"]])
+    assert "Ask again when" in report
