@@ -881,6 +881,47 @@ test "a repeated question may also take more than one date" with scenarios {
   with_tool(() => expect_report([definition], [ida], expected))
 }
 
+test "a date is asked about if it decides whether two jobs make one run" with scenarios {
+  steady_work = `{"name": "steady work", "counts": ["work"], "period": "last year",`
+    + `"threshold": "most", "in_a_row": true`
+  cy_jobs = two_jobs("January 2020", "April 2020", "mid 2020", "2020")
+  cy = interviewed("Cy", cy_jobs, `["hired 1", "hired 2", "quit 2"]`)
+  di_jobs = two_jobs("early 2020", "mid 2020", "August 2020", "September 2020")
+  di = interviewed("Di", di_jobs, `["quit 1", "hired 1", "quit 2"]`)
+  with_tool(() => {
+    with_gaps = steady_work + `, "gaps_up_to": "30 days"}`
+    expect run_census([with_gaps], [cy]).stdout.lines().last_items(3) == [
+      "    steady work: uncertain (62 to 366 days in a row)",
+      `      Ask when "quit 1" was`,
+      "        if 2020-04-01 to 2020-04-30: uncertain",
+    ]
+
+    expect run_census([steady_work + "}"], [di]).stdout.lines().last_items(3) == [
+      "    steady work: uncertain (2 to 274 days in a row)",
+      `      Ask when "hired 2" was`,
+      "        if 2020-08-01 to 2020-08-31: uncertain",
+    ]
+  })
+}
+
+test "a date is asked about if it decides whether an absence is short" with scenarios {
+  definition = `{"name": "here 270 days", "counts": ["home"], "period": "last year",`
+    + `"threshold": "270 days", "in_a_row": true, "gaps_up_to": "30 days"}`
+  absences = `"dates": {"left 1": ["January 2020"], "back 1": ["2020"], "left 2": ["2020"],`
+    + `"back 2": ["late October 2020"]}, "order": [["left 1", "back 1", "left 2", "back 2"]],`
+    + `"spells": [{"kind": "home", "always": true, "until": "left 1"},`
+    + `{"kind": "home", "from": "back 1", "until": "left 2"},`
+    + `{"kind": "home", "from": "back 2", "ongoing": true}]`
+  ed = interviewed("Ed", absences, `["left 2", "back 1", "back 2"]`)
+  with_tool(() => {
+    expect run_census([definition], [ed]).stdout.lines().last_items(3) == [
+      "    here 270 days: uncertain (62 to 366 days in a row)",
+      `      Ask when "left 1" was`,
+      "        if 2020-01-01 to 2020-01-31: uncertain",
+    ]
+  })
+}
+
 test "dates that have been asked about still clash" with scenarios {
   ida = interviewed("Ida", absence(`["August 2020"]`), `["left", "back"]`)
   expected = """
