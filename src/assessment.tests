@@ -1,4 +1,5 @@
 import random
+import ./interviews
 import ./model { before, dated, history_of, job, stay }
 
 fn needing(days_needed: Int, kind: Str, period: Span = Span { first: 1, last: 100 }) -> Definition {
@@ -136,9 +137,8 @@ test "with runs and gaps, a history gets the same answer at either end of the ca
   }
 }
 
-// Unlike the report's model, this knows nothing of how such dates are searched for.
 test "someone who never knows is asked about the dates that can change the answer, and no other" {
-  var rng = random.new(17), missed = 0, total = 0
+  var rng = random.new(17)
   for _ in 0..3000 {
     var history = model.random_history(edit rng), definition = model.random_definition(edit rng)
     if rng.below(2) == 0 { definition = needing(1, "work", definition.period) }
@@ -155,12 +155,38 @@ test "someone who never knows is asked about the dates that can change the answe
     }
 
     expect finding == first
-    mattering = model.events_that_matter(history, definition)
-    expect history.already_asked.all(event => mattering.has(event))
-    total += mattering.size
-    missed += mattering.size - history.already_asked.size
+    expect history.already_asked.sorted() == model.events_that_matter(history, definition)
+  }
+}
+
+// The search isn't exhaustive, so this allows the rate that the owner does.
+test "at most 1 in 400 everyday interviews repeats a question before a date that matters" {
+  set_time_limit(120s)
+  (in_a_row, allows_gaps) = (each(false, true), each(false, true))
+  var rng = random.new(18), uncertain = 0, missed = 0
+  while uncertain < 800 {
+    var history = interviews.draw_history(edit rng)
+    definition = interviews.draw_definition(edit rng, in_a_row, allows_gaps)
+    :classified(first) = assess(history, [definition]) else panic("it's drawn from true days")
+    if first.findings[0].answer != :uncertain { continue }
+
+    var question = first.findings[0].follow_up
+    while question is some(next) and not history.already_asked.has(next.event) {
+      history = History { ..history, already_asked: history.already_asked + [next.event] }
+      question = finding_of(history, definition)?.follow_up
+    }
+
+    var is_missed = false
+    for event in 0..history.events.size {
+      if not history.already_asked.has(event)
+          and interviews.is_seen_to_matter(edit rng, history, first.windows, definition, event) {
+        is_missed = true
+      }
+    }
+
+    uncertain += 1
+    missed += Int(is_missed)
   }
 
-  // The search isn't exhaustive (see NOTES.md). It misses one landmark here.
-  expect (missed, total) == (1, 684)
+  expect missed <= uncertain / 400
 }

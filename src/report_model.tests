@@ -171,37 +171,23 @@ fn first_to_decide(readings: [Counted], question: Question, events: [Int]) -> In
   first_to_decide(open[widest], question, events[1..])
 }
 
-type Trial = matters | hangs_on(Int) | shows_nothing
+// Says that moving the event by a day, with those that then have to move, turns some answer.
+fn matters(readings: [Counted], person: Person, question: Question, event: Int) -> Bool {
+  meets = Map.of(readings, reading => (reading.days, reading.count >= question.days_needed))
+  remarks = remarks_of(person)
+  meets.any((days, is_met) => [-1, 1].any(step => {
+    var moved = copy days
+    moved[event] += step
+    for _ in 0..days.size {
+      for remark in remarks {
+        if remark.demand is :precedes(a, b) and moved[a] > moved[b] {
+          moved[if step > 0 { b } else { a }] += step
+        }
+      }
+    }
 
-fn trial_of(
-  readings: [Counted],
-  question: Question,
-  event: Int,
-  others: [Int],
-  is_late: Bool,
-) -> Trial {
-  other = others.first() else return :shows_nothing
-  open = left_open(readings, question, other)
-  if open.is_empty() { return :hangs_on(other) }
-
-  sides = [open[0], open[open.size - 1]]
-  for rest in sides {
-    (first, last) = extremes(rest.map(reading => reading.days[event]))
-    left = by_reply(rest, event)
-    if [first, last].any(day => answer_of(left[day], question) != "uncertain") { return :matters }
-  }
-
-  trial_of(sides[Int(is_late)], question, event, others[1..], is_late)
-}
-
-fn is_found_to_matter(readings: [Counted], question: Question, event: Int, ranked: [Int]) -> Bool {
-  others = ranked.filter(other => other != event)
-  [false, true].any(is_late => {
-    trial = trial_of(readings, question, event, others, is_late)
-    :hangs_on(first) = trial else return trial == :matters
-    reordered = others.sorted_by(other => other != first)
-    trial_of(readings, question, event, reordered, is_late) == :matters
-  })
+    is_met != (meets.get(moved) else return false)
+  }))
 }
 
 fn follow_up_text(readings: [Counted], person: Person, question: Question) -> Text {
@@ -216,10 +202,9 @@ fn follow_up_text(readings: [Counted], person: Person, question: Question) -> Te
   }
 
   if person.already_asked is some(asked) and asked.has(event) {
-    event = ranked.first_where(next => {
-      not asked.has(next)
-        and (worths[next].0 > 0.0 or is_found_to_matter(readings, question, next, ranked))
-    }) else event
+    event = ranked.first_where(
+      next => not asked.has(next) and matters(readings, person, question, next)
+    ) else event
   }
 
   is_repeat = person.already_asked is some(asked) and asked.has(event)
