@@ -1,9 +1,7 @@
 # Notes
 
 ## Open questions about the spec
-- Is it all right that a date that can't settle a question alone is sometimes passed over, though it
-  could change the answer? To be sure would mean trying all the dates' days together. The search
-  below misses such a date in about 1 in 400 small random questions that are uncertain.
+None.
 
 ## Rules that must always hold
 These hold for days in a row, with gaps, and whatever is in `already_asked`.
@@ -58,10 +56,11 @@ These hold for days in a row, with gaps, and whatever is in `already_asked`.
 - `already_asked` only changes a question if it has the date that would be asked about without it.
   That gives way to the best date outside the list that can settle the question, or that's found to
   be able to change the answer. It does so even if only it could settle the question alone.
-- To find that out, the other dates are supposed to become known, best first: each on the first day
-  that leaves the answer uncertain, and then, in a second search, each on the last. At every step,
-  both those days are tried with the date's own first and last days, to see if that settles it. A
-  search that comes to a date with no such day is made once more, starting with that one.
+- To find that out, a limited number of readings are tried. They're picked at random, but from a
+  fixed seed, so the same files always give the same report. The owner accepts a miss in up to 1 in
+  400 everyday interviews, with any settings. A date that could settle the question is never missed.
+- With any list, the report on a life history takes at most about three times as long as with none,
+  or a second if that's more.
 - When replies are weighed, a date's open end counts for as many days as the period has, or as the
   calendar has left if that's fewer. For this, the period is `gaps_up_to` days wider on each side.
 - A questionnaire's own season takes the place of a month or a third of a year with the same name.

@@ -1,109 +1,156 @@
 // Looks for a case in which a date changes the answer, though it can't settle it alone.
 part of follow_up
 
-// A search stops at another date if each of that one's days would settle the question.
-type Search = found | stopped_at(Event) | exhausted
+// A search makes one move for each day of the average window, within these limits. That keeps its
+// time near that of weighing one date's replies, which every report does for all the dates.
+const fewest_moves = 2_000
+const most_moves = 10_000
 
-type Side = early | late
+// How many rounds in a row may get no nearer, before the dates are scattered.
+const patience = 4
 
-// Trying every day of all the other dates together would take far too long. So a true is certain,
-// but a false only says that no such case was found.
+// A reading, and the range of counts that the date in question gives there: on its own day, and on
+// the first and the last that it could be.
+data Trial { days: List<Int>, range: DayRange }
+
+// Lists the dates that may move a counted spell. No other can change the answer.
+fn movable_dates(timeline: Timeline, counted: [Spell], definition: Definition) -> List<Event> {
+  ends = counted.filter_map(spell => spell.start) + counted.filter_map(spell => spell.end?.event)
+  List<Event>.filled_by(timeline.earliest.size, event => event).filter(event => {
+    delayed = timeline.after_move(timeline.earliest, event, timeline.latest[event])
+    advanced = timeline.after_move(timeline.latest, event, timeline.earliest[event])
+    is_askable(timeline, event, definition.reach())
+      and ends.any(
+        end => delayed[end] != timeline.earliest[end] or advanced[end] != timeline.latest[end]
+      )
+  })
+}
+
+// Trying every reading would take far too long. So this moves the dates about at random, and keeps
+// each move that takes the event no further from tipping the answer. A true is certain, but a false
+// only says that no such case was found.
 fn finds_bearing(
   timeline: Timeline,
   counted: [Spell],
   definition: Definition,
   event: Event,
-  others: [Event],
+  movable: [Event],
 ) -> Bool {
-  proved require every spell in counted { timeline.knows(spell) }
-
   claim if result { has_bearing(timeline, counted, definition, event) }
 
-  for side in Side.all {
-    match search(timeline, counted, definition, event, others, side) {
-      :found => return true
-      :exhausted => {}
-      :stopped_at(decider) => {
-        // It may only have decided everything because of the days that were supposed before it.
-        reordered = [decider] + others.filter(other => other != decider)
-        if search(timeline, counted, definition, event, reordered, side) == :found { return true }
+  if not movable.has(event) { return false }
+
+  days_open = movable.sum(other => distinct_days(timeline, definition, other).size())
+  moves = (days_open / movable.size).clamp(fewest_moves, most_moves)
+
+  // The seed is fixed, so that a history always gets the same question.
+  var rng = random.new(0), turns = copy movable, idle_rounds = 0
+  var best = trial_of(timeline, counted, definition, event, timeline.earliest)
+  for _ in 0..moves.ceil_div(movable.size) {
+    is_stuck = idle_rounds == patience
+    idle_rounds = if is_stuck { 0 } else { idle_rounds + 1 }
+    rng.shuffle(edit turns)
+    for other in turns {
+      day = draw_day(edit rng, distinct_days(timeline, definition, other), best.days, definition)
+      next =
+        trial_of(timeline, counted, definition, event, timeline.after_move(best.days, other, day))
+      if definition.answer(next.range) == :uncertain { return true }
+      if definition.answer(next.range) != definition.answer(best.range)
+          and tips_on_the_way(timeline, counted, definition, event, best.days, other, day) {
+        return true
       }
+
+      if next.distance(definition) < best.distance(definition) { idle_rounds = 0 }
+      if is_stuck or next.distance(definition) <= best.distance(definition) { best = next }
     }
   }
 
   false
 }
 
-// Supposes that the other dates become known in turn, each on one side of its open replies. At
-// either side the question is all but settled, so that's where the event is likeliest to tip it.
-fn search(
+fn trial_of(
   timeline: Timeline,
   counted: [Spell],
   definition: Definition,
   event: Event,
-  others: [Event],
-  side: Side,
-) -> Search {
-  proved require every spell in counted { timeline.knows(spell) }
-
-  claim if result == :found { has_bearing(timeline, counted, definition, event) }
-
-  var known = timeline
-  for other in others {
-    invariant known.is_part_of(timeline)
-
-    open = open_replies(known, counted, definition, other) else return :stopped_at(other)
-    early = known.restricted(other, Span { first: open.first, last: open.first })
-    late = known.restricted(other, Span { first: open.last, last: open.last })
-    if settles_at_an_end(early, counted, definition, event) {
-      proof reply_shows_bearing(timeline, early, counted, definition, event)
-      return :found
-    }
-
-    if settles_at_an_end(late, counted, definition, event) {
-      proof reply_shows_bearing(timeline, late, counted, definition, event)
-      return :found
-    }
-
-    known = if side == :early { early } else { late }
+  take days: List<Int>,
+) -> Trial {
+  claim result.days == old days
+  claim if definition.answer(result.range) == :uncertain {
+    has_bearing(timeline, counted, definition, event)
   }
 
-  :exhausted
-}
-
-// Returns the span from the first reply that leaves the answer uncertain to the last, if any does.
-fn open_replies(
-  timeline: Timeline,
-  counted: [Spell],
-  definition: Definition,
-  event: Event,
-) -> Span? {
-  proved require every spell in counted { timeline.knows(spell) }
-
-  claim if result is some(open) {
-    is_answer_after(timeline, counted, definition, event, open.first, :uncertain)
-      and is_answer_after(timeline, counted, definition, event, open.last, :uncertain)
+  own = count_of(days, counted, definition)
+  early = count_of(timeline.after_move(days, event, timeline.earliest[event]), counted, definition)
+  late = count_of(timeline.after_move(days, event, timeline.latest[event]), counted, definition)
+  Trial {
+    days,
+    range: DayRange { fewest: min(own, min(early, late)), most: max(own, max(early, late)) },
   }
-
-  replies = likely_replies(timeline.window(event), definition.reach())
-  ranges = range_after_each(timeline, counted, definition, event, replies)
-  first = try ranges.find_where(range => definition.answer(range) == :uncertain)
-  last = try ranges.find_last_where(range => definition.answer(range) == :uncertain)
-  Span { first: replies.first + first, last: replies.first + last }
 }
 
-fn settles_at_an_end(
+// First the event has to move the count at all, which is likelier the less the other spells cover.
+// Then the threshold has to come within its range.
+fn Trial.distance(self, definition: Definition) -> (Bool, Int) {
+  if @range.width() == 0 { return (true, @range.most) }
+  (false, max(definition.days_needed - @range.most, @range.fewest - definition.days_needed + 1))
+}
+
+// Moving `other` to the day turns the answer. This closes in on the two days between which it
+// turns, where the event is likeliest to tip it too.
+fn tips_on_the_way(
   timeline: Timeline,
   counted: [Spell],
   definition: Definition,
   event: Event,
+  days: [Int],
+  other: Event,
+  day: Int,
 ) -> Bool {
-  proved require every spell in counted { timeline.knows(spell) }
+  claim if result { has_bearing(timeline, counted, definition, event) }
 
-  claim if result { can_settle(timeline, counted, definition, event) }
+  is_met = count_of(days, counted, definition) >= definition.days_needed
+  var near = days[other], far = day
+  while (far - near).abs() > 1 {
+    middle = (near + far) / 2
+    count = count_of(timeline.after_move(days, other, middle), counted, definition)
+    if (count >= definition.days_needed) == is_met { near = middle } else { far = middle }
+  }
 
-  window = timeline.window(event)
-  [window.first, window.last].any(day => {
-    definition.answer(range_after(timeline, counted, definition, event, day)) != :uncertain
+  [near, far].any(stop => {
+    trial = trial_of(timeline, counted, definition, event, timeline.after_move(days, other, stop))
+    definition.answer(trial.range) == :uncertain
   })
+}
+
+// Answers tend to turn at an end of a window, where two spells meet, or where a gap is just short
+// enough. So most days are drawn from those.
+fn draw_day(edit rng: random.Rng, window: Span, days: [Int], definition: Definition) -> Int {
+  claim window.first <= result <= window.last
+
+  match rng.below(5) {
+    0 => window.first
+    1 => window.last
+    2 => rng.between(window.first, window.last)
+    else => {
+      beside = days[rng.below(days.size)] + rng.between(-1, 1) * (definition.gaps_up_to + 1)
+      beside.clamp(window.first, window.last)
+    }
+  }
+}
+
+// Returns the event's window, with one day for all those on each side of the definition's reach.
+fn distinct_days(timeline: Timeline, definition: Definition, event: Event) -> Span {
+  (window, reach) = (timeline.window(event), definition.reach())
+  Span {
+    first: (reach.first - 1).clamp(window.first, window.last),
+    last: (reach.last + 1).clamp(window.first, window.last),
+  }
+}
+
+// Unlike `counting.in_reading`, this is as quick for a long period as for a short one.
+fn count_of(days: [Int], counted: [Spell], definition: Definition) -> Int {
+  claim result == definition.count(counted, days)
+
+  runs.count(days, days, counted, definition)
 }

@@ -1,11 +1,13 @@
 // Picks the date that's most worth asking about, by trying each reply that could be given.
 part bearing, follow_up_proofs
 
+import random
 import ./calendar { Day, Span, first_day, last_day }
 import ./counting
 import ./definition { Answer, DayRange, Definition, only_reach_matters }
 import ./ordering { Event }
-import ./reply_ranges { range_after, range_after_each }
+import ./reply_ranges { range_after_each }
+import ./runs
 import ./spells { Spell }
 import ./timeline { Timeline }
 
@@ -180,10 +182,9 @@ pub fn choose(
 
   proof none_can_settle(timeline, counted, definition, ranked, already_asked)
 
-  best_first = ranked.map(asked => asked.event).reversed()
+  movable = movable_dates(timeline, counted, definition)
   for next in reverse unasked {
-    others = best_first.filter(event => event != next.event)
-    if finds_bearing(timeline, counted, definition, next.event, others) {
+    if finds_bearing(timeline, counted, definition, next.event, movable) {
       chosen = FollowUp { ..next, another_could_settle: not best.needs_more_dates() }
       proof stand_in_is_worth_asking(timeline, counted, definition, best, next, chosen)
       return chosen

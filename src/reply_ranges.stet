@@ -80,7 +80,7 @@ pub fn range_after_each(
   ranges
 }
 
-pub fn range_after(
+fn range_after(
   timeline: Timeline,
   counted: [Spell],
   definition: Definition,

@@ -173,3 +173,15 @@ pub spec fn Timeline.moved(self, days: [Int], event: Event, day: Int) -> [Int] {
   range_list(0, days.size)
     .map(other => min(max(days[other], bounds.earliest[other]), bounds.latest[other]))
 }
+
+// Makes the same move as `moved`, which is only for proofs.
+pub fn Timeline.after_move(self, days: [Int], event: Event, day: Int) -> List<Int> {
+  claim if @allows(days) and @admits(event, day) {
+    @is_least_move(event, days, result) and result[event] == day
+  }
+
+  var limits = copy days
+  limits[event] = day
+  if day < days[event] { return ordering.highest(limits, @orders) }
+  ordering.lowest(limits, @latest, @orders, 0) else panic("each day of a window has a reading")
+}
