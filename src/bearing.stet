@@ -15,6 +15,8 @@ data Trial { days: List<Int>, range: DayRange }
 
 // Lists the dates that may move a counted spell. No other can change the answer.
 fn movable_dates(timeline: Timeline, counted: [Spell], definition: Definition) -> List<Event> {
+  claim every event in result { event < timeline.earliest.size }
+
   ends = counted.filter_map(spell => spell.start) + counted.filter_map(spell => spell.end?.event)
   List<Event>.filled_by(timeline.earliest.size, event => event).filter(event => {
     delayed = timeline.after_move(timeline.earliest, event, timeline.latest[event])
@@ -36,6 +38,7 @@ fn finds_bearing(
   event: Event,
   movable: [Event],
 ) -> Bool {
+  proved require every other in movable { other < timeline.earliest.size }
   claim if result { has_bearing(timeline, counted, definition, event) }
 
   if not movable.has(event) { return false }
@@ -47,10 +50,14 @@ fn finds_bearing(
   var rng = random.new(0), turns = copy movable, idle_rounds = 0
   var best = trial_of(timeline, counted, definition, event, timeline.earliest)
   for _ in 0..moves.ceil_div(movable.size) {
+    invariant timeline.allows(best.days) and every other in turns { other < timeline.earliest.size }
+
     is_stuck = idle_rounds == patience
     idle_rounds = if is_stuck { 0 } else { idle_rounds + 1 }
     rng.shuffle(edit turns)
     for other in turns {
+      invariant timeline.allows(best.days)
+
       day = draw_day(edit rng, distinct_days(timeline, definition, other), best.days, definition)
       next =
         trial_of(timeline, counted, definition, event, timeline.after_move(best.days, other, day))
@@ -75,6 +82,8 @@ fn trial_of(
   event: Event,
   take days: List<Int>,
 ) -> Trial {
+  proved require timeline.allows(days) and event < days.size
+
   claim result.days == old days
   claim if definition.answer(result.range) == :uncertain {
     has_bearing(timeline, counted, definition, event)
@@ -107,11 +116,15 @@ fn tips_on_the_way(
   other: Event,
   day: Int,
 ) -> Bool {
+  proved require timeline.allows(days) and event < days.size and timeline.admits(other, day)
   claim if result { has_bearing(timeline, counted, definition, event) }
 
   is_met = count_of(days, counted, definition) >= definition.days_needed
   var near = days[other], far = day
   while (far - near).abs() > 1 {
+    invariant timeline.admits(other, near) and timeline.admits(other, far)
+    decreases (far - near).abs()
+
     middle = (near + far) / 2
     count = count_of(timeline.after_move(days, other, middle), counted, definition)
     if (count >= definition.days_needed) == is_met { near = middle } else { far = middle }

@@ -176,12 +176,25 @@ pub spec fn Timeline.moved(self, days: [Int], event: Event, day: Int) -> [Int] {
 
 // Makes the same move as `moved`, which is only for proofs.
 pub fn Timeline.after_move(self, days: [Int], event: Event, day: Int) -> List<Int> {
-  claim if @allows(days) and @admits(event, day) {
-    @is_least_move(event, days, result) and result[event] == day
-  }
+  proved require @allows(days) and @admits(event, day)
+  claim @is_least_move(event, days, result) and result[event] == day
 
   var limits = copy days
   limits[event] = day
+  spec least = @moved(days, event, day)
+  proof least_move_goes_one_way(self, days, event, least)
+
   if day < days[event] { return ordering.highest(limits, @orders) }
   ordering.lowest(limits, @latest, @orders, 0) else panic("each day of a window has a reading")
+}
+
+// No event has to move the other way, since leaving those where they were gives a reading too.
+proof fn least_move_goes_one_way(timeline: Timeline, days: [Int], event: Event, least: [Int]) {
+  require timeline.is_least_move(event, days, least)
+
+  claim if least[event] < days[event] { at_most(least, days) } else { at_most(days, least) }
+
+  events = range_list(0, days.size)
+  prove timeline.allows(events.map(other => min(days[other], least[other])))
+  prove timeline.allows(events.map(other => max(days[other], least[other])))
 }
