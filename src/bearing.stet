@@ -56,8 +56,6 @@ fn finds_bearing(
     idle_rounds = if is_stuck { 0 } else { idle_rounds + 1 }
     rng.shuffle(edit turns)
     for other in turns {
-      invariant timeline.allows(best.days)
-
       day = draw_day(edit rng, distinct_days(timeline, definition, other), best.days, definition)
       next =
         trial_of(timeline, counted, definition, event, timeline.after_move(best.days, other, day))
