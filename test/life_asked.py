@@ -22,8 +22,11 @@ def timed(definition, history):
 
 
 def reports(definition, history, lists):
-    """Returns the report with each list, and checks how long it took."""
-    _, usual_seconds = timed(definition, history)
+    """Returns the report with each list, and checks its time. A yes or a no has none to check."""
+    fresh, usual_seconds = timed(definition, history)
+    if "uncertain" not in fresh:
+        return []
+
     found = []
     for asked in lists:
         report, seconds = timed(definition, history | {"already_asked": asked})
@@ -100,16 +103,21 @@ def drawn_life(rng):
     return born_in(1955, history) if rng.random() < 0.7 else history
 
 
+def drawn_reports(rng, kinds, settings):
+    history = drawn_life(rng)
+    threshold = rng.choice(["any", "365 days", "3000 days", "10000 days"])
+    jobs, counted = events_of(history, ["work"]), events_of(history, kinds)
+    return reports(ever("q", kinds, threshold) | settings, history, [
+        [event for event in history["dates"] if event not in jobs],
+        [event for event in history["dates"] if event in counted or rng.random() < 0.5],
+    ])
+
+
 rng = random.Random(1)
 for settings in SETTINGS:
     for kinds in [["abroad"], ["work"], ["abroad", "work"]] * 2:
-        history = drawn_life(rng)
-        threshold = rng.choice(["any", "365 days", "3000 days", "10000 days"])
-        jobs, counted = events_of(history, ["work"]), events_of(history, kinds)
-        reports(ever("q", kinds, threshold) | settings, history, [
-            [event for event in history["dates"] if event not in jobs],
-            [event for event in history["dates"] if event in counted or rng.random() < 0.5],
-        ])
+        while not drawn_reports(rng, kinds, settings):
+            pass
 
 # Seventeen jobs are counted, and so have to be searched, but none is long enough to matter.
 short_jobs = [([str(year)], [str(year + 1)]) for year in range(1970, 2021, 3)]
