@@ -3,7 +3,7 @@ part of follow_up
 
 // A search makes one move for each day of the average window, within these limits. That keeps its
 // time near that of weighing one date's replies, which every report does for all the dates.
-const fewest_moves = 2_000
+const fewest_moves = 1_500
 const most_moves = 10_000
 
 // How many rounds in a row may get no nearer, before the dates are scattered.
@@ -49,6 +49,8 @@ fn finds_bearing(
   // The seed is fixed, so that a history always gets the same question.
   var rng = random.new(0), turns = copy movable, idle_rounds = 0
   var best = trial_of(timeline, counted, definition, event, timeline.earliest)
+  if definition.answer(best.range) == :uncertain { return true }
+
   for _ in 0..moves.ceil_div(movable.size) {
     invariant timeline.allows(best.days) and every other in turns { other < timeline.earliest.size }
 
@@ -57,6 +59,8 @@ fn finds_bearing(
     rng.shuffle(edit turns)
     for other in turns {
       day = draw_day(edit rng, distinct_days(timeline, definition, other), best.days, definition)
+      if day == best.days[other] { continue }
+
       next =
         trial_of(timeline, counted, definition, event, timeline.after_move(best.days, other, day))
       if definition.answer(next.range) == :uncertain { return true }
