@@ -57,10 +57,8 @@ These hold for days in a row, with gaps, and whatever is in `already_asked`.
   That gives way to the best date outside the list that can settle the question, or that's found to
   be able to change the answer. It does so even if only it could settle the question alone.
 - To find that out, a limited number of readings are tried. They're picked at random, but from a
-  fixed seed, so the same files always give the same report. The owner accepts a miss in up to 1 in
-  400 everyday interviews, with any settings. A date that could settle the question is never missed.
-- With any list, the report on a life history takes at most about three times as long as with none,
-  or a second if that's more.
+  fixed seed, so the same files always give the same report. A date may be missed in up to 1 in 400
+  everyday interviews, with any settings.
 - When replies are weighed, a date's open end counts for as many days as the period has, or as the
   calendar has left if that's fewer. For this, the period is `gaps_up_to` days wider on each side.
 - A questionnaire's own season takes the place of a month or a third of a year with the same name.

@@ -97,6 +97,20 @@ Add the event to their history's `already_asked`, and the next report moves on t
   line reads `Ask again when "left" was`. "Again" means that no other date was found for that
   definition, though another definition may still have a new question. Don't list the date a second
   time, since a name that's listed twice is refused.
+- A list makes the report on a life history take at most about three times as long, or a second.
+
+A date that could settle the question alone is never missed. But to be sure of the others would take
+too long, so now and then a question is repeated while a date that could change the answer has never
+been asked about. This is how often that ended a drawn interview, with "I don't know" as every reply.
+The answers were all uncertain, each mix of `in_a_row` and `gaps_up_to` had about a quarter of them,
+and the dates that matter were found by a separate, much longer search.
+
+| History | Interviews that missed a date |
+|-|-|
+| one to three jobs or absences last year, in order, each date known to the year or better | 0 of 20,000 |
+| one to three such jobs, which may overlap | 1 of 10,000 |
+| four to eight such jobs or absences, in order | 7 of 2,000, all with `in_a_row` |
+| a life of 3 to 15 counted spells, some of them undated | 3 of 100, all with `in_a_row` |
 
 ## Phrases for dates and periods
 | Phrase | Its days |
@@ -191,6 +205,9 @@ Three other steps of reading the files are proved, for an entry that's accepted:
 The library's functions are proved to give the same results and refusals as those that the command
 calls. So what's proved or tested of those holds for other projects too.
 
+The words of a question are proved to begin "Ask again when" exactly when its date is in
+`already_asked`. That the report prints those words is only tested.
+
 The proofs stop there. They take the meaning of a reading and of a covered day from
 [src/history.stet](src/history.stet) and [src/spells.stet](src/spells.stet), and that of a reading's
 count, with its gaps and runs, from [src/definition.stet](src/definition.stet). With neither
@@ -199,8 +216,7 @@ return.
 
 These are only tested:
 - that the date named is the best one to ask about. Among dates that can't settle the question alone,
-  it sometimes isn't. So a date in `already_asked` may be asked about again while another could still
-  change the answer, as in about 1 in 60 of the uncertain interviews in [REVIEWS.md](REVIEWS.md)
+  it sometimes isn't, and one may be missed, as the table above shows
 - that the order of `already_asked` means nothing, and that neighboring replies with the same answer
   are joined
 - that a period or a gap within the limits is accepted
@@ -214,5 +230,7 @@ Indexes, arithmetic and that a `History` names only its own events are checked a
 The tests run the whole command on small random files, and compare its report with a model that
 lists every reading and shares no code with it. Those files have open and missing dates, dates
 that have been asked about, and definitions that count several kinds, allow gaps and ask for days in
-a row. Phrases are compared with a calendar that's written out day by day, and the scripts in test/
-try large inputs, a full disk and the example above.
+a row. Everyday interviews are drawn for each mix of settings, and at most 1 in 400 may miss a date
+that random readings show to matter. Phrases are compared with a calendar that's written out day by
+day, and the scripts in test/ try large inputs, life histories with and without a list, a full disk
+and the example above.
