@@ -27,43 +27,39 @@ These hold for days in a row, with gaps, and whatever is in `already_asked`.
 13. A question says "again" exactly when its date is in `already_asked`.
 
 ## Other rules
-- Events in a known order may share a day: someone can move in the morning and start work after
-  lunch.
-- A remembered date may be open, or after census day, since interviews often come later.
-- A history can't state a length, and a spell's two ends are different events. The command refuses a
-  spell that has the same event at both ends, and `assess` reports it as a clash.
-- Orders that go around in a circle are a contradiction, even though their events could share a day.
-- A spell says that its start came before its end, whether or not any definition counts it.
-- A spell that runs `until` an event covers no days if both its dates fall on the same day.
+### Histories
 - A history is taken to be complete, so a day that no spell covers doesn't count, unless it's in a
-  gap that the definition allows.
-- Nothing is assumed that wasn't said, so spells may overlap, even two homes.
+  gap that the definition allows. Nothing else is assumed, so spells may overlap, even two homes.
+- A spell says that its start came before its end, whether or not any definition counts it. So
+  `assess` reports a spell with the same event at both ends as a clash, though the command refuses it.
+- If a history has several clashes, one is reported. The next shows once that's mended.
+
+### Dates and periods
 - An open end reaches to 0000-01-01 or 9999-12-31, and a date or period that's written with one of
   those days is open too. So a period that reaches 9999-12-31 is refused even if that's census day.
-- A period is checked before its threshold, and the message quotes it as it was written. If it has no
-  first day and also ends after census day, the message says that it has no first day.
-- `gaps_up_to` is checked after the threshold: first its number of days, and then that the period,
-  made that much wider on each side, reaches neither 0000-01-01 nor 9999-12-31.
-- With `in_a_row`, the report says "in a row" of any count, even 0 days or 1 day.
-- If a history has several clashes, one is reported. The next shows once that's mended.
-- The date most worth asking about is the one whose exact day is likeliest to settle the question,
-  if each of its possible days is equally likely.
-- If two dates are equally likely to settle a question, the one that leaves the narrower range on
-  average is asked about, then the one that moves the count most, and then the one listed first.
-- If no one date can settle a question, the dates are supposed to become known in that ranking, worst
-  first, each on the earliest day that leaves the answer uncertain and the range widest. The first
-  that has no such day is asked about. That's nearly always the best one that can change the answer.
-- `already_asked` only changes a question if it has the date that would be asked about without it.
-  That gives way to the best date outside the list that can settle the question, or that's found to
-  be able to change the answer. It does so even if only it could settle the question alone.
-- To find that out, a limited number of readings are tried. They're picked at random, but from a
-  fixed seed, so the same files always give the same report. A date may be missed in up to 1 in 400
-  everyday interviews, with any settings.
-- When replies are weighed, a date's open end counts for as many days as the period has, or as the
-  calendar has left if that's fewer. For this, the period is `gaps_up_to` days wider on each side.
 - A questionnaire's own season takes the place of a month or a third of a year with the same name.
 - The past months or years start after the same day of an earlier month. If census day ends its
   month, they're whole months.
+
+### Choosing a question
+- Dates are ranked by how likely their exact day is to settle the question, if each possible day is
+  equally likely. Ties go to the date that leaves the narrower range on average, then to the one that
+  moves the count most, and then to the one listed first. An open end counts for as many days as the
+  period has, made `gaps_up_to` days wider on each side, or as the calendar has left if that's fewer.
+- The best date that can settle the question is asked about. If none can, the dates are supposed to
+  become known, worst first, each on the earliest day that leaves the answer uncertain and the range
+  widest. The first that has no such day is asked about, which is nearly always the best one that can
+  change the answer.
+- `already_asked` only changes a question if it has the date that would be asked about without it.
+  That gives way to the best date outside the list that can settle the question, or else that's found
+  to be able to change the answer, even if only the listed date could settle it alone. The search
+  tries a limited number of random readings from a fixed seed, so the same files always give the same
+  report. It may miss a date in up to 1 in 400 everyday interviews, with any settings.
+
+### Messages
 - A mistake anywhere in either file, such as an unknown phrase, kind, event or field, a repeated
   name or a threshold longer than its period, stops the command before it prints anything.
-- A closed pipe exits with 141, and not with the 3 of other lost output.
+- A definition's period is checked for a first day and then for its end, and the message quotes it as
+  it was written. The threshold is checked next, then the number of days in `gaps_up_to`, and last
+  that a gap can't reach an end of the calendar.
+- With `in_a_row`, the report says "in a row" of any count, even 0 days or 1 day.
