@@ -19,8 +19,8 @@ fn movable_dates(timeline: Timeline, counted: [Spell], definition: Definition) -
 
   ends = counted.filter_map(spell => spell.start) + counted.filter_map(spell => spell.end?.event)
   List<Event>.filled_by(timeline.earliest.size, event => event).filter(event => {
-    delayed = timeline.after_move(timeline.earliest, event, timeline.latest[event])
-    advanced = timeline.after_move(timeline.latest, event, timeline.earliest[event])
+    delayed = timeline.most_delayed(event)
+    advanced = timeline.most_advanced(event)
     is_askable(timeline, event, definition.reach())
       and ends.any(
         end => delayed[end] != timeline.earliest[end] or advanced[end] != timeline.latest[end]
@@ -91,9 +91,17 @@ fn trial_of(
     has_bearing(timeline, counted, definition, event)
   }
 
-  own = count_of(days, counted, definition)
-  early = count_of(timeline.after_move(days, event, timeline.earliest[event]), counted, definition)
-  late = count_of(timeline.after_move(days, event, timeline.latest[event]), counted, definition)
+  own = counting.in_reading(days, counted, definition)
+  early = counting.in_reading(
+    timeline.after_move(days, event, timeline.earliest[event]),
+    counted,
+    definition,
+  )
+  late = counting.in_reading(
+    timeline.after_move(days, event, timeline.latest[event]),
+    counted,
+    definition,
+  )
   Trial {
     days,
     range: DayRange { fewest: min(own, min(early, late)), most: max(own, max(early, late)) },
@@ -121,14 +129,14 @@ fn tips_on_the_way(
   proved require timeline.allows(days) and event < days.size and timeline.admits(other, day)
   claim if result { has_bearing(timeline, counted, definition, event) }
 
-  is_met = count_of(days, counted, definition) >= definition.days_needed
+  is_met = counting.in_reading(days, counted, definition) >= definition.days_needed
   var near = days[other], far = day
   while (far - near).abs() > 1 {
     invariant timeline.admits(other, near) and timeline.admits(other, far)
     decreases (far - near).abs()
 
     middle = (near + far) / 2
-    count = count_of(timeline.after_move(days, other, middle), counted, definition)
+    count = counting.in_reading(timeline.after_move(days, other, middle), counted, definition)
     if (count >= definition.days_needed) == is_met { near = middle } else { far = middle }
   }
 
@@ -161,11 +169,4 @@ fn distinct_days(timeline: Timeline, definition: Definition, event: Event) -> Sp
     first: (reach.first - 1).clamp(window.first, window.last),
     last: (reach.last + 1).clamp(window.first, window.last),
   }
-}
-
-// Unlike `counting.in_reading`, this is as quick for a long period as for a short one.
-fn count_of(days: [Int], counted: [Spell], definition: Definition) -> Int {
-  claim result == definition.count(counted, days)
-
-  runs.count(days, days, counted, definition)
 }

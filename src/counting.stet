@@ -71,14 +71,7 @@ fn most_in_runs(timeline: Timeline, counted: [Spell], definition: Definition) ->
 pub fn in_reading(days: [Int], counted: [Spell], definition: Definition) -> Int {
   claim result == definition.count(counted, days)
 
-  if not definition.is_plain() { return runs.count(days, days, counted, definition) }
-
-  var count = 0
-  for day in definition.period.first..definition.period.last + 1 {
-    if any_under_way(counted, days, day) { count += 1 }
-  }
-
-  count
+  runs.count(days, days, counted, definition)
 }
 
 // Returns a reading that covers each day of the period that any reading does.

@@ -7,7 +7,6 @@ import ./counting
 import ./definition { Answer, DayRange, Definition, only_reach_matters }
 import ./ordering { Event }
 import ./reply_ranges { range_after_each }
-import ./runs
 import ./spells { Spell }
 import ./timeline { Timeline }
 
@@ -377,12 +376,9 @@ fn likely_replies(window: Span, reach: Span) -> Span {
 // dates from those that don't matter: it's how far the count moves when the event crosses its
 // window, while the others stay as early, or as late, as they can.
 fn swing(timeline: Timeline, counted: [Spell], definition: Definition, event: Event) -> Int {
-  window = timeline.window(event)
-  delayed = timeline.restricted(event, Span { first: window.last, last: window.last }).earliest
-  advanced = timeline.restricted(event, Span { first: window.first, last: window.first }).latest
-  by_delay = counting.in_reading(delayed, counted, definition)
+  by_delay = counting.in_reading(timeline.most_delayed(event), counted, definition)
     - counting.in_reading(timeline.earliest, counted, definition)
-  by_advance = counting.in_reading(advanced, counted, definition)
+  by_advance = counting.in_reading(timeline.most_advanced(event), counted, definition)
     - counting.in_reading(timeline.latest, counted, definition)
   max(by_delay.abs(), by_advance.abs())
 }

@@ -1,5 +1,5 @@
-// Counts days a run at a time, for definitions that allow gaps or ask for days in a row. Its time
-// doesn't depend on the period's length.
+// Counts days a run at a time, once each spell has exact dates. It serves any definition, and its
+// time doesn't depend on the period's length.
 part runs_proofs
 
 import ./calendar { far_future, far_past }

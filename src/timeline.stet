@@ -188,6 +188,16 @@ pub fn Timeline.after_move(self, days: [Int], event: Event, day: Int) -> List<In
   ordering.lowest(limits, @latest, @orders, 0) else panic("each day of a window has a reading")
 }
 
+// Returns the earliest reading that has the event on the last day of its window.
+pub fn Timeline.most_delayed(self, event: Event) -> List<Int> {
+  @after_move(@earliest, event, @latest[event])
+}
+
+// Returns the latest reading that has the event on the first day of its window.
+pub fn Timeline.most_advanced(self, event: Event) -> List<Int> {
+  @after_move(@latest, event, @earliest[event])
+}
+
 // No event has to move the other way, since leaving those where they were gives a reading too.
 proof fn least_move_goes_one_way(timeline: Timeline, days: [Int], event: Event, least: [Int]) {
   require timeline.is_least_move(event, days, least)

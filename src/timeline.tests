@@ -35,3 +35,10 @@ test "a window has just the days that some reading gives" {
     }
   }
 }
+
+test "an event that crosses its window takes along only those that it has to" {
+  history = history_of(3, [dated(0, 1, 5), dated(1, 2, 8), dated(2, 0, 9), before(0, 1)])
+  timeline = narrow(history) else panic("it's consistent")
+  expect timeline.most_delayed(0) == [5, 5, 0]
+  expect timeline.most_advanced(1) == [2, 2, 9]
+}
