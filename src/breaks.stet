@@ -17,7 +17,7 @@ data Break { plan: Plan, due: Int }
 // Covering the fewest days needn't give the lowest count, since a shift in the middle of a break
 // can leave two short gaps. But a run need only end where a presence does, or as soon after as
 // leaves room for the break before it. So this visits those days in turn, and keeps the best plans.
-pub fn fewest(timeline: Timeline, counted: [Spell], definition: Definition) -> Int {
+pub fn lowest_count(timeline: Timeline, counted: [Spell], definition: Definition) -> Int {
   proved require every spell in counted { timeline.knows(spell) }
 
   claim every days: List<Int> {

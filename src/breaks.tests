@@ -12,7 +12,7 @@ fn fewest_of(statements: [Statement], gaps_up_to: Size) -> (Int, Int) {
   history = history_of(6, statements)
   timeline = narrow(history) else panic("it's consistent")
   counted = history.spells_of(in_all.kinds)
-  (fewest(timeline, counted, in_all), fewest(timeline, counted, in_a_row))
+  (lowest_count(timeline, counted, in_all), lowest_count(timeline, counted, in_a_row))
 }
 
 // A job whose events, `start` and the next, are both from the first day to the last.
@@ -42,7 +42,7 @@ test "a shift may be best just outside the period, or far enough to leave no sho
 fn check_against_model(history: History, definition: Definition) {
   timeline = narrow(history) else return
   counts = model.readings(history).map(days => model.days_counted(history, days, definition))
-  expect fewest(timeline, history.spells_of(["work"]), definition) == counts.min()
+  expect lowest_count(timeline, history.spells_of(["work"]), definition) == counts.min()
 }
 
 test "the count is the lowest of every reading, listed one by one" {
@@ -70,7 +70,7 @@ test "the count is the lowest of every way to place five shifts" {
     timeline = narrow(history) else panic("it's consistent")
     period = Span { first: rng.below(6), last: 14 + rng.below(6) }
     definition = Definition { ..model.random_definition(edit rng), period }
-    expect fewest(timeline, history.spells_of(["work"]), definition)
+    expect lowest_count(timeline, history.spells_of(["work"]), definition)
       == readings.map(days => model.days_counted(history, days, definition)).min()
   }
 }

@@ -1,4 +1,5 @@
-// Finds the fewest and the most days that some spells could count toward a definition.
+// Finds the fewest and the most days that some spells could count toward a definition. A plain
+// definition's count is just the covered days, so its range is found a day at a time.
 part counting_proofs
 
 import ./breaks
@@ -38,19 +39,19 @@ pub fn day_range(timeline: Timeline, counted: [Spell], definition: Definition) -
   if definition.is_plain() {
     proof plain_counts_covered_days(definition, counted)
     return DayRange {
-      fewest: fewest(timeline, counted, definition.period),
-      most: most(timeline, counted, definition.period),
+      fewest: fewest_covered(timeline, counted, definition.period),
+      most: most_covered(timeline, counted, definition.period),
     }
   }
 
   DayRange {
-    fewest: breaks.fewest(timeline, counted, definition),
-    most: most_in_runs(timeline, counted, definition),
+    fewest: breaks.lowest_count(timeline, counted, definition),
+    most: highest_count(timeline, counted, definition),
   }
 }
 
 // One reading covers each day that any does, and covering more never lowers a count.
-fn most_in_runs(timeline: Timeline, counted: [Spell], definition: Definition) -> Int {
+fn highest_count(timeline: Timeline, counted: [Spell], definition: Definition) -> Int {
   proved require every spell in counted { timeline.knows(spell) }
 
   claim every days: List<Int> {
@@ -67,7 +68,7 @@ fn most_in_runs(timeline: Timeline, counted: [Spell], definition: Definition) ->
   runs.count(timeline.earliest, timeline.latest, counted, definition)
 }
 
-// Returns the count that one reading gives.
+// Returns the count that one reading gives, for any definition.
 pub fn in_reading(days: [Int], counted: [Spell], definition: Definition) -> Int {
   claim result == definition.count(counted, days)
 
@@ -94,7 +95,7 @@ pub spec fn fullest_in(timeline: Timeline, counted: [Spell], period: Span) -> [I
 }
 
 // Counts each day that some reading covers. One reading covers them all (see `fullest_reading`).
-fn most(timeline: Timeline, counted: [Spell], period: Span) -> Int {
+fn most_covered(timeline: Timeline, counted: [Spell], period: Span) -> Int {
   proved require every spell in counted { timeline.knows(spell) }
 
   claim every days: List<Int> {
@@ -126,7 +127,7 @@ fn most(timeline: Timeline, counted: [Spell], period: Span) -> Int {
 // such day, but takes at least one. So this walks through the period, and frees each day that it
 // can by putting spells off. When it can't, every reading covers that day, or one since the last
 // day that was counted.
-fn fewest(timeline: Timeline, counted: [Spell], period: Span) -> Int {
+fn fewest_covered(timeline: Timeline, counted: [Spell], period: Span) -> Int {
   proved require every spell in counted { timeline.knows(spell) }
 
   claim every days: List<Int> {
@@ -156,7 +157,7 @@ fn fewest(timeline: Timeline, counted: [Spell], period: Span) -> Int {
     if not any_under_way(counted, reading, day) { continue }
 
     if free_day(timeline, latest_first, reading, day) is some(delayed) {
-      proof covers_no_more(counted, delayed, reading, period.first, day)
+      proof freeing_adds_no_day(counted, delayed, reading, period.first, day)
       reading = delayed
     } else {
       count += 1

@@ -8,7 +8,7 @@ fn counts_of(statements: [Statement], period: Span = Span { first: 1, last: 100 
   history = history_of(4, statements)
   timeline = narrow(history) else panic("it's consistent")
   counted = history.spells_of(["work", "home"])
-  (fewest(timeline, counted, period), most(timeline, counted, period))
+  (fewest_covered(timeline, counted, period), most_covered(timeline, counted, period))
 }
 
 test "a last day at work counts, and a moving day doesn't" {
@@ -52,7 +52,7 @@ test "the counts match those of every reading, listed one by one" {
     period = model.random_span(edit rng)
     timeline = narrow(history) else continue
     counts = model.readings(history).map(days => model.days_worked(history, days, period))
-    expect fewest(timeline, history.spells_of(["work"]), period) == counts.min()
-    expect most(timeline, history.spells_of(["work"]), period) == counts.max()
+    expect fewest_covered(timeline, history.spells_of(["work"]), period) == counts.min()
+    expect most_covered(timeline, history.spells_of(["work"]), period) == counts.max()
   }
 }

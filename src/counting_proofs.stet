@@ -1,4 +1,4 @@
-// Why `most` and `fewest` are exact.
+// Why `most_covered`, `highest_count` and `fewest_covered` are exact.
 part of counting
 
 spec fn could_cover(timeline: Timeline, spell: Spell, day: Int) -> Bool {
@@ -152,7 +152,7 @@ spec fn is_forced(
 }
 
 // Freeing a day covers no new day before it, since a spell whose end is put off moves as a whole.
-proof fn covers_no_more(counted: [Spell], delayed: [Int], days: [Int], first: Int, day: Int) {
+proof fn freeing_adds_no_day(counted: [Spell], delayed: [Int], days: [Int], first: Int, day: Int) {
   require is_put_off(days, delayed, day + 1), not is_covered(counted, delayed, day)
   claim every end in first..=day {
     covered_between(counted, delayed, first, end) <= covered_between(counted, days, first, end)

@@ -77,7 +77,7 @@ pub fn Definition.with_run(self, count: Int, first: Int, last: Int) -> Int {
   if @in_a_row { max(count, inside) } else { count + inside }
 }
 
-// The fewest and the most days of a period that could be covered.
+// The lowest and the highest count that a definition could give, with its gaps and runs.
 pub data DayRange { fewest: Int, most: Int }
 
 pub fn DayRange.width(self) -> Int { @most - @fewest }
