@@ -13,6 +13,16 @@ const patience = 4
 // the first and the last that it could be.
 data Trial { days: List<Int>, range: DayRange }
 
+// How far a trial is from tipping the answer, compared field by field. First the date has to move
+// the count at all, which is likelier the less the other spells cover, so until then `days` is the
+// count. After that, it's how far the threshold is from the trial's range.
+data Distance { is_count_fixed: Bool, days: Int }
+
+Distance is Ordered
+
+// The trial that a search moves on from, and how many rounds in a row have got no nearer.
+data Search { current: Trial, idle_rounds: Int = 0, is_scattering: Bool = false }
+
 // Lists the dates that may move a counted spell. No other can change the answer.
 fn movable_dates(timeline: Timeline, counted: [Spell], definition: Definition) -> List<Event> {
   claim every event in result { event < timeline.earliest.size }
@@ -43,38 +53,52 @@ fn finds_bearing(
 
   if not movable.has(event) { return false }
 
-  days_open = movable.sum(other => distinct_days(timeline, definition, other).size())
-  moves = (days_open / movable.size).clamp(fewest_moves, most_moves)
+  var search = Search { current: trial_of(timeline, counted, definition, event, timeline.earliest) }
+  if search.current.tips_answer(definition) { return true }
 
   // The seed is fixed, so that a history always gets the same question.
-  var rng = random.new(0), turns = copy movable, idle_rounds = 0
-  var best = trial_of(timeline, counted, definition, event, timeline.earliest)
-  if definition.answer(best.range) == :uncertain { return true }
+  var rng = random.new(0), turns = copy movable
+  for _ in 0..rounds_allowed(timeline, definition, movable) {
+    invariant timeline.allows(search.current.days)
+    invariant every other in turns { other < timeline.earliest.size }
 
-  for _ in 0..moves.ceil_div(movable.size) {
-    invariant timeline.allows(best.days) and every other in turns { other < timeline.earliest.size }
-
-    is_stuck = idle_rounds == patience
-    idle_rounds = if is_stuck { 0 } else { idle_rounds + 1 }
+    search.start_round()
     rng.shuffle(edit turns)
     for other in turns {
-      day = draw_day(edit rng, distinct_days(timeline, definition, other), best.days, definition)
-      if day == best.days[other] { continue }
+      days = search.current.days
+      day = draw_day(edit rng, distinct_days(timeline, definition, other), days, definition)
+      if day == days[other] { continue }
 
-      next =
-        trial_of(timeline, counted, definition, event, timeline.after_move(best.days, other, day))
-      if definition.answer(next.range) == :uncertain { return true }
-      if definition.answer(next.range) != definition.answer(best.range)
-          and tips_on_the_way(timeline, counted, definition, event, best.days, other, day) {
+      next = trial_of(timeline, counted, definition, event, timeline.after_move(days, other, day))
+      if next.tips_answer(definition) { return true }
+      if tips_on_the_way(timeline, counted, definition, event, other, search.current, next) {
         return true
       }
 
-      if next.distance(definition) < best.distance(definition) { idle_rounds = 0 }
-      if is_stuck or next.distance(definition) <= best.distance(definition) { best = next }
+      search.consider(next, definition)
     }
   }
 
   false
+}
+
+// A round moves each movable date once.
+fn rounds_allowed(timeline: Timeline, definition: Definition, movable: [Event]) -> Int {
+  days_open = movable.sum(event => distinct_days(timeline, definition, event).size())
+  moves = (days_open / movable.size).clamp(fewest_moves, most_moves)
+  moves.ceil_div(movable.size)
+}
+
+// A search that has run out of patience starts afresh, by keeping every move for one round.
+fn Search.start_round(edit self) {
+  @is_scattering = @idle_rounds == patience
+  @idle_rounds = if @is_scattering { 0 } else { @idle_rounds + 1 }
+}
+
+fn Search.consider(edit self, take next: Trial, definition: Definition) {
+  (before, after) = (@current.distance(definition), next.distance(definition))
+  if after < before { @idle_rounds = 0 }
+  if @is_scattering or after <= before { @current = next }
 }
 
 fn trial_of(
@@ -87,9 +111,7 @@ fn trial_of(
   proved require timeline.allows(days) and event < days.size
 
   claim result.days == old days
-  claim if definition.answer(result.range) == :uncertain {
-    has_bearing(timeline, counted, definition, event)
-  }
+  claim if result.tips_answer(definition) { has_bearing(timeline, counted, definition, event) }
 
   own = counting.in_reading(days, counted, definition)
   early = counting.in_reading(
@@ -108,29 +130,39 @@ fn trial_of(
   }
 }
 
-// First the event has to move the count at all, which is likelier the less the other spells cover.
-// Then the threshold has to come within its range.
-fn Trial.distance(self, definition: Definition) -> (Bool, Int) {
-  if @range.width() == 0 { return (true, @range.most) }
-  (false, max(definition.days_needed - @range.most, @range.fewest - definition.days_needed + 1))
+// Says that the date in question gives a yes on one of its days, and a no on another.
+fn Trial.tips_answer(self, definition: Definition) -> Bool {
+  definition.answer(@range) == :uncertain
 }
 
-// Moving `other` to the day turns the answer. This closes in on the two days between which it
-// turns, where the event is likeliest to tip it too.
+fn Trial.distance(self, definition: Definition) -> Distance {
+  if @range.width() == 0 { return Distance { is_count_fixed: true, days: @range.most } }
+
+  shortfall = definition.days_needed - @range.most
+  excess = @range.fewest - definition.days_needed + 1
+  Distance { is_count_fixed: false, days: max(shortfall, excess) }
+}
+
+// If moving `other` has turned the answer, this closes in on the two days between which it turns,
+// where the event is likeliest to tip it too.
 fn tips_on_the_way(
   timeline: Timeline,
   counted: [Spell],
   definition: Definition,
   event: Event,
-  days: [Int],
   other: Event,
-  day: Int,
+  before: Trial,
+  after: Trial,
 ) -> Bool {
-  proved require timeline.allows(days) and event < days.size and timeline.admits(other, day)
+  proved require timeline.allows(before.days) and timeline.allows(after.days)
+  proved require event < before.days.size and other < before.days.size
   claim if result { has_bearing(timeline, counted, definition, event) }
 
+  if definition.answer(after.range) == definition.answer(before.range) { return false }
+
+  days = before.days
   is_met = counting.in_reading(days, counted, definition) >= definition.days_needed
-  var near = days[other], far = day
+  var near = days[other], far = after.days[other]
   while (far - near).abs() > 1 {
     invariant timeline.admits(other, near) and timeline.admits(other, far)
     decreases (far - near).abs()
@@ -142,7 +174,7 @@ fn tips_on_the_way(
 
   [near, far].any(stop => {
     trial = trial_of(timeline, counted, definition, event, timeline.after_move(days, other, stop))
-    definition.answer(trial.range) == :uncertain
+    trial.tips_answer(definition)
   })
 }
 
