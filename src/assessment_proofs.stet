@@ -22,8 +22,8 @@ proof fn follow_up_is_sound(
   asked: FollowUp,
 ) {
   require is_summary(history, definition, timeline, counted)
-  require asked.is_worth_asking(timeline, counted, definition)
-  require if history.already_asked.has(asked.event) or asked.settles_nothing() {
+  require follow_up.is_right_question(timeline, counted, definition, asked)
+  require if history.already_asked.has(asked.event) or follow_up.settle_nothing(asked.outcomes) {
     every event in 0..timeline.earliest.size {
       history.already_asked.has(event)
         or follow_up.cannot_settle(timeline, counted, definition, event)

@@ -31,7 +31,7 @@ fn movable_dates(timeline: Timeline, counted: [Spell], definition: Definition) -
   List<Event>.filled_by(timeline.earliest.size, event => event).filter(event => {
     delayed = timeline.most_delayed(event)
     advanced = timeline.most_advanced(event)
-    is_askable(timeline, event, definition.reach())
+    timeline.is_vague_within(event, definition.reach())
       and ends.any(
         end => delayed[end] != timeline.earliest[end] or advanced[end] != timeline.latest[end]
       )

@@ -24,12 +24,14 @@ pub data FollowUp {
 
 // Says that the outcomes run from the first day to the last, with no gap and no overlap.
 pub spec fn FollowUp.splits(self, first: Int, last: Int) -> Bool {
-  @outcomes.size > 0
-    and @outcomes[0].span.first == first
-    and @outcomes[@outcomes.size - 1].span.last == last
-    and every at in 1..@outcomes.size {
-      @outcomes[at].span.first == @outcomes[at - 1].span.last + 1
-    }
+  run_from(@outcomes, first, last)
+}
+
+pub spec fn run_from(outcomes: [Outcome], first: Int, last: Int) -> Bool {
+  outcomes.size > 0
+    and outcomes[0].span.first == first
+    and outcomes[outcomes.size - 1].span.last == last
+    and every at in 1..outcomes.size { outcomes[at].span.first == outcomes[at - 1].span.last + 1 }
 }
 
 // Says that no day of any one date would settle the question.
@@ -37,14 +39,13 @@ pub fn FollowUp.needs_more_dates(self) -> Bool {
   claim result
     == (not @another_could_settle and every outcome in @outcomes { outcome.answer == :uncertain })
 
-  @settles_nothing() and not @another_could_settle
+  settle_nothing(@outcomes) and not @another_could_settle
 }
 
-// Says that no reply to this question would settle anything.
-internal fn FollowUp.settles_nothing(self) -> Bool {
-  claim result == every outcome in @outcomes { outcome.answer == :uncertain }
+pub fn settle_nothing(outcomes: [Outcome]) -> Bool {
+  claim result == every outcome in outcomes { outcome.answer == :uncertain }
 
-  @outcomes.all(outcome => outcome.answer == :uncertain)
+  outcomes.all(outcome => outcome.answer == :uncertain)
 }
 
 // Says what the answer becomes if the event is known to be on this day.
@@ -74,17 +75,18 @@ pub spec fn is_answer_after(
 }
 
 // Says that the outcomes give the right answer for each day on which the event could have been.
-internal spec fn FollowUp.is_exact(
-  self,
+pub spec fn are_exact(
   timeline: Timeline,
   counted: [Spell],
   definition: Definition,
+  event: Event,
+  outcomes: [Outcome],
 ) -> Bool {
-  @event < timeline.earliest.size
-    and @splits(timeline.earliest[@event], timeline.latest[@event])
-    and every outcome in @outcomes {
+  event < timeline.earliest.size
+    and run_from(outcomes, timeline.earliest[event], timeline.latest[event])
+    and every outcome in outcomes {
       every day in outcome.span.first..=outcome.span.last {
-        is_answer_after(timeline, counted, definition, @event, day, outcome.answer)
+        is_answer_after(timeline, counted, definition, event, day, outcome.answer)
       }
     }
 }
@@ -128,30 +130,22 @@ pub spec fn has_bearing(
   }
 }
 
-// Says that the event isn't known to the day, and may be within the definition's reach.
-pub fn is_askable(timeline: Timeline, event: Event, reach: Span) -> Bool {
-  (first, last) = (timeline.earliest[event], timeline.latest[event])
-  first < last and first <= reach.last and reach.first <= last
-}
-
 // Says that the question is exact and can change the answer, and that it calls for more dates just
 // when no one date would do.
-internal spec fn FollowUp.is_worth_asking(
-  self,
+pub spec fn is_right_question(
   timeline: Timeline,
   counted: [Spell],
   definition: Definition,
+  asked: FollowUp,
 ) -> Bool {
-  @is_exact(timeline, counted, definition)
-    and is_askable(timeline, @event, definition.reach())
-    and has_bearing(timeline, counted, definition, @event)
-    and @needs_more_dates() == every event in 0..timeline.earliest.size {
+  are_exact(timeline, counted, definition, asked.event, asked.outcomes)
+    and timeline.is_vague_within(asked.event, definition.reach())
+    and has_bearing(timeline, counted, definition, asked.event)
+    and asked.needs_more_dates() == every event in 0..timeline.earliest.size {
       cannot_settle(timeline, counted, definition, event)
     }
 }
 
-// A date that's already been asked about gives way to the next best. If there's none, it's asked
-// about again, since an uncertain answer always gets a question.
 pub fn choose(
   timeline: Timeline,
   counted: [Spell],
@@ -161,78 +155,91 @@ pub fn choose(
   proved require every spell in counted { timeline.knows(spell) }
   proved require is_in_doubt(timeline, counted, definition)
 
-  claim result is some(chosen) and chosen.is_worth_asking(timeline, counted, definition)
-  claim if result is some(chosen)
-      and (already_asked.has(chosen.event) or chosen.settles_nothing()) {
+  claim result is some(asked) and is_right_question(timeline, counted, definition, asked)
+  claim if result is some(asked)
+      and (already_asked.has(asked.event) or settle_nothing(asked.outcomes)) {
     every event in 0..timeline.earliest.size {
       already_asked.has(event) or cannot_settle(timeline, counted, definition, event)
     }
   }
 
   ranked = worst_to_best(timeline, counted, definition)
-  best = try best_of(timeline, counted, definition, ranked)
-  if not already_asked.has(best.event) { return best }
+  Candidate { event, outcomes } = try pick(timeline, counted, definition, ranked, already_asked)
+  proof ranking_shows_who_settles(timeline, counted, definition, ranked)
 
-  unasked = ranked.filter(next => not already_asked.has(next.event))
-  if unasked.last_where(next => not next.settles_nothing()) is some(next) {
-    proof settling_is_worth_asking(timeline, counted, definition, next)
-    return next
+  another_could_settle = settle_nothing(outcomes) and ranked.any(other => other.could_settle())
+  FollowUp { event, outcomes, another_could_settle }
+}
+
+// A date that's already been asked about gives way to the next best. If there's none, it's asked
+// about again, since an uncertain answer always gets a question.
+fn pick(
+  timeline: Timeline,
+  counted: [Spell],
+  definition: Definition,
+  ranked: [Candidate],
+  already_asked: [Event],
+) -> Candidate? {
+  proved require every spell in counted { timeline.knows(spell) }
+  proved require is_in_doubt(timeline, counted, definition)
+  proved require lists_each_candidate(timeline, counted, definition, ranked)
+
+  claim result is some(chosen)
+    and ranked.has(chosen)
+    and has_bearing(timeline, counted, definition, chosen.event)
+  claim if result is some(chosen)
+      and (already_asked.has(chosen.event) or not chosen.could_settle()) {
+    every other in ranked { already_asked.has(other.event) or not other.could_settle() }
   }
 
-  proof none_can_settle(timeline, counted, definition, ranked, already_asked)
+  proof settling_shows_bearing(timeline, counted, definition, ranked)
+  settling = ranked.filter(candidate => candidate.could_settle())
+  if settling.last_where(next => not already_asked.has(next.event)) is some(next) { return next }
+
+  best = try (settling.last() else first_to_decide(timeline, counted, definition, ranked))
+  if not already_asked.has(best.event) { return best }
 
   movable = movable_dates(timeline, counted, definition)
-  for next in reverse unasked {
-    if finds_bearing(timeline, counted, definition, next.event, movable) {
-      chosen = FollowUp { ..next, another_could_settle: not best.needs_more_dates() }
-      proof stand_in_is_worth_asking(timeline, counted, definition, best, next, chosen)
-      return chosen
-    }
+  for next in reverse ranked {
+    if already_asked.has(next.event) { continue }
+    if finds_bearing(timeline, counted, definition, next.event, movable) { return next }
   }
 
   best
 }
 
-// Returns the question for someone who hasn't been asked about any date.
-fn best_of(
+// When no one date will do, even the best may only move counts that are far from the threshold. So
+// this supposes that the dates become known, worst first, until the answer hangs on the next.
+fn first_to_decide(
   timeline: Timeline,
   counted: [Spell],
   definition: Definition,
-  ranked: [FollowUp],
-) -> FollowUp? {
+  ranked: [Candidate],
+) -> Candidate? {
   proved require every spell in counted { timeline.knows(spell) }
   proved require is_in_doubt(timeline, counted, definition)
-  proved require lists_each_askable(timeline, counted, definition, ranked)
+  proved require lists_each_candidate(timeline, counted, definition, ranked)
 
-  claim result is some(best)
-    and best.is_worth_asking(timeline, counted, definition)
-    and not best.another_could_settle
+  claim result is some(found)
+    and ranked.has(found)
+    and has_bearing(timeline, counted, definition, found.event)
 
-  if ranked.last_where(asked => not asked.settles_nothing()) is some(best) {
-    proof settling_is_worth_asking(timeline, counted, definition, best)
-    return best
-  }
-
-  proof none_can_settle(timeline, counted, definition, ranked, [])
-
-  // No one date will do, and even the best may only move counts that are far from the threshold.
-  // So this supposes that the dates become known, worst first, until the answer hangs on the next.
   var known = timeline
-  for at, asked in ranked {
+  for at, candidate in ranked {
     invariant known.is_part_of(timeline) and is_in_doubt(known, counted, definition)
     invariant every supposed in ranked[..at] {
       known.earliest[supposed.event] == known.latest[supposed.event]
     }
 
-    day = vaguest_reply(known, counted, definition, asked.event) else {
-      proof reply_shows_bearing(timeline, known, counted, definition, asked.event)
-      return asked
+    day = vaguest_reply(known, counted, definition, candidate.event) else {
+      proof reply_shows_bearing(timeline, known, counted, definition, candidate.event)
+      return candidate
     }
 
-    known = known.restricted(asked.event, Span { first: day, last: day })
+    known = known.restricted(candidate.event, Span { first: day, last: day })
   }
 
-  proof askable_dates_decide(timeline, known, counted, definition)
+  proof vague_dates_decide(timeline, known, counted, definition)
   none
 }
 
@@ -257,45 +264,58 @@ fn vaguest_reply(
   if definition.answer(ranges[at]) == :uncertain { replies.first + at } else { none }
 }
 
-// In order of importance: the share of replies that settle the question, how narrow a range they
-// leave on average (its width, negated), the date's swing, and how early it's listed.
-type Worth = (F64, F64, Int, Int)
+// How much there is to gain by asking about a date. Each field only breaks ties in those above it.
+data Worth {
+  share_settled: F64,  // The share of replies that settle the question. More is better.
+  mean_width: F64,     // How wide a range the replies leave. Less is better.
+  swing: Int,          // How far the date can move the count. More is better.
+}
 
-data Candidate { asked: FollowUp, worth: Worth }
+// A date that could be asked about.
+data Candidate { event: Event, outcomes: List<Outcome> }
 
-// Returns a follow-up for each date that could be asked about.
-fn worst_to_best(timeline: Timeline, counted: [Spell], definition: Definition) -> List<FollowUp> {
+data Weighed { candidate: Candidate, worth: Worth }
+
+fn Candidate.could_settle(self) -> Bool { not settle_nothing(@outcomes) }
+
+// Returns a candidate for each vague date in the definition's reach.
+fn worst_to_best(timeline: Timeline, counted: [Spell], definition: Definition) -> List<Candidate> {
   proved require every spell in counted { timeline.knows(spell) }
 
-  claim lists_each_askable(timeline, counted, definition, result)
+  claim lists_each_candidate(timeline, counted, definition, result)
 
-  var candidates = List<Candidate>()
+  var weighed = List<Weighed>()
   for event in 0..timeline.earliest.size {
-    invariant every candidate in candidates {
-      candidate.asked.is_fit_to_ask(timeline, counted, definition)
+    invariant every each in weighed {
+      each.candidate.is_accurate(timeline, counted, definition)
+        and timeline.is_vague_within(each.candidate.event, definition.reach())
     }
 
     invariant every done in 0..event {
-      if is_askable(timeline, done, definition.reach()) {
-        any candidate in candidates { candidate.asked.event == done }
+      if timeline.is_vague_within(done, definition.reach()) {
+        any each in weighed { each.candidate.event == done }
       }
     }
 
-    if is_askable(timeline, event, definition.reach()) {
-      candidates.push(weigh(timeline, counted, definition, event))
+    if timeline.is_vague_within(event, definition.reach()) {
+      weighed.push(weigh(timeline, counted, definition, event))
     }
   }
 
-  candidates.sort_by(candidate => candidate.worth)
-  candidates.map(candidate => candidate.asked)
+  weighed.sort_by(each => each.rank())
+  weighed.map(each => each.candidate)
 }
 
-fn weigh(timeline: Timeline, counted: [Spell], definition: Definition, event: Event) -> Candidate {
+// The higher is the better. Of two dates that are worth the same, that's the one listed first.
+fn Weighed.rank(self) -> (F64, F64, Int, Int) {
+  (@worth.share_settled, -@worth.mean_width, @worth.swing, -@candidate.event)
+}
+
+fn weigh(timeline: Timeline, counted: [Spell], definition: Definition, event: Event) -> Weighed {
   proved require every spell in counted { timeline.knows(spell) }
 
-  claim result.asked.event == event and result.asked.is_exact(timeline, counted, definition)
-  claim not result.asked.another_could_settle
-  claim if result.asked.settles_nothing() { cannot_settle(timeline, counted, definition, event) }
+  claim result.candidate.event == event
+    and result.candidate.is_accurate(timeline, counted, definition)
 
   window = timeline.window(event)
   replies = likely_replies(window, definition.reach())
@@ -303,27 +323,23 @@ fn weigh(timeline: Timeline, counted: [Spell], definition: Definition, event: Ev
   answers = ranges.map(range => definition.answer(range))
   proof answers_hold(timeline, counted, definition, event, replies, ranges, answers)
 
-  settled = answers.count(answer => answer != :uncertain)
-  doubt = ranges.sum(range => range.width())
-  worth: Worth = (
-    F64(settled) / F64(ranges.size),
-    -F64(doubt) / F64(ranges.size),
-    swing(timeline, counted, definition, event),
-    -event,
-  )
+  worth = Worth {
+    share_settled: F64(answers.count(answer => answer != :uncertain)) / F64(ranges.size),
+    mean_width: F64(ranges.sum(range => range.width())) / F64(ranges.size),
+    swing: swing(timeline, counted, definition, event),
+  }
 
-  Candidate { asked: outcomes_of(event, window, replies, answers), worth }
+  Weighed { candidate: Candidate { event, outcomes: outcomes_of(window, replies, answers) }, worth }
 }
 
 // There's an answer for each day of `replies`. The rest of the window gets the nearest one.
-fn outcomes_of(event: Event, window: Span, replies: Span, answers: [Answer]) -> FollowUp {
+fn outcomes_of(window: Span, replies: Span, answers: [Answer]) -> List<Outcome> {
   proved require window.first <= replies.first and replies.last <= window.last
   proved require answers.size == replies.size()
 
-  claim result.event == event and result.splits(window.first, window.last)
-  claim not result.another_could_settle
-  claim result.settles_nothing() == every answer in answers { answer == :uncertain }
-  claim every outcome in result.outcomes { outcome.agrees_with(window, replies, answers) }
+  claim run_from(result, window.first, window.last)
+  claim settle_nothing(result) == every answer in answers { answer == :uncertain }
+  claim every outcome in result { outcome.agrees_with(window, replies, answers) }
 
   var outcomes = List<Outcome>(), first: Int = window.first
   for at in 1..answers.size {
@@ -331,7 +347,7 @@ fn outcomes_of(event: Event, window: Span, replies: Span, answers: [Answer]) -> 
     invariant if outcomes.is_empty() {
       first == window.first
     } else {
-      FollowUp { event, outcomes }.splits(window.first, first - 1)
+      run_from(outcomes, window.first, first - 1)
     }
 
     invariant every day in first..replies.first + at {
@@ -354,7 +370,7 @@ fn outcomes_of(event: Event, window: Span, replies: Span, answers: [Answer]) -> 
     answer: answers[answers.size - 1],
   })
 
-  FollowUp { event, outcomes }
+  outcomes
 }
 
 // An open end would outweigh every other reply with its thousands of years, so it only gets as many

@@ -9,13 +9,13 @@ spec fn Outcome.agrees_with(self, window: Span, replies: Span, answers: [Answer]
   }
 }
 
-proof fn unaskable_cannot_settle(
+proof fn only_vague_dates_settle(
   timeline: Timeline,
   counted: [Spell],
   definition: Definition,
   event: Event,
 ) {
-  require event < timeline.earliest.size, not is_askable(timeline, event, definition.reach())
+  require event < timeline.earliest.size, not timeline.is_vague_within(event, definition.reach())
   require is_in_doubt(timeline, counted, definition)
 
   claim cannot_settle(timeline, counted, definition, event)
@@ -76,49 +76,51 @@ proof fn answers_hold(
   }
 }
 
-spec fn FollowUp.is_fit_to_ask(
+// Says that its outcomes are exact, and that if they settle nothing, no day of its date would.
+spec fn Candidate.is_accurate(
   self,
   timeline: Timeline,
   counted: [Spell],
   definition: Definition,
 ) -> Bool {
-  @is_exact(timeline, counted, definition)
-    and is_askable(timeline, @event, definition.reach())
-    and not @another_could_settle
-    and if @settles_nothing() { cannot_settle(timeline, counted, definition, @event) }
+  are_exact(timeline, counted, definition, @event, @outcomes)
+    and if not @could_settle() { cannot_settle(timeline, counted, definition, @event) }
 }
 
-// Says that there's an exact follow-up for each askable date, and for no other.
-spec fn lists_each_askable(
+// Says that there's an accurate candidate for each vague date in reach, and for no other.
+spec fn lists_each_candidate(
   timeline: Timeline,
   counted: [Spell],
   definition: Definition,
-  listed: [FollowUp],
+  listed: [Candidate],
 ) -> Bool {
-  (every asked in listed { asked.is_fit_to_ask(timeline, counted, definition) })
+  (every candidate in listed {
+    candidate.is_accurate(timeline, counted, definition)
+      and timeline.is_vague_within(candidate.event, definition.reach())
+  })
     and every event in 0..timeline.earliest.size {
-      if is_askable(timeline, event, definition.reach()) {
-        any asked in listed { asked.event == event }
+      if timeline.is_vague_within(event, definition.reach()) {
+        any candidate in listed { candidate.event == event }
       }
     }
 }
 
-proof fn none_can_settle(
+// A date can settle the question just if its candidate could.
+proof fn ranking_shows_who_settles(
   timeline: Timeline,
   counted: [Spell],
   definition: Definition,
-  listed: [FollowUp],
-  left_out: [Event],
+  ranked: [Candidate],
 ) {
   require is_in_doubt(timeline, counted, definition)
-  require lists_each_askable(timeline, counted, definition, listed)
-  require every asked in listed { left_out.has(asked.event) or asked.settles_nothing() }
+  require lists_each_candidate(timeline, counted, definition, ranked)
 
   claim every event in 0..timeline.earliest.size {
-    left_out.has(event) or cannot_settle(timeline, counted, definition, event)
+    cannot_settle(timeline, counted, definition, event)
+      == every candidate in ranked { candidate.event != event or not candidate.could_settle() }
   } by {
-    if not is_askable(timeline, event, definition.reach()) {
-      unaskable_cannot_settle(timeline, counted, definition, event)
+    if not timeline.is_vague_within(event, definition.reach()) {
+      only_vague_dates_settle(timeline, counted, definition, event)
     }
   }
 }
@@ -136,34 +138,20 @@ spec fn can_settle(
   }
 }
 
-proof fn settling_is_worth_asking(
+proof fn settling_shows_bearing(
   timeline: Timeline,
   counted: [Spell],
   definition: Definition,
-  asked: FollowUp,
+  ranked: [Candidate],
 ) {
   require is_in_doubt(timeline, counted, definition)
-  require asked.is_fit_to_ask(timeline, counted, definition), not asked.settles_nothing()
+  require lists_each_candidate(timeline, counted, definition, ranked)
 
-  claim asked.is_worth_asking(timeline, counted, definition)
-
-  reply_shows_bearing(timeline, timeline, counted, definition, asked.event)
-}
-
-proof fn stand_in_is_worth_asking(
-  timeline: Timeline,
-  counted: [Spell],
-  definition: Definition,
-  best: FollowUp,
-  next: FollowUp,
-  chosen: FollowUp,
-) {
-  require best.is_worth_asking(timeline, counted, definition)
-  require next.is_fit_to_ask(timeline, counted, definition), next.settles_nothing()
-  require has_bearing(timeline, counted, definition, next.event)
-  require chosen == FollowUp { ..next, another_could_settle: not best.needs_more_dates() }
-
-  claim chosen.is_worth_asking(timeline, counted, definition)
+  claim every candidate in ranked {
+    if candidate.could_settle() { has_bearing(timeline, counted, definition, candidate.event) }
+  } by {
+    reply_shows_bearing(timeline, timeline, counted, definition, candidate.event)
+  }
 }
 
 // A reading that a reply rules out must change its answer when it's moved to fit the reply.
@@ -215,8 +203,8 @@ proof fn move_stays_inside(
   prove ordering.is_nearer(days, moved, known.moved(days, event, day))
 }
 
-// Once every askable date is known, all the readings give the same count.
-proof fn askable_dates_decide(
+// Once every vague date in reach is known, all the readings give the same count.
+proof fn vague_dates_decide(
   timeline: Timeline,
   known: Timeline,
   counted: [Spell],
@@ -224,7 +212,7 @@ proof fn askable_dates_decide(
 ) {
   require known.is_part_of(timeline)
   require every event in 0..timeline.earliest.size {
-    if is_askable(timeline, event, definition.reach()) {
+    if timeline.is_vague_within(event, definition.reach()) {
       known.earliest[event] == known.latest[event]
     }
   }

@@ -72,6 +72,12 @@ pub fn Timeline.window(self, event: Event) -> Span {
   Span { first: @earliest[event], last: @latest[event] }
 }
 
+// Says that the event isn't known to the day, and may be in the span.
+pub fn Timeline.is_vague_within(self, event: Event, span: Span) -> Bool {
+  (first, last) = (@earliest[event], @latest[event])
+  first < last and first <= span.last and span.first <= last
+}
+
 // Returns the timeline that's left if the event is known to be in this part of its window.
 pub fn Timeline.restricted(self, event: Event, span: Span) -> Timeline {
   claim result.orders == @orders
