@@ -7,6 +7,7 @@ import ./counting
 import ./definition { Answer, DayRange, Definition }
 import ./follow_up { FollowUp }
 import ./history { History }
+import ./settling
 import ./spells { Spell }
 import ./timeline { Timeline, narrow }
 

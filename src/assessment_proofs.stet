@@ -22,11 +22,11 @@ proof fn follow_up_is_sound(
   asked: FollowUp,
 ) {
   require is_summary(history, definition, timeline, counted)
-  require follow_up.is_right_question(timeline, counted, definition, asked)
+  require settling.is_right_question(timeline, counted, definition, asked)
   require if history.already_asked.has(asked.event) or follow_up.settle_nothing(asked.outcomes) {
     every event in 0..timeline.earliest.size {
       history.already_asked.has(event)
-        or follow_up.cannot_settle(timeline, counted, definition, event)
+        or settling.cannot_settle(timeline, counted, definition, event)
     }
   }
 
@@ -43,7 +43,7 @@ proof fn follow_up_is_sound(
   }
 
   prove every event in 0..timeline.earliest.size {
-    follow_up.cannot_settle(timeline, counted, definition, event) == every truth: List<Int> {
+    settling.cannot_settle(timeline, counted, definition, event) == every truth: List<Int> {
       if history.is_reading(truth) {
         is_right_reply(history, definition, event, truth[event], :uncertain)
       }
@@ -62,7 +62,7 @@ proof fn settles_alike(
 ) {
   require is_summary(history, definition, timeline, counted), event < timeline.earliest.size
 
-  claim follow_up.cannot_settle(timeline, counted, definition, event) == every truth: List<Int> {
+  claim settling.cannot_settle(timeline, counted, definition, event) == every truth: List<Int> {
     if history.is_reading(truth) {
       is_right_reply(history, definition, event, truth[event], :uncertain)
     }
@@ -71,7 +71,7 @@ proof fn settles_alike(
   prove every day in timeline.earliest[event]..=timeline.latest[event] {
     history.is_reading(timeline.around(day))
       and timeline.around(day)[event] == day
-      and follow_up.is_answer_after(timeline, counted, definition, event, day, :uncertain)
+      and settling.is_answer_after(timeline, counted, definition, event, day, :uncertain)
         == is_right_reply(history, definition, event, day, :uncertain)
   }
 }
@@ -86,7 +86,7 @@ proof fn reply_is_right(
   answer: Answer,
 ) {
   require is_summary(history, definition, timeline, counted)
-  require follow_up.is_answer_after(timeline, counted, definition, event, day, answer)
+  require settling.is_answer_after(timeline, counted, definition, event, day, answer)
 
   claim is_right_reply(history, definition, event, day, answer)
 }

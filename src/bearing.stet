@@ -1,5 +1,12 @@
 // Looks for a case in which a date changes the answer, though it can't settle it alone.
-part of follow_up
+import random
+import ./calendar { Span }
+import ./counting
+import ./definition { DayRange, Definition }
+import ./ordering { Event }
+import ./settling { has_bearing }
+import ./spells { Spell }
+import ./timeline { Timeline }
 
 // A search makes one move for each day of the average window, within these limits. That keeps its
 // time near that of weighing one date's replies, which every report does for all the dates.
@@ -24,7 +31,7 @@ Distance is Ordered
 data Search { current: Trial, idle_rounds: Int = 0, is_scattering: Bool = false }
 
 // Lists the dates that may move a counted spell. No other can change the answer.
-fn movable_dates(timeline: Timeline, counted: [Spell], definition: Definition) -> List<Event> {
+pub fn movable_dates(timeline: Timeline, counted: [Spell], definition: Definition) -> List<Event> {
   claim every event in result { event < timeline.earliest.size }
 
   ends = counted.filter_map(spell => spell.start) + counted.filter_map(spell => spell.end?.event)
@@ -41,7 +48,7 @@ fn movable_dates(timeline: Timeline, counted: [Spell], definition: Definition) -
 // Trying every reading would take far too long. So this moves the dates about at random, and keeps
 // each move that takes the event no further from tipping the answer. A true is certain, but a false
 // only says that no such case was found.
-fn finds_bearing(
+pub fn finds_bearing(
   timeline: Timeline,
   counted: [Spell],
   definition: Definition,

@@ -1,12 +1,16 @@
 // Picks the date that's most worth asking about, by trying each reply that could be given.
-part bearing, follow_up_proofs
+part follow_up_proofs
 
-import random
+import ./bearing
 import ./calendar { Day, Span, first_day, last_day }
 import ./counting
-import ./definition { Answer, DayRange, Definition, only_reach_matters }
+import ./definition { Answer, DayRange, Definition }
 import ./ordering { Event }
 import ./reply_ranges { range_after_each }
+import ./settling {
+  are_exact, can_settle, cannot_settle, has_bearing, is_answer_after, is_in_doubt,
+  is_right_question,
+}
 import ./spells { Spell }
 import ./timeline { Timeline }
 
@@ -46,104 +50,6 @@ pub fn settle_nothing(outcomes: [Outcome]) -> Bool {
   claim result == every outcome in outcomes { outcome.answer == :uncertain }
 
   outcomes.all(outcome => outcome.answer == :uncertain)
-}
-
-// Says what the answer becomes if the event is known to be on this day.
-pub spec fn is_answer_after(
-  timeline: Timeline,
-  counted: [Spell],
-  definition: Definition,
-  event: Event,
-  day: Int,
-  answer: Answer,
-) -> Bool {
-  if not timeline.admits(event, day) { return false }
-
-  may_meet = any days: List<Int> {
-    timeline.allows(days)
-      and days[event] == day
-      and definition.count(counted, days) >= definition.days_needed
-  }
-
-  may_miss = any days: List<Int> {
-    timeline.allows(days)
-      and days[event] == day
-      and definition.count(counted, days) < definition.days_needed
-  }
-
-  (may_meet, may_miss) == (answer != :no, answer != :yes)
-}
-
-// Says that the outcomes give the right answer for each day on which the event could have been.
-pub spec fn are_exact(
-  timeline: Timeline,
-  counted: [Spell],
-  definition: Definition,
-  event: Event,
-  outcomes: [Outcome],
-) -> Bool {
-  event < timeline.earliest.size
-    and run_from(outcomes, timeline.earliest[event], timeline.latest[event])
-    and every outcome in outcomes {
-      every day in outcome.span.first..=outcome.span.last {
-        is_answer_after(timeline, counted, definition, event, day, outcome.answer)
-      }
-    }
-}
-
-pub spec fn cannot_settle(
-  timeline: Timeline,
-  counted: [Spell],
-  definition: Definition,
-  event: Event,
-) -> Bool {
-  event < timeline.earliest.size
-    and every day in timeline.earliest[event]..=timeline.latest[event] {
-      is_answer_after(timeline, counted, definition, event, day, :uncertain)
-    }
-}
-
-// Says that one reading meets the threshold, and another misses it.
-pub spec fn is_in_doubt(timeline: Timeline, counted: [Spell], definition: Definition) -> Bool {
-  (any days: List<Int> { timeline.allows(days) and meets(counted, definition, days) })
-    and any days: List<Int> {
-      timeline.allows(days) and not meets(counted, definition, days)
-    }
-}
-
-spec fn meets(counted: [Spell], definition: Definition, days: [Int]) -> Bool {
-  definition.count(counted, days) >= definition.days_needed
-}
-
-// Says that moving the event can change the answer, with no other moved unless it has to be.
-pub spec fn has_bearing(
-  timeline: Timeline,
-  counted: [Spell],
-  definition: Definition,
-  event: Event,
-) -> Bool {
-  any days: List<Int> {
-    any moved: List<Int> {
-      timeline.is_least_move(event, days, moved)
-        and meets(counted, definition, days) != meets(counted, definition, moved)
-    }
-  }
-}
-
-// Says that the question is exact and can change the answer, and that it calls for more dates just
-// when no one date would do.
-pub spec fn is_right_question(
-  timeline: Timeline,
-  counted: [Spell],
-  definition: Definition,
-  asked: FollowUp,
-) -> Bool {
-  are_exact(timeline, counted, definition, asked.event, asked.outcomes)
-    and timeline.is_vague_within(asked.event, definition.reach())
-    and has_bearing(timeline, counted, definition, asked.event)
-    and asked.needs_more_dates() == every event in 0..timeline.earliest.size {
-      cannot_settle(timeline, counted, definition, event)
-    }
 }
 
 pub fn choose(
@@ -193,16 +99,16 @@ fn pick(
   }
 
   proof settling_shows_bearing(timeline, counted, definition, ranked)
-  settling = ranked.filter(candidate => candidate.could_settle())
-  if settling.last_where(next => not already_asked.has(next.event)) is some(next) { return next }
+  decisive = ranked.filter(candidate => candidate.could_settle())
+  if decisive.last_where(next => not already_asked.has(next.event)) is some(next) { return next }
 
-  best = try (settling.last() else first_to_decide(timeline, counted, definition, ranked))
+  best = try (decisive.last() else first_to_decide(timeline, counted, definition, ranked))
   if not already_asked.has(best.event) { return best }
 
-  movable = movable_dates(timeline, counted, definition)
+  movable = bearing.movable_dates(timeline, counted, definition)
   for next in reverse ranked {
     if already_asked.has(next.event) { continue }
-    if finds_bearing(timeline, counted, definition, next.event, movable) { return next }
+    if bearing.finds_bearing(timeline, counted, definition, next.event, movable) { return next }
   }
 
   best
@@ -232,14 +138,14 @@ fn first_to_decide(
     }
 
     day = vaguest_reply(known, counted, definition, candidate.event) else {
-      proof reply_shows_bearing(timeline, known, counted, definition, candidate.event)
+      proof settling.reply_shows_bearing(timeline, known, counted, definition, candidate.event)
       return candidate
     }
 
     known = known.restricted(candidate.event, Span { first: day, last: day })
   }
 
-  proof vague_dates_decide(timeline, known, counted, definition)
+  proof settling.vague_dates_decide(timeline, known, counted, definition)
   none
 }
 

@@ -9,36 +9,6 @@ spec fn Outcome.agrees_with(self, window: Span, replies: Span, answers: [Answer]
   }
 }
 
-proof fn only_vague_dates_settle(
-  timeline: Timeline,
-  counted: [Spell],
-  definition: Definition,
-  event: Event,
-) {
-  require event < timeline.earliest.size, not timeline.is_vague_within(event, definition.reach())
-  require is_in_doubt(timeline, counted, definition)
-
-  claim cannot_settle(timeline, counted, definition, event)
-
-  prove every day in timeline.earliest[event]..=timeline.latest[event] {
-    is_answer_after(timeline, counted, definition, event, day, :uncertain)
-  } by {
-    prove every days: List<Int> {
-      if timeline.allows(days) {
-        any twin: List<Int> {
-          timeline.allows(twin)
-            and twin[event] == day
-            and definition.count(counted, twin) == definition.count(counted, days)
-        }
-      }
-    } by {
-      if days[event] != day {
-        reply_ranges.outside_has_a_twin(timeline, counted, definition, days, event, day)
-      }
-    }
-  }
-}
-
 // The days of an open end that weren't tried give the same answer as the nearest one that was.
 proof fn answers_hold(
   timeline: Timeline,
@@ -120,21 +90,8 @@ proof fn ranking_shows_who_settles(
       == every candidate in ranked { candidate.event != event or not candidate.could_settle() }
   } by {
     if not timeline.is_vague_within(event, definition.reach()) {
-      only_vague_dates_settle(timeline, counted, definition, event)
+      settling.only_vague_dates_settle(timeline, counted, definition, event)
     }
-  }
-}
-
-// Says that some day of the event leaves no doubt.
-spec fn can_settle(
-  timeline: Timeline,
-  counted: [Spell],
-  definition: Definition,
-  event: Event,
-) -> Bool {
-  any day: Int {
-    is_answer_after(timeline, counted, definition, event, day, :yes)
-      or is_answer_after(timeline, counted, definition, event, day, :no)
   }
 }
 
@@ -150,80 +107,6 @@ proof fn settling_shows_bearing(
   claim every candidate in ranked {
     if candidate.could_settle() { has_bearing(timeline, counted, definition, candidate.event) }
   } by {
-    reply_shows_bearing(timeline, timeline, counted, definition, candidate.event)
-  }
-}
-
-// A reading that a reply rules out must change its answer when it's moved to fit the reply.
-proof fn reply_shows_bearing(
-  timeline: Timeline,
-  known: Timeline,
-  counted: [Spell],
-  definition: Definition,
-  event: Event,
-) {
-  require known.is_part_of(timeline), is_in_doubt(known, counted, definition)
-  require can_settle(known, counted, definition, event)
-
-  claim has_bearing(timeline, counted, definition, event)
-
-  prove every day: Int {
-    every days: List<Int> {
-      if known.allows(days)
-          and is_answer_after(
-            known,
-            counted,
-            definition,
-            event,
-            day,
-            if meets(counted, definition, days) { :no } else { :yes },
-          ) {
-        has_bearing(timeline, counted, definition, event)
-      }
-    }
-  } by {
-    move_stays_inside(timeline, known, days, event, day)
-  }
-}
-
-// The least move is no further than one that keeps to what's known, so it keeps to that too.
-proof fn move_stays_inside(
-  timeline: Timeline,
-  known: Timeline,
-  days: [Int],
-  event: Event,
-  day: Int,
-) {
-  require known.is_part_of(timeline), known.allows(days), known.admits(event, day)
-
-  spec moved = timeline.moved(days, event, day)
-  claim timeline.is_least_move(event, days, moved) and known.allows(moved) and moved[event] == day
-
-  prove timeline.allows(known.moved(days, event, day))
-  prove ordering.is_nearer(days, moved, known.moved(days, event, day))
-}
-
-// Once every vague date in reach is known, all the readings give the same count.
-proof fn vague_dates_decide(
-  timeline: Timeline,
-  known: Timeline,
-  counted: [Spell],
-  definition: Definition,
-) {
-  require known.is_part_of(timeline)
-  require every event in 0..timeline.earliest.size {
-    if timeline.is_vague_within(event, definition.reach()) {
-      known.earliest[event] == known.latest[event]
-    }
-  }
-
-  claim not is_in_doubt(known, counted, definition)
-
-  prove every days: List<Int> {
-    if known.allows(days) {
-      definition.count(counted, days) == definition.count(counted, known.earliest)
-    }
-  } by {
-    only_reach_matters(definition, counted, days, known.earliest)
+    settling.reply_shows_bearing(timeline, timeline, counted, definition, candidate.event)
   }
 }
