@@ -2,6 +2,7 @@
 part assessment_proofs
 
 import ./calendar { Span }
+import ./choice
 import ./clash
 import ./counting
 import ./definition { Answer, DayRange, Definition }
@@ -42,7 +43,7 @@ fn find(history: History, timeline: Timeline, definition: Definition) -> Finding
   answer = definition.answer(range)
   if answer != :uncertain { return Finding { range, answer, follow_up: none } }
 
-  chosen = follow_up.choose(timeline, counted, definition, history.already_asked)
+  chosen = choice.choose(timeline, counted, definition, history.already_asked)
   prove chosen is some(asked) and is_sound_follow_up(history, definition, asked) by {
     if chosen is some(asked) {
       follow_up_is_sound(history, timeline, definition, counted, asked)

@@ -1,12 +1,14 @@
-// Lemmas for the claims about a follow-up.
-part of follow_up
+// What a ranking of candidates promises, and why.
+part of weighing
 
 spec fn nearest(span: Span, day: Int) -> Int { min(max(day, span.first), span.last) }
 
-spec fn Outcome.agrees_with(self, window: Span, replies: Span, answers: [Answer]) -> Bool {
-  answers.size == replies.last - replies.first + 1 and every day in @span.first..=@span.last {
-    window.first <= day <= window.last and @answer == answers[nearest(replies, day) - replies.first]
-  }
+spec fn agrees_with(outcome: Outcome, window: Span, replies: Span, answers: [Answer]) -> Bool {
+  answers.size == replies.last - replies.first + 1
+    and every day in outcome.span.first..=outcome.span.last {
+      window.first <= day <= window.last
+        and outcome.answer == answers[nearest(replies, day) - replies.first]
+    }
 }
 
 // The days of an open end that weren't tried give the same answer as the nearest one that was.
@@ -58,7 +60,7 @@ spec fn Candidate.is_accurate(
 }
 
 // Says that there's an accurate candidate for each vague date in reach, and for no other.
-spec fn lists_each_candidate(
+pub spec fn lists_each_candidate(
   timeline: Timeline,
   counted: [Spell],
   definition: Definition,
@@ -76,7 +78,7 @@ spec fn lists_each_candidate(
 }
 
 // A date can settle the question just if its candidate could.
-proof fn ranking_shows_who_settles(
+pub proof fn ranking_shows_who_settles(
   timeline: Timeline,
   counted: [Spell],
   definition: Definition,
@@ -95,7 +97,7 @@ proof fn ranking_shows_who_settles(
   }
 }
 
-proof fn settling_shows_bearing(
+pub proof fn settling_shows_bearing(
   timeline: Timeline,
   counted: [Spell],
   definition: Definition,

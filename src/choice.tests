@@ -1,3 +1,7 @@
+import ./calendar { first_day, last_day }
+import ./counting
+import ./definition { Answer }
+import ./follow_up { Outcome }
 import ./history { Statement }
 import ./model { before, dated, history_of, job, stay }
 import ./timeline { narrow }
@@ -98,13 +102,6 @@ test "the outcomes split the whole window where the answer changes" {
   expect outcomes(50, [stay(3, none)]) == [(first_day, 51, :yes), (52, last_day, :no)]
   expect outcomes(50, [dated(0, 1, 5), dated(1, 30, 80), job(0, 1)])
     == [(30, 49, :no), (50, 53, :uncertain), (54, 80, :yes)]
-}
-
-test "an open end counts for as many days as the period has" {
-  expect likely_replies(Span { first: first_day, last: last_day }, hundred_days)
-    == Span { first: -99, last: 200 }
-  expect likely_replies(Span { first: -900, last: 900 }, hundred_days)
-    == Span { first: -900, last: 900 }
 }
 
 test "a date that's been asked about gives way, until they all have been" {
