@@ -24,8 +24,10 @@ pub fn assess(history: History, definitions: [Definition]) -> Assessment {
   claim terminates
   claim is_right_assessment(history, definitions, result)
 
-  timeline = narrow(history)
-    else return :contradictory(clash.isolate(History { ..history, already_asked: [] }))
+  timeline = narrow(history) else {
+    // The caller gets the clash as a History, which mustn't depend on what's been asked about.
+    return :contradictory(clash.isolate(History { ..history, already_asked: [] }))
+  }
 
   :classified(Classification {
     windows: List.filled_by(history.events.size, event => timeline.window(event)),
