@@ -38,9 +38,14 @@ test "the demo" with scenarios {
   })
 }
 
-fn run_drawn(questions: [Question], people: [Person]) -> CommandResult {
-  write_file("q", drawn_census.questionnaire_json(questions))
-  run_command("q -", input: drawn_census.histories_json(people))
+// Runs the command with the questionnaire in the file q, and the histories on standard input.
+pub fn run_files(questionnaire_json: Str, histories_json: Str) -> CommandResult {
+  var ran = CommandResult {}
+  scenarios.run(main, autostart: false, files: [("q", questionnaire_json)], () => {
+    ran = run_command("q -", input: histories_json)
+  })
+
+  ran
 }
 
 test "from the two files to the report, it agrees with a model" (seed: u32) with scenarios {
@@ -52,42 +57,43 @@ test "from the two files to the report, it agrees with a model" (seed: u32) with
     people.push(drawn_census.draw_asked(edit rng, renamed))
   }
 
-  with_tool(() => {
-    // A question that's refused is drawn again, so that every seed gets as far as a report.
-    for at in 0..questions.size {
-      while report_model.refusal_of(questions[at]) is some(message) {
-        expect run_drawn(questions, people) == refused("file \"q\": {message}")
-        questions[at] = drawn_census.draw_question(edit rng, questions[at].name)
-      }
+  histories = drawn_census.histories_json(people)
+
+  // A question that's refused is drawn again, so that every seed gets as far as a report.
+  for at in 0..questions.size {
+    while report_model.refusal_of(questions[at]) is some(message) {
+      expect run_files(drawn_census.questionnaire_json(questions), histories)
+        == refused("file \"q\": {message}")
+      questions[at] = drawn_census.draw_question(edit rng, questions[at].name)
+    }
+  }
+
+  for at in 0..3 {
+    renamed = Question { ..questions[at], name: "with settings {at}" }
+    questions.push(drawn_census.draw_settings(edit rng, renamed))
+  }
+
+  ran = run_files(drawn_census.questionnaire_json(questions), histories)
+  sections = ran.stdout.replace("\n\n", "\n|").split('|').list()
+  expect ran.stderr == "" and sections.size == 1 + people.size
+  expect sections[0] == report_model.definitions_text(questions)
+
+  var exit_code = 0
+  for at, person in people {
+    if report_model.person_text(person, questions) is some(expected) {
+      expect sections[at + 1] == expected
+      continue
     }
 
-    for at in 0..3 {
-      renamed = Question { ..questions[at], name: "with settings {at}" }
-      questions.push(drawn_census.draw_settings(edit rng, renamed))
-    }
+    // Any one of a history's clashes may be reported.
+    lines = sections[at + 1].lines()
+    expect lines[0] == person.name
+    expect lines[1] == "  Not classified, because these statements can't all be true"
+    expect report_model.is_clash(person, lines[2..])
+    exit_code = 1
+  }
 
-    ran = run_drawn(questions, people)
-    sections = ran.stdout.replace("\n\n", "\n|").split('|').list()
-    expect ran.stderr == "" and sections.size == 1 + people.size
-    expect sections[0] == report_model.definitions_text(questions)
-
-    var exit_code = 0
-    for at, person in people {
-      if report_model.person_text(person, questions) is some(expected) {
-        expect sections[at + 1] == expected
-        continue
-      }
-
-      // Any one of a history's clashes may be reported.
-      lines = sections[at + 1].lines()
-      expect lines[0] == person.name
-      expect lines[1] == "  Not classified, because these statements can't all be true"
-      expect report_model.is_clash(person, lines[2..])
-      exit_code = 1
-    }
-
-    expect ran.exit_code == exit_code
-  })
+  expect ran.exit_code == exit_code
 }
 
 test "a reply to the follow-up question settles it" with scenarios {
@@ -174,7 +180,7 @@ test "a name can't forge a line of the report" with scenarios {
   })
 }
 
-fn refused(message: Str) -> CommandResult {
+pub fn refused(message: Str) -> CommandResult {
   CommandResult { exit_code: 2, stderr: "refperiods: {message}\n" }
 }
 
@@ -187,85 +193,6 @@ test "bad input is refused before anything is printed" with scenarios {
       `file "-": history "Chloe": date "moved": "harvest 2020" isn't a known date or period`
     )
     expect run_command("q").exit_code == 2
-  })
-}
-
-const dev = `[{"name": "Dev", "dates": {"hired": ["2021-03-20"]},`
-  + `"spells": [{"kind": "work", "from": "hired", "ongoing": true}]}]`
-
-test "a period that ends after census day is refused" with scenarios {
-  with_tool(() => {
-    (period, threshold) =
-      each(("this year", "most"), ("2016 or later", "all"), ("2021-03-01 to 2021-03-22", "10 days"))
-    write_questionnaire([
-      ("at work", "work", "last week", "any"),
-      ("employed", "work", period, threshold),
-    ])
-    expect run_command("q -", input: dev) == refused(
-      "file \"q\": definition \"employed\": the period \"{period}\" ends after census day"
-    )
-  })
-}
-
-test "a period may end on census day" with scenarios {
-  with_tool(() => {
-    write_questionnaire([
-      ("employed", "work", "this year to census day", "most"),
-      ("at work", "work", "this week", "any"),
-    ])
-    expected = """
-      Definitions
-        employed: at least 41 days of 80 (2021-01-01 to 2021-03-21)
-        at work: at least 1 day of 7 (2021-03-15 to 2021-03-21)
-
-      Dev
-        Dates
-          hired: 2021-03-20
-        Answers
-          employed: no (2 days)
-          at work: yes (2 days)
-
-      """
-    expect run_command("q -", input: dev) == CommandResult { exit_code: 0, stdout: expected }
-  })
-}
-
-test "a period with no first day is refused" with scenarios {
-  with_tool(() => {
-    (period, threshold) = each(("census day or earlier", "all"), ("0000 to 9999", "any"))
-    write_questionnaire([("lifelong", "home", period, threshold)])
-    eve = `[{"name": "Eve", "dates": {"moved": ["before 2000"]},`
-      + `"spells": [{"kind": "home", "from": "moved", "ongoing": true}]}]`
-    expect run_command("q -", input: eve)
-      == refused("file \"q\": definition \"lifelong\": the period \"{period}\" has no first day")
-  })
-}
-
-test "the past 120 years stand in for ever" with scenarios {
-  with_tool(() => {
-    write_questionnaire([
-      ("ever here", "home", "past 120 years", "any"),
-      ("resident", "home", "last year", "most"),
-    ])
-    ben = `[{"name": "Ben", "dates": {"moved": ["summer 2020"]},`
-      + `"spells": [{"kind": "home", "from": "moved", "ongoing": true}]}]`
-    expected = """
-      Definitions
-        ever here: at least 1 day of 43,830 (1901-03-22 to 2021-03-21)
-        resident: at least 184 days of 366 (2020-01-01 to 2020-12-31)
-
-      Ben
-        Dates
-          moved: 2020-06-01 to 2020-08-31
-        Answers
-          ever here: yes (203 to 294 days)
-          resident: uncertain (123 to 214 days)
-            Ask when "moved" was
-              if 2020-06-01 to 2020-07-01: yes
-              if 2020-07-02 to 2020-08-31: no
-
-      """
-    expect run_command("q -", input: ben) == CommandResult { exit_code: 0, stdout: expected }
   })
 }
 

@@ -1,0 +1,57 @@
+// The tests in this folder run the whole command, and have a file for each subject. These records
+// have the fields of its two JSON files, and a field that's none is left out.
+import json { Json }
+import server/scenarios { CommandResult }
+import ../main { run_files }
+
+pub data Questionnaire {
+  census_date: Text = "2021-03-21",
+  kinds: List<Text> = ["work", "training", "home", "abroad"],
+  definitions: List<Definition> = [],
+}
+
+pub data Definition {
+  name: Text,
+  counts: List<Text>,
+  period: Text,
+  threshold: Text,
+  in_a_row: Bool? = none,
+  gaps_up_to: Text? = none,
+}
+
+pub data Person {
+  name: Text,
+  dates: Map<Text, List<Text>>? = none,
+  order: List<List<Text>>? = none,
+  spells: List<Spell>,
+  already_asked: List<Text>? = none,
+}
+
+pub data Spell {
+  kind: Text,
+  from: Text? = none,
+  always: Bool? = none,
+  through: Text? = none,
+  until: Text? = none,
+  ongoing: Bool? = none,
+}
+
+Questionnaire is Json
+Person is Json
+
+pub fn definition(name: Str, kind: Str, period: Str, threshold: Str) -> Definition {
+  Definition { name, counts: [kind], period, threshold }
+}
+
+// Each pair is an event and a phrase. An event is named again for each thing that was said of it.
+pub fn said(pairs: [(Str, Str)]) -> Map<Text, List<Text>> {
+  var dates = Map<Text, List<Text>>()
+  for (event, phrase) in pairs { dates.get_or_insert(event, []).push(phrase) }
+  dates
+}
+
+pub fn run(definitions: [Definition], people: [Person]) -> CommandResult {
+  run_files(json.encode(Questionnaire { definitions: copy definitions }), json.encode(copy people))
+}
+
+pub fn classified(report: Str) -> CommandResult { CommandResult { exit_code: 0, stdout: report } }
