@@ -207,316 +207,6 @@ fn expect_report(definitions: [Text], people: [Text], expected: Str) {
   expect run_census(definitions, people) == CommandResult { exit_code: 0, stdout: expected }
 }
 
-test "an absence of 30 days is allowed, and one of 31 isn't" with scenarios {
-  definitions: List<Text> = [
-    `{"name": "plain", "counts": ["home"], "period": "past 12 months", "threshold": "all",`
-      + `"in_a_row": false}`,
-    `{"name": "unbroken", "counts": ["home"], "period": "past 12 months", "threshold": "most",`
-      + `"in_a_row": true}`,
-    `{"name": "with gaps", "counts": ["home"], "period": "past 12 months", "threshold": "all",`
-      + `"gaps_up_to": "30 days"}`,
-    `{"name": "resident", "counts": ["home"], "period": "past 12 months", "threshold": "all",`
-      + `"in_a_row": true, "gaps_up_to": "30 days"}`,
-  ]
-  people: List<Text> = [
-    `{"name": "Hana", "dates": {"left": ["2020-08-01"], "back": ["2020-08-31"]},`
-      + `"order": [["left", "back"]],`
-      + `"spells": [{"kind": "home", "always": true, "until": "left"},`
-      + `{"kind": "home", "from": "back", "ongoing": true}]}`,
-    `{"name": "Ivo", "dates": {"left": ["2020-08-01"], "back": ["2020-09-01"]},`
-      + `"order": [["left", "back"]],`
-      + `"spells": [{"kind": "home", "always": true, "until": "left"},`
-      + `{"kind": "home", "from": "back", "ongoing": true}]}`,
-  ]
-  expected = """
-    Definitions
-      plain: at least 365 days of 365 (2020-03-22 to 2021-03-21)
-      unbroken: at least 183 days in a row of 365 (2020-03-22 to 2021-03-21)
-      with gaps: at least 365 days of 365 (2020-03-22 to 2021-03-21), counting gaps of up to 30 days
-      resident: at least 365 days in a row of 365 (2020-03-22 to 2021-03-21), counting gaps of up to 30 days
-
-    Hana
-      Dates
-        left: 2020-08-01
-        back: 2020-08-31
-      Answers
-        plain: no (335 days)
-        unbroken: yes (203 days in a row)
-        with gaps: yes (365 days)
-        resident: yes (365 days in a row)
-
-    Ivo
-      Dates
-        left: 2020-08-01
-        back: 2020-09-01
-      Answers
-        plain: no (334 days)
-        unbroken: yes (202 days in a row)
-        with gaps: no (334 days)
-        resident: no (202 days in a row)
-
-    """
-  with_tool(() => expect_report(definitions, people, expected))
-}
-
-test "a vague absence may or may not be short enough" with scenarios {
-  definitions: List<Text> = [
-    `{"name": "resident", "counts": ["home"], "period": "past 12 months", "threshold": "all",`
-      + `"in_a_row": true, "gaps_up_to": "30 days"}`,
-  ]
-  people: List<Text> = [
-    `{"name": "Jo", "dates": {"left": ["early August 2020"], "back": ["late August 2020"]},`
-      + `"order": [["left", "back"]],`
-      + `"spells": [{"kind": "home", "always": true, "until": "left"},`
-      + `{"kind": "home", "from": "back", "ongoing": true}]}`,
-    `{"name": "Kit", "dates": {"left": ["July 2020"], "back": ["mid August 2020"]},`
-      + `"order": [["left", "back"]],`
-      + `"spells": [{"kind": "home", "always": true, "until": "left"},`
-      + `{"kind": "home", "from": "back", "ongoing": true}]}`,
-  ]
-  expected = """
-    Definitions
-      resident: at least 365 days in a row of 365 (2020-03-22 to 2021-03-21), counting gaps of up to 30 days
-
-    Jo
-      Dates
-        left: 2020-08-01 to 2020-08-10
-        back: 2020-08-21 to 2020-08-31
-      Answers
-        resident: yes (365 days in a row)
-
-    Kit
-      Dates
-        left: 2020-07-01 to 2020-07-31
-        back: 2020-08-11 to 2020-08-20
-      Answers
-        resident: uncertain (214 to 365 days in a row)
-          Ask when "left" was
-            if 2020-07-01 to 2020-07-11: no
-            if 2020-07-12 to 2020-07-20: uncertain
-            if 2020-07-21 to 2020-07-31: yes
-
-    """
-  with_tool(() => expect_report(definitions, people, expected))
-}
-
-test "an absence may start before the period, or end after census day" with scenarios {
-  definitions: List<Text> = [
-    `{"name": "resident", "counts": ["home"], "period": "past 12 months", "threshold": "all",`
-      + `"in_a_row": true, "gaps_up_to": "30 days"}`,
-  ]
-  people: List<Text> = [
-    `{"name": "Lena", "dates": {"left": ["February 2020"], "back": ["2020-03-25"]},`
-      + `"order": [["left", "back"]],`
-      + `"spells": [{"kind": "home", "always": true, "until": "left"},`
-      + `{"kind": "home", "from": "back", "ongoing": true}]}`,
-    `{"name": "Max", "dates": {"moved": ["2020-03-25"]},`
-      + `"spells": [{"kind": "home", "from": "moved", "ongoing": true}]}`,
-    `{"name": "Nia", "dates": {"left": ["2021-03-15"], "back": ["April 2021"]},`
-      + `"order": [["left", "back"]],`
-      + `"spells": [{"kind": "home", "always": true, "until": "left"},`
-      + `{"kind": "home", "from": "back", "ongoing": true}]}`,
-    `{"name": "Omar", "dates": {"left": ["2021-03-15"]},`
-      + `"spells": [{"kind": "home", "always": true, "until": "left"}]}`,
-  ]
-  expected = """
-    Definitions
-      resident: at least 365 days in a row of 365 (2020-03-22 to 2021-03-21), counting gaps of up to 30 days
-
-    Lena
-      Dates
-        left: 2020-02-01 to 2020-02-29
-        back: 2020-03-25
-      Answers
-        resident: uncertain (362 to 365 days in a row)
-          Ask when "left" was
-            if 2020-02-01 to 2020-02-23: no
-            if 2020-02-24 to 2020-02-29: yes
-
-    Max
-      Dates
-        moved: 2020-03-25
-      Answers
-        resident: no (362 days in a row)
-
-    Nia
-      Dates
-        left: 2021-03-15
-        back: 2021-04-01 to 2021-04-30
-      Answers
-        resident: uncertain (358 to 365 days in a row)
-          Ask when "back" was
-            if 2021-04-01 to 2021-04-14: yes
-            if 2021-04-15 to 2021-04-30: no
-
-    Omar
-      Dates
-        left: 2021-03-15
-      Answers
-        resident: no (358 days in a row)
-
-    """
-  with_tool(() => expect_report(definitions, people, expected))
-}
-
-test "spells of two kinds make one run, and a shift splits a gap" with scenarios {
-  definitions: List<Text> = [
-    `{"name": "active", "counts": ["work", "training"], "period": "last year",`
-      + `"threshold": "all", "in_a_row": true}`,
-    `{"name": "attached", "counts": ["work", "training"], "period": "last year",`
-      + `"threshold": "all", "gaps_up_to": "20 days"}`,
-  ]
-  people: List<Text> = [
-    `{"name": "Pia", "dates": {"hired": ["summer 2020"]},`
-      + `"spells": [{"kind": "training", "always": true, "until": "hired"},`
-      + `{"kind": "work", "from": "hired", "ongoing": true}]}`,
-    `{"name": "Raj", "dates": {"quit": ["2020-05-31"], "first shift": ["mid June 2020"],`
-      + `"last shift": ["mid June 2020"], "hired": ["2020-07-01"]},`
-      + `"spells": [{"kind": "work", "always": true, "through": "quit"},`
-      + `{"kind": "work", "from": "first shift", "through": "last shift"},`
-      + `{"kind": "work", "from": "hired", "ongoing": true}]}`,
-    `{"name": "Sam", "dates": {"quit": ["2020-05-31"], "enrolled": ["mid June 2020"],`
-      + `"dropped out": ["2020-06-20"], "hired": ["2020-07-01"]},`
-      + `"spells": [{"kind": "work", "always": true, "through": "quit"},`
-      + `{"kind": "training", "from": "enrolled", "until": "dropped out"},`
-      + `{"kind": "work", "from": "hired", "ongoing": true}]}`,
-  ]
-  expected = """
-    Definitions
-      active: at least 366 days in a row of 366 (2020-01-01 to 2020-12-31)
-      attached: at least 366 days of 366 (2020-01-01 to 2020-12-31), counting gaps of up to 20 days
-
-    Pia
-      Dates
-        hired: 2020-06-01 to 2020-08-31
-      Answers
-        active: yes (366 days in a row)
-        attached: yes (366 days)
-
-    Raj
-      Dates
-        quit: 2020-05-31
-        first shift: 2020-06-11 to 2020-06-20
-        last shift: 2020-06-11 to 2020-06-20
-        hired: 2020-07-01
-      Answers
-        active: no (184 days in a row)
-        attached: yes (366 days)
-
-    Sam
-      Dates
-        quit: 2020-05-31
-        enrolled: 2020-06-11 to 2020-06-20
-        dropped out: 2020-06-20
-        hired: 2020-07-01
-      Answers
-        active: no (184 days in a row)
-        attached: uncertain (336 to 366 days)
-          Ask when "enrolled" was
-            if 2020-06-11 to 2020-06-19: yes
-            if 2020-06-20: no
-
-    """
-  with_tool(() => expect_report(definitions, people, expected))
-}
-
-test "a year abroad has to be at a stretch" with scenarios {
-  definitions: List<Text> = [
-    `{"name": "a year abroad", "counts": ["abroad"], "period": "past 120 years",`
-      + `"threshold": "365 days", "in_a_row": true}`,
-  ]
-  people: List<Text> = [
-    `{"name": "Tess", "dates": {"left": ["April 2015"], "back": ["November 2015"],`
-      + `"left again": ["April 2016"], "back again": ["2016-11-15"]},`
-      + `"spells": [{"kind": "abroad", "from": "left", "until": "back"},`
-      + `{"kind": "abroad", "from": "left again", "until": "back again"}]}`,
-    `{"name": "Uma", "dates": {"left": ["before 2000"], "back": ["early March 2000"]},`
-      + `"spells": [{"kind": "abroad", "from": "left", "until": "back"}]}`,
-  ]
-  expected = """
-    Definitions
-      a year abroad: at least 365 days in a row of 43,830 (1901-03-22 to 2021-03-21)
-
-    Tess
-      Dates
-        left: 2015-04-01 to 2015-04-30
-        back: 2015-11-01 to 2015-11-30
-        left again: 2016-04-01 to 2016-04-30
-        back again: 2016-11-15
-      Answers
-        a year abroad: no (199 to 243 days in a row)
-
-    Uma
-      Dates
-        left: 1999-12-31 or earlier
-        back: 2000-03-01 to 2000-03-10
-      Answers
-        a year abroad: uncertain (61 to 36,148 days in a row)
-          Ask when "left" was
-            if 1999-03-02 or earlier: yes
-            if 1999-03-03 to 1999-03-11: uncertain
-            if 1999-03-12 to 1999-12-31: no
-
-    """
-  with_tool(() => expect_report(definitions, people, expected))
-}
-
-test "a gap of one day joins two jobs" with scenarios {
-  definitions: List<Text> = [
-    `{"name": "steady", "counts": ["work"], "period": "last year", "threshold": "most",`
-      + `"in_a_row": true, "gaps_up_to": "1 day"}`,
-  ]
-  people: List<Text> = [
-    `{"name": "Vik", "dates": {"hired": ["2020-04-01"], "quit": ["2020-06-30"],`
-      + `"rehired": ["early July 2020"], "retired": ["2020-10-31"]},`
-      + `"spells": [{"kind": "work", "from": "hired", "through": "quit"},`
-      + `{"kind": "work", "from": "rehired", "through": "retired"}]}`,
-    `{"name": "Wen", "dates": {"hired": ["2015-01-05"], "quit": ["spring 2020"]},`
-      + `"spells": [{"kind": "work", "from": "hired", "through": "quit"}]}`,
-  ]
-  expected = """
-    Definitions
-      steady: at least 184 days in a row of 366 (2020-01-01 to 2020-12-31), counting gaps of up to 1 day
-
-    Vik
-      Dates
-        hired: 2020-04-01
-        quit: 2020-06-30
-        rehired: 2020-07-01 to 2020-07-10
-        retired: 2020-10-31
-      Answers
-        steady: uncertain (114 to 214 days in a row)
-          Ask when "rehired" was
-            if 2020-07-01 to 2020-07-02: yes
-            if 2020-07-03 to 2020-07-10: no
-
-    Wen
-      Dates
-        hired: 2015-01-05
-        quit: 2020-03-01 to 2020-05-31
-      Answers
-        steady: no (61 to 152 days in a row)
-
-    """
-  with_tool(() => expect_report(definitions, people, expected))
-}
-
-test "a gap that's not in days, or reaches an end of the calendar, is refused" with scenarios {
-  (period, gap, reason) = each(
-    ("past 12 months", "3 months", "isn't from 1 to 366 days"),
-    ("0000-01-31 to 0000-12-31", "30 days", "reaches an end of the calendar"),
-  )
-  resident = `{"name": "resident", "counts": ["home"], "threshold": "all", "in_a_row": true,`
-    + "\"period\": \"{period}\", \"gaps_up_to\": \"{gap}\"}"
-  hana = `{"name": "Hana", "dates": {"left": ["2020-08-01"], "back": ["2020-08-31"]},`
-    + `"order": [["left", "back"]], "spells": [{"kind": "home", "always": true, "until": "left"},`
-    + `{"kind": "home", "from": "back", "ongoing": true}]}`
-  with_tool(() => {
-    expect run_census([resident], [hana])
-      == refused("file \"q\": definition \"resident\": the gap \"{gap}\" {reason}")
-  })
-}
-
 const resident_with_gaps: Text = `{"name": "resident", "counts": ["home"], "threshold": "all",`
   + `"period": "past 12 months", "in_a_row": true, "gaps_up_to": "30 days"}`
 

@@ -39,8 +39,15 @@ pub data Spell {
 Questionnaire is Json
 Person is Json
 
-pub fn definition(name: Str, kind: Str, period: Str, threshold: Str) -> Definition {
-  Definition { name, counts: [kind], period, threshold }
+pub fn definition(
+  name: Str,
+  kind: Str,
+  period: Str,
+  threshold: Str,
+  in_a_row: Bool? = none,
+  gaps_up_to: Text? = none,
+) -> Definition {
+  Definition { name, counts: [kind], period, threshold, in_a_row, gaps_up_to }
 }
 
 // Each pair is an event and a phrase. An event is named again for each thing that was said of it.

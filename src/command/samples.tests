@@ -1,5 +1,14 @@
 // The definitions and people that several subjects' tests share.
-import ./harness { Person, Spell, said }
+import ./harness { Definition, Person, Spell, said }
+
+pub const resident = Definition {
+  name: "resident",
+  counts: ["home"],
+  period: "past 12 months",
+  threshold: "all",
+  in_a_row: true,
+  gaps_up_to: "30 days",
+}
 
 // Someone who has lived here ever since they moved. `moved` is all that was said of when that was.
 pub fn newcomer(name: Str, moved: [Str]) -> Person {
@@ -7,5 +16,18 @@ pub fn newcomer(name: Str, moved: [Str]) -> Person {
     name,
     dates: said(moved.map(phrase => ("moved", phrase))),
     spells: [Spell { kind: "home", from: "moved", ongoing: true }],
+  }
+}
+
+// Someone who has always lived here, apart from one absence.
+pub fn absent(name: Str, left: Str, back: Str) -> Person {
+  Person {
+    name,
+    dates: said([("left", left), ("back", back)]),
+    order: [["left", "back"]],
+    spells: [
+      Spell { kind: "home", always: true, until: "left" },
+      Spell { kind: "home", from: "back", ongoing: true },
+    ],
   }
 }
