@@ -57,8 +57,20 @@ pub fn said(pairs: [(Str, Str)]) -> Map<Text, List<Text>> {
   dates
 }
 
+pub fn Person.asked(self, events: [Text]) -> Person {
+  Person { ..self, already_asked: copy events }
+}
+
 pub fn run(definitions: [Definition], people: [Person]) -> CommandResult {
   run_files(json.encode(Questionnaire { definitions: copy definitions }), json.encode(copy people))
 }
 
 pub fn classified(report: Str) -> CommandResult { CommandResult { exit_code: 0, stdout: report } }
+
+pub fn with_a_clash(report: Str) -> CommandResult { CommandResult { exit_code: 1, stdout: report } }
+
+// Returns the end of a report in which every history is classified.
+pub fn last_lines(ran: CommandResult, count: Size) -> List<Text> {
+  expect ran.exit_code == 0 and ran.stderr == ""
+  ran.stdout.lines().last_items(count).map(line => "{line}")
+}
