@@ -1,5 +1,6 @@
+// Tests of the command as a whole. Those of one subject are in command/.
 import random
-import server/scenarios { CommandResult, run_command, start_command, write_file }
+import server/scenarios { CommandResult, run_command, start_command }
 import ./drawn_census { Person, Question }
 import ./report_model
 
@@ -7,35 +8,14 @@ const demo_questionnaire: Str = embed "../demo/questionnaire.json"
 const demo_histories: Str = embed "../demo/histories.json"
 const demo_report: Str = embed "../demo/report.txt"
 
-fn with_tool(scene: fn()) {
+// The demo's questionnaire is in the file q, and its histories in h.
+fn with_demo_files(scene: fn()) {
   scenarios.run(
     main,
     autostart: false,
     files: [("q", demo_questionnaire), ("h", demo_histories)],
     scene,
   )
-}
-
-// Returns what's printed after the definitions, for a history that's given on standard input.
-fn report_on(history: Str, exit_code: Int) -> Text {
-  ran = run_command("q -", input: "[{history}]")
-  expect ran.exit_code == exit_code and ran.stderr == ""
-  ran.stdout.cut_text("\n\n").1 else panic("a blank line follows the definitions")
-}
-
-// Replaces the demo's questionnaire. Each definition is a name, a kind, a period and a threshold.
-fn write_questionnaire(definitions: [(Str, Str, Str, Str)]) {
-  entries = definitions.map(((name, kind, period, threshold)) => """
-    \{"name": "{name}", "counts": ["{kind}"], "period": "{period}", "threshold": "{threshold}"}
-    """)
-  start = `{"census_date": "2021-03-21", "kinds": ["work", "home"], "definitions": [`
-  write_file("q", start + entries.join(", ") + "]}")
-}
-
-test "the demo" with scenarios {
-  with_tool(() => {
-    expect run_command("q h") == CommandResult { exit_code: 1, stdout: demo_report }
-  })
 }
 
 // Runs the command with the questionnaire in the file q, and the histories on standard input.
@@ -46,6 +26,16 @@ pub fn run_files(questionnaire_json: Str, histories_json: Str) -> CommandResult 
   })
 
   ran
+}
+
+pub fn refused(message: Str) -> CommandResult {
+  CommandResult { exit_code: 2, stderr: "refperiods: {message}\n" }
+}
+
+test "the demo" with scenarios {
+  with_demo_files(() => {
+    expect run_command("q h") == CommandResult { exit_code: 1, stdout: demo_report }
+  })
 }
 
 test "from the two files to the report, it agrees with a model" (seed: u32) with scenarios {
@@ -96,96 +86,8 @@ test "from the two files to the report, it agrees with a model" (seed: u32) with
   expect ran.exit_code == exit_code
 }
 
-test "a reply to the follow-up question settles it" with scenarios {
-  with_tool(() => {
-    ben = `{"name": "Ben", "dates": {"moved": ["summer 2020", "before July 2020"]},`
-      + `"spells": [{"kind": "living here", "from": "moved", "ongoing": true}]}`
-    expect report_on(ben, 0) == """
-      Ben
-        Dates
-          moved: 2020-06-01 to 2020-06-30
-        Answers
-          worked last week: no (0 days)
-          here most of last year: yes (185 to 214 days)
-
-      """
-  })
-}
-
-test "a date may be after census day, unless that's ruled out" with scenarios {
-  with_tool(() => {
-    write_questionnaire([("here", "home", "census day", "all")])
-    fay = `{"name": "Fay", "dates": {"moved": ["2021 or later"]},`
-      + `"spells": [{"kind": "home", "from": "moved", "ongoing": true}]}`
-    gus = `{"name": "Gus", "dates": {"moved": ["this year", "census day or earlier"]},`
-      + `"spells": [{"kind": "home", "from": "moved", "ongoing": true}]}`
-    expect report_on("{fay}, {gus}", 0) == """
-      Fay
-        Dates
-          moved: 2021-01-01 or later
-        Answers
-          here: uncertain (0 to 1 days)
-            Ask when "moved" was
-              if 2021-01-01 to 2021-03-21: yes
-              if 2021-03-22 or later: no
-
-      Gus
-        Dates
-          moved: 2021-01-01 to 2021-03-21
-        Answers
-          here: yes (1 day)
-
-      """
-  })
-}
-
-test "one shift last week counts as 1 to 7 days" with scenarios {
-  with_tool(() => {
-    hal = `{"name": "Hal", "dates": {"began": ["last week"], "ended": ["last week"]},`
-      + `"spells": [{"kind": "work", "from": "began", "through": "ended"}]}`
-    expect report_on(hal, 0).contains("worked last week: yes (1 to 7 days)\n")
-  })
-}
-
-test "the report says when one date won't be enough" with scenarios {
-  with_tool(() => {
-    eve = `{"name": "Eve", "dates": {"a": ["2020"], "b": ["2020"], "c": ["2020"], "d": ["2020"]},`
-      + `"spells": [{"kind": "living here", "from": "a", "until": "b"},`
-      + `{"kind": "living here", "from": "c", "until": "d"}]}`
-    expect report_on(eve, 0).lines().last_items(2) == [
-      "    here most of last year: uncertain (0 to 365 days)",
-      `      Ask when "a" was, though it will take more than one date to settle this`,
-    ]
-  })
-}
-
-test "a spell that ends before it starts is a clash" with scenarios {
-  with_tool(() => {
-    dan = `{"name": "Dan", "dates": {"hired": ["2021"], "quit": ["before 2021"]},`
-      + `"spells": [{"kind": "work", "from": "hired", "through": "quit"}]}`
-    expect report_on(dan, 1) == """
-      Dan
-        Not classified, because these statements can't all be true
-          "hired" was 2021 (2021-01-01 to 2021-12-31)
-          "quit" was before 2021 (2020-12-31 or earlier)
-          a spell of work ran from "hired" to "quit"
-
-      """
-  })
-}
-
-test "a name can't forge a line of the report" with scenarios {
-  with_tool(() => {
-    expect report_on(`{"name": "a\nb", "spells": []}`, 0).starts_with("a\u{FFFD}b\n  Answers\n")
-  })
-}
-
-pub fn refused(message: Str) -> CommandResult {
-  CommandResult { exit_code: 2, stderr: "refperiods: {message}\n" }
-}
-
 test "bad input is refused before anything is printed" with scenarios {
-  with_tool(() => {
+  with_demo_files(() => {
     expect run_command("x h") == refused(`"x": no such file or folder`)
     expect run_command("q x") == refused(`"x": no such file or folder`)
     expect run_command("h q").stderr.starts_with(`refperiods: file "h": `)
@@ -197,7 +99,7 @@ test "bad input is refused before anything is printed" with scenarios {
 }
 
 test "a closed pipe ends it quietly, but not with success" with scenarios {
-  with_tool(() => {
+  with_demo_files(() => {
     running = start_command("q -", has_piped_output: true)
     running.close_output()
     running.type_text(demo_histories)

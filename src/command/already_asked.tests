@@ -4,7 +4,7 @@ import ../main { refused }
 import ./harness {
   Definition, Person, Spell, classified, definition, last_lines, run, said, with_a_clash,
 }
-import ./samples { absent, resident }
+import ./samples { absent, resident, worker }
 
 const worked_30_days = definition("worked 30 days", "work", "last year", "30 days")
 
@@ -194,13 +194,7 @@ test "a date gives way for every definition, and its reply still counts" with sc
 
 test "the report doesn't say that one date won't do, if one that was asked about would"
     with scenarios {
-  lou = Person {
-    name: "Lou",
-    dates: said([("hired", "2020"), ("quit", "December 2020")]),
-    spells: [Spell { kind: "work", from: "hired", through: "quit" }],
-    already_asked: ["hired"],
-  }
-
+  lou = worker("Lou", "2020", "December 2020").asked(["hired"])
   expect last_lines(run([worked_30_days], [lou]), 3) == [
     "    worked 30 days: uncertain (1 to 366 days)",
     `      Ask when "quit" was`,

@@ -69,6 +69,12 @@ pub fn classified(report: Str) -> CommandResult { CommandResult { exit_code: 0, 
 
 pub fn with_a_clash(report: Str) -> CommandResult { CommandResult { exit_code: 1, stdout: report } }
 
+// Leaves out the definitions that a report begins with.
+pub fn without_heading(ran: CommandResult) -> CommandResult {
+  rest = ran.stdout.cut_text("\n\n").1 else panic("a blank line follows the definitions")
+  CommandResult { ..ran, stdout: rest }
+}
+
 // Returns the end of a report in which every history is classified.
 pub fn last_lines(ran: CommandResult, count: Size) -> List<Text> {
   expect ran.exit_code == 0 and ran.stderr == ""

@@ -1,5 +1,11 @@
 // The definitions and people that several subjects' tests share.
-import ./harness { Definition, Person, Spell, said }
+import ./harness { Definition, Person, Spell, definition, said }
+
+// These are the demo's two questions.
+pub const work_and_home: List<Definition> = [
+  definition("worked last week", "work", "last week", "any"),
+  definition("here most of last year", "home", "last year", "most"),
+]
 
 pub const resident = Definition {
   name: "resident",
@@ -29,5 +35,14 @@ pub fn absent(name: Str, left: Str, back: Str) -> Person {
       Spell { kind: "home", always: true, until: "left" },
       Spell { kind: "home", from: "back", ongoing: true },
     ],
+  }
+}
+
+// Someone who has had one job.
+pub fn worker(name: Str, hired: Str, quit: Str) -> Person {
+  Person {
+    name,
+    dates: said([("hired", hired), ("quit", quit)]),
+    spells: [Spell { kind: "work", from: "hired", through: "quit" }],
   }
 }
