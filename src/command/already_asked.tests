@@ -365,3 +365,77 @@ test "an unknown or repeated name in already_asked is refused" with scenarios {
   )
   expect run([resident], [person]) == refused("file \"-\": history \"{person.name}\": {reason}")
 }
+
+test "a date gives way to a landmark that bounds it, but not to one that doesn't" with scenarios {
+  ida = Person {
+    name: "Ida",
+    dates: said([("graduated", "2020"), ("wedding", "2020"), ("moved", "2020")]),
+    order: [["wedding", "moved"]],
+    spells: [Spell { kind: "home", from: "moved", ongoing: true }],
+    already_asked: ["moved"],
+  }
+
+  jo = Person { ..ida, name: "Jo", already_asked: ["moved", "wedding"] }
+  expect run([definition("here most", "home", "last year", "most")], [ida, jo]) == classified("""
+    Definitions
+      here most: at least 184 days of 366 (2020-01-01 to 2020-12-31)
+
+    Ida
+      Dates
+        graduated: 2020-01-01 to 2020-12-31
+        wedding: 2020-01-01 to 2020-12-31
+        moved: 2020-01-01 to 2020-12-31
+      Answers
+        here most: uncertain (1 to 366 days)
+          Ask when "wedding" was
+            if 2020-01-01 to 2020-07-01: uncertain
+            if 2020-07-02 to 2020-12-31: no
+
+    Jo
+      Dates
+        graduated: 2020-01-01 to 2020-12-31
+        wedding: 2020-01-01 to 2020-12-31
+        moved: 2020-01-01 to 2020-12-31
+      Answers
+        here most: uncertain (1 to 366 days)
+          Ask again when "moved" was
+            if 2020-01-01 to 2020-07-01: yes
+            if 2020-07-02 to 2020-12-31: no
+
+    """)
+}
+
+test "a short job is asked about once the main job's dates have been" with scenarios {
+  kit = Person {
+    name: "Kit",
+    dates: said([
+      ("hired", "2020"),
+      ("quit", "2020"),
+      ("picking began", "2020-02-01"),
+      ("picking ended", "early February 2020"),
+    ]),
+    spells: [
+      Spell { kind: "work", from: "hired", through: "quit" },
+      Spell { kind: "work", from: "picking began", through: "picking ended" },
+    ],
+    already_asked: ["hired", "quit"],
+  }
+
+  expect run([definition("worked 90 days", "work", "last year", "90 days")], [kit])
+    == classified("""
+      Definitions
+        worked 90 days: at least 90 days of 366 (2020-01-01 to 2020-12-31)
+
+      Kit
+        Dates
+          hired: 2020-01-01 to 2020-12-31
+          quit: 2020-01-01 to 2020-12-31
+          picking began: 2020-02-01
+          picking ended: 2020-02-01 to 2020-02-10
+        Answers
+          worked 90 days: uncertain (1 to 366 days)
+            Ask when "picking ended" was
+              if 2020-02-01 to 2020-02-10: uncertain
+
+      """)
+}

@@ -6,9 +6,13 @@ import ../main { run_files }
 
 pub data Questionnaire {
   census_date: Text = "2021-03-21",
+  week_starts: Text? = none,
+  seasons: List<Season>? = none,
   kinds: List<Text> = ["work", "training", "home", "abroad"],
   definitions: List<Definition> = [],
 }
+
+pub data Season { name: Text, first_month: Int, last_month: Int }
 
 pub data Definition {
   name: Text,
@@ -61,8 +65,14 @@ pub fn Person.asked(self, events: [Text]) -> Person {
   Person { ..self, already_asked: copy events }
 }
 
-pub fn run(definitions: [Definition], people: [Person]) -> CommandResult {
-  run_files(json.encode(Questionnaire { definitions: copy definitions }), json.encode(copy people))
+// `census` is the rest of the questionnaire.
+pub fn run(
+  definitions: [Definition],
+  people: [Person],
+  census: Questionnaire = Questionnaire {},
+) -> CommandResult {
+  questionnaire = Questionnaire { ..census, definitions: copy definitions }
+  run_files(json.encode(questionnaire), json.encode(copy people))
 }
 
 pub fn classified(report: Str) -> CommandResult { CommandResult { exit_code: 0, stdout: report } }

@@ -1,5 +1,6 @@
 // What a history's dates and spells mean, and when they clash.
 import server/scenarios
+import ../main { refused }
 import ./harness { Person, classified, definition, last_lines, run, with_a_clash, without_heading }
 import ./samples { newcomer, work_and_home, worker }
 
@@ -49,4 +50,34 @@ test "a name can't forge a line of the report" with scenarios {
   ran = without_heading(run(work_and_home, [Person { name: "a\nb", spells: [] }]))
   expect ran.exit_code == 0 and ran.stderr == ""
   expect ran.stdout.starts_with("a\u{FFFD}b\n  Answers\n")
+}
+
+test "a circle is a clash, even if its events could share a day" with scenarios {
+  cy = Person { ..worker("Cy", "2020-05-04", "2020-05-04"), order: [["quit", "hired"]] }
+  di = worker("Di", "2020-05-04", "2020-05-04")
+  expect run([definition("worked", "work", "last year", "any")], [cy, di]) == with_a_clash("""
+    Definitions
+      worked: at least 1 day of 366 (2020-01-01 to 2020-12-31)
+
+    Cy
+      Not classified, because these statements can't all be true
+        "quit" came before "hired"
+        a spell of work ran from "hired" to "quit"
+
+    Di
+      Dates
+        hired: 2020-05-04
+        quit: 2020-05-04
+      Answers
+        worked: yes (1 day)
+
+    """)
+}
+
+test "a winter with one year is refused, and no earlier history is reported" with scenarios {
+  people = [newcomer("Lou", ["spring 2020"]), newcomer("Max", ["winter 2020"])]
+  expect run([definition("here most", "home", "last year", "most")], people) == refused(
+    `file "-": history "Max": date "moved": "winter 2020" `
+      + "runs over a new year, so it needs both years, as in 2020/21"
+  )
 }

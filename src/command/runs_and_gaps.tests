@@ -311,3 +311,39 @@ test "a gap that's not in days, or reaches an end of the calendar, is refused" w
   expect run([Definition { ..resident, period, gaps_up_to: gap }], [hana])
     == refused("file \"q\": definition \"resident\": the gap \"{gap}\" {reason}")
 }
+
+test "a count is said to be in a row, even if it's no days or one" with scenarios {
+  stayed = definition("stayed", "home", "last year", "any", in_a_row: true)
+  stay = Spell { kind: "home", from: "came", until: "left" }
+  people = [
+    Person {
+      name: "Ed",
+      dates: said([("came", "2020-05-04"), ("left", "2020-05-04")]),
+      spells: [stay],
+    },
+    Person {
+      name: "Flo",
+      dates: said([("came", "2020-05-04"), ("left", "2020-05-05")]),
+      spells: [stay],
+    },
+  ]
+  expect run([stayed], people) == classified("""
+    Definitions
+      stayed: at least 1 day in a row of 366 (2020-01-01 to 2020-12-31)
+
+    Ed
+      Dates
+        came: 2020-05-04
+        left: 2020-05-04
+      Answers
+        stayed: no (0 days in a row)
+
+    Flo
+      Dates
+        came: 2020-05-04
+        left: 2020-05-05
+      Answers
+        stayed: yes (1 day in a row)
+
+    """)
+}
