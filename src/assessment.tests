@@ -1,9 +1,10 @@
 import random
+import ./fixtures { hundred_days, plain }
 import ./interviews
 import ./model { before, dated, history_of, job, stay }
 
-fn needing(days_needed: Int, kind: Str, period: Span = Span { first: 1, last: 100 }) -> Definition {
-  Definition { name: "", kinds: [kind], period, days_needed }
+fn needing(days_needed: Int, kind: Str, period: Span = hundred_days) -> Definition {
+  plain([kind], period, days_needed)
 }
 
 fn finding_of(history: History, definition: Definition) -> Finding? {

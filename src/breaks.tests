@@ -1,18 +1,12 @@
 import random
 import ./calendar { Span }
-import ./history { History, Statement }
+import ./fixtures { consistent, in_all_and_in_a_row, narrowed }
+import ./history { Statement }
 import ./model { dated, history_of, job, stay }
-import ./timeline { narrow }
 
-// Returns the lowest count of days 1 to 100: in all, and then in a row.
 fn fewest_of(statements: [Statement], gaps_up_to: Size) -> (Int, Int) {
-  period = Span { first: 1, last: 100 }
-  in_all = Definition { name: "", kinds: ["work", "home"], period, days_needed: 1, gaps_up_to }
-  in_a_row = Definition { ..in_all, in_a_row: true }
-  history = history_of(6, statements)
-  timeline = narrow(history) else panic("it's consistent")
-  counted = history.spells_of(in_all.kinds)
-  (lowest_count(timeline, counted, in_all), lowest_count(timeline, counted, in_a_row))
+  (timeline, counted) = consistent(6, statements)
+  in_all_and_in_a_row(gaps_up_to, definition => lowest_count(timeline, counted, definition))
 }
 
 // A job whose events, `start` and the next, are both from the first day to the last.
@@ -39,17 +33,14 @@ test "a shift may be best just outside the period, or far enough to leave no sho
   expect fewest_of(left[..] + shift(2, 101, 106), 10) == (100, 100)
 }
 
-fn check_against_model(history: History, definition: Definition) {
-  timeline = narrow(history) else return
-  counts = model.readings(history).map(days => model.days_counted(history, days, definition))
-  expect lowest_count(timeline, history.spells_of(["work"]), definition) == counts.min()
-}
-
 test "the count is the lowest of every reading, listed one by one" {
   var rng = random.new(9)
   for _ in 0..6000 {
     history = model.random_history(edit rng)
-    check_against_model(history, model.random_definition(edit rng))
+    definition = model.random_definition(edit rng)
+    (timeline, counted) = narrowed(history, ["work"]) else continue
+    counts = model.readings(history).map(days => model.days_counted(history, days, definition))
+    expect lowest_count(timeline, counted, definition) == counts.min()
   }
 }
 
@@ -67,10 +58,10 @@ test "the count is the lowest of every way to place five shifts" {
     }
 
     history = history_of(10, statements)
-    timeline = narrow(history) else panic("it's consistent")
+    (timeline, counted) = consistent(10, statements)
     period = Span { first: rng.below(6), last: 14 + rng.below(6) }
     definition = Definition { ..model.random_definition(edit rng), period }
-    expect lowest_count(timeline, history.spells_of(["work"]), definition)
+    expect lowest_count(timeline, counted, definition)
       == readings.map(days => model.days_counted(history, days, definition)).min()
   }
 }

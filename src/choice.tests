@@ -1,18 +1,14 @@
 import ./calendar { first_day, last_day }
 import ./counting
 import ./definition { Answer }
+import ./fixtures { both_kinds, consistent, plain }
 import ./follow_up { Outcome }
 import ./history { Statement }
-import ./model { before, dated, history_of, job, stay }
-import ./timeline { narrow }
-
-const hundred_days = Span { first: 1, last: 100 }
+import ./model { before, dated, job, stay }
 
 fn follow_up_of(days_needed: Int, statements: [Statement], asked: [Event] = []) -> FollowUp? {
-  history = history_of(12, statements)
-  definition = Definition { name: "", kinds: ["work", "home"], period: hundred_days, days_needed }
-  timeline = narrow(history) else panic("it's consistent")
-  counted = history.spells_of(definition.kinds)
+  (timeline, counted) = consistent(12, statements)
+  definition = plain(both_kinds, days_needed: days_needed)
   range = counting.day_range(timeline, counted, definition)
   expect definition.answer(range) == :uncertain
   choose(timeline, counted, definition, asked)

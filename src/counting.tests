@@ -1,13 +1,11 @@
 import random
+import ./fixtures { consistent, hundred_days, narrowed }
 import ./history { Statement }
-import ./model { before, dated, history_of, job, stay }
-import ./timeline { narrow }
+import ./model { before, dated, job, stay }
 
 // Returns the fewest and the most days.
-fn counts_of(statements: [Statement], period: Span = Span { first: 1, last: 100 }) -> (Int, Int) {
-  history = history_of(4, statements)
-  timeline = narrow(history) else panic("it's consistent")
-  counted = history.spells_of(["work", "home"])
+fn counts_of(statements: [Statement], period: Span = hundred_days) -> (Int, Int) {
+  (timeline, counted) = consistent(4, statements)
   (fewest_covered(timeline, counted, period), most_covered(timeline, counted, period))
 }
 
@@ -50,9 +48,9 @@ test "the counts match those of every reading, listed one by one" {
   for _ in 0..3000 {
     history = model.random_history(edit rng)
     period = model.random_span(edit rng)
-    timeline = narrow(history) else continue
+    (timeline, counted) = narrowed(history, ["work"]) else continue
     counts = model.readings(history).map(days => model.days_worked(history, days, period))
-    expect fewest_covered(timeline, history.spells_of(["work"]), period) == counts.min()
-    expect most_covered(timeline, history.spells_of(["work"]), period) == counts.max()
+    expect fewest_covered(timeline, counted, period) == counts.min()
+    expect most_covered(timeline, counted, period) == counts.max()
   }
 }

@@ -1,14 +1,12 @@
 import random
+import ./fixtures { consistent, narrowed }
 import ./history { Statement }
-import ./model { dated, history_of, job, stay }
-import ./timeline { narrow }
+import ./model { dated, job, stay }
 
 // Returns each presence's `begun_by` and `lasts_to`.
 fn presences_of(statements: [Statement]) -> List<(Int, Int)> {
-  history = history_of(3, statements)
-  timeline = narrow(history) else panic("it's consistent")
-  unavoidable(timeline, history.spells_of(["work", "home"]))
-    .map(presence => (presence.begun_by, presence.lasts_to))
+  (timeline, counted) = consistent(3, statements)
+  unavoidable(timeline, counted).map(presence => (presence.begun_by, presence.lasts_to))
 }
 
 test "a spell covers the days from its latest start to its earliest end" {
@@ -31,8 +29,8 @@ test "two stretches that are apart can both be free, unless a presence rules one
   var rng = random.new(8)
   for _ in 0..3000 {
     history = model.random_history(edit rng)
-    timeline = narrow(history) else continue
-    presences = unavoidable(timeline, history.spells_of(["work"]))
+    (timeline, counted) = narrowed(history, ["work"]) else continue
+    presences = unavoidable(timeline, counted)
     readings = model.readings(history)
     for _ in 0..10 {
       (one, other) = (model.random_span(edit rng), model.random_span(edit rng))

@@ -1,16 +1,12 @@
 import random
+import ./fixtures { both_kinds, consistent, narrowed, plain }
 import ./history { History }
 import ./model { dated, history_of, job, stay }
 import ./timeline { narrow }
 
-fn plain(kinds: [Text], period: Span) -> Definition {
-  Definition { name: "", kinds: copy kinds, period, days_needed: 1 }
-}
-
 // Adds each possible reply to the history in turn, and counts afresh.
 fn check_every_reply(history: History, definition: Definition) {
-  timeline = narrow(history) else return
-  counted = history.spells_of(definition.kinds)
+  (timeline, counted) = narrowed(history, definition.kinds) else return
   for event in 0..history.events.size {
     window = timeline.window(event)
     expected = List.filled_by(window.size(), offset => {
@@ -43,7 +39,7 @@ test "the fewest days can bend two days after a window ends" {
   // The second job can share day 10 with the first, but only if the stay after it ends by day 11.
   first_job = [dated(0, 1, 1), dated(1, 10, 10), job(0, 1)]
   rest = [dated(2, 1, 30), dated(3, 1, 30), dated(4, 1, 30), job(2, 3), stay(3, 4)]
-  definition = plain(["work", "home"], Span { first: 1, last: 30 })
+  definition = plain(both_kinds, Span { first: 1, last: 30 })
   check_every_reply(history_of(5, first_job[..] + rest), definition)
 }
 
@@ -51,10 +47,9 @@ test "the fewest days can bend on the day before a window starts, however long t
   // A job and a stay start together. They take one day, which the other job can share only if it's
   // the last day of the stay or the one after.
   together = [dated(2, 100_000, 100_000), job(0, 1), stay(0, 2)]
-  history = history_of(5, together[..] + [dated(3, 1, 200_000), dated(4, 1, 200_000), job(3, 4)])
-  timeline = narrow(history) else panic("it's consistent")
+  other_job = [dated(3, 1, 200_000), dated(4, 1, 200_000), job(3, 4)]
+  (timeline, counted) = consistent(5, together[..] + other_job)
   period = Span { first: 1, last: 200_000 }
-  definition = plain(["work", "home"], period)
-  ranges = range_after_each(timeline, history.spells_of(definition.kinds), definition, 4, period)
+  ranges = range_after_each(timeline, counted, plain(both_kinds, period), 4, period)
   expect ranges[99_996..100_001].map(range => range.fewest) == [2, 2, 1, 1, 2]
 }

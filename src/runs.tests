@@ -1,15 +1,11 @@
 import random
-import ./calendar { Span }
+import ./fixtures { both_kinds, in_all_and_in_a_row }
 import ./history { Statement }
 import ./model { history_of, job, stay }
 
-// Returns the count of days 1 to 100 in one reading: in all, and then in a row.
 fn counts_of(statements: [Statement], days: [Int], gaps_up_to: Size) -> (Int, Int) {
-  period = Span { first: 1, last: 100 }
-  in_all = Definition { name: "", kinds: ["work", "home"], period, days_needed: 1, gaps_up_to }
-  in_a_row = Definition { ..in_all, in_a_row: true }
-  counted = history_of(days.size, statements).spells_of(in_all.kinds)
-  (count(days, days, counted, in_all), count(days, days, counted, in_a_row))
+  counted = history_of(days.size, statements).spells_of(both_kinds)
+  in_all_and_in_a_row(gaps_up_to, definition => count(days, days, counted, definition))
 }
 
 test "every day of a short gap counts, and no day of a longer one" {
