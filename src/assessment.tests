@@ -138,25 +138,41 @@ test "with runs and gaps, a history gets the same answer at either end of the ca
   }
 }
 
+// The dates that were asked about, and the finding after each reply.
+data Interview { asked: List<Size>, findings: List<Finding> }
+
+// Replies "I don't know" to the first finding's question, and to each next, until one is repeated.
+fn never_knowing(history: History, definition: Definition, first: Finding) -> Interview {
+  var asked = List<Size>(), findings = List<Finding>(), question = first.follow_up
+  while question is some(next) and not asked.has(next.event) {
+    asked.push(next.event)
+    finding = finding_of(History { ..history, already_asked: asked }, definition)
+      else panic("it's still consistent")
+    question = finding.follow_up
+    findings.push(finding)
+  }
+
+  Interview { asked, findings }
+}
+
 test "someone who never knows is asked about the dates that can change the answer, and no other" {
   var rng = random.new(17)
   for _ in 0..3000 {
-    var history = model.random_history(edit rng), definition = model.random_definition(edit rng)
+    history = model.random_history(edit rng)
+    var definition = model.random_definition(edit rng)
     if rng.below(2) == 0 { definition = needing(1, "work", definition.period) }
     definition.days_needed = 1 + rng.below(definition.period.size())
     first = finding_of(history, definition) else continue
     if first.answer != :uncertain { continue }
 
-    var finding = first
-    while finding.follow_up is some(next) and not history.already_asked.has(next.event) {
-      history = History { ..history, already_asked: history.already_asked + [next.event] }
-      finding = finding_of(history, definition) else panic("it's still consistent")
+    interview = never_knowing(history, definition, first)
+    for finding in interview.findings {
       expect finding.range == first.range and finding.answer == :uncertain
       expect finding.follow_up?.needs_more_dates() == first.follow_up?.needs_more_dates()
     }
 
-    expect finding == first
-    expect history.already_asked.sorted() == model.events_that_matter(history, definition)
+    expect interview.findings.last() == first
+    expect interview.asked.sorted() == model.events_that_matter(history, definition)
   }
 }
 
@@ -166,20 +182,15 @@ test "at most 1 in 400 everyday interviews repeats a question before a date that
   (in_a_row, allows_gaps) = (each(false, true), each(false, true))
   var rng = random.new(18), uncertain = 0, missed = 0
   while uncertain < 800 {
-    var history = interviews.draw_history(edit rng)
+    history = interviews.draw_history(edit rng)
     definition = interviews.draw_definition(edit rng, in_a_row, allows_gaps)
     :classified(first) = assess(history, [definition]) else panic("it's drawn from true days")
     if first.findings[0].answer != :uncertain { continue }
 
-    var question = first.findings[0].follow_up
-    while question is some(next) and not history.already_asked.has(next.event) {
-      history = History { ..history, already_asked: history.already_asked + [next.event] }
-      question = finding_of(history, definition)?.follow_up
-    }
-
+    asked = never_knowing(history, definition, first.findings[0]).asked
     var is_missed = false
     for event in 0..history.events.size {
-      if not history.already_asked.has(event)
+      if not asked.has(event)
           and interviews.is_seen_to_matter(edit rng, history, first.windows, definition, event) {
         is_missed = true
       }

@@ -1,13 +1,28 @@
-const sample = `{"census_date": "2021-03-21", "kinds": ["work"], "definitions": [`
-  + `{"name": "d", "counts": ["work"], "period": "last year", "threshold": "most"}]}`
-
-fn days_needed(period: Str, threshold: Str) -> Int {
-  parse(sample.replace("last year", period).replace("most", threshold)).definitions[0].days_needed
+// Returns a questionnaire with one definition, which has `gaps_up_to` if there's a gap.
+fn source_of(
+  period: Str,
+  threshold: Str,
+  gap: Str? = none,
+  census_date: Str = "2021-03-21",
+) -> Text {
+  setting = if gap is some(days) { ", \"gaps_up_to\": \"{days}\"" } else { "" }
+  """
+    \{"census_date": "{census_date}", "kinds": ["work"], "definitions": [
+      \{"name": "d", "counts": ["work"], "period": "{period}", "threshold": "{threshold}"{setting}}]}
+    """
 }
 
-// Returns the message for the sample with one part replaced.
-fn refusal(part: Str, replacement: Str) -> Text {
-  _ = parse(sample.replace(part, replacement)) catch e { return e.message }
+const sample = source_of("last year", "most")
+
+// With this as census day, only the calendar limits a period.
+const end_of_calendar = "9999-12-31"
+
+fn days_needed(period: Str, threshold: Str) -> Int {
+  parse(source_of(period, threshold)).definitions[0].days_needed
+}
+
+fn refusal(source: Str) -> Text {
+  _ = parse(source) catch e { return e.message }
   "accepted"
 }
 
@@ -27,7 +42,7 @@ test "a definition keeps every kind that it counts, and each is checked" {
   several = sample.replace(`"kinds": ["work"]`, `"kinds": ["work", "home", "study"]`)
   expect parse(several.replace(`["work"]`, `["study", "work"]`)).definitions[0].kinds
     == ["study", "work"]
-  expect refusal(`["work"], "period"`, `["work", "study"], "period"`)
+  expect refusal(sample.replace(`["work"], "period"`, `["work", "study"], "period"`))
     == `definition "d": "study" isn't one of the questionnaire's kinds`
 }
 
@@ -44,15 +59,8 @@ test "the team's weeks and seasons are used" {
 
 test "a threshold has to fit its period" {
   threshold = each("0 days", "-1 days", "367 days", "99999999999999999999 days", "half", "")
-  expect refusal("most", threshold)
+  expect refusal(source_of("last year", threshold))
     == "definition \"d\": the threshold \"{threshold}\" isn't any, most, all, or from 1 to 366 days"
-}
-
-// Returns the message for the sample with this census day, period and threshold.
-fn period_refusal(census_date: Str, period: Str, threshold: Str) -> Text {
-  changed = sample.replace("2021-03-21", census_date).replace("most", threshold)
-  _ = parse(changed.replace("last year", period)) catch e { return e.message }
-  "accepted"
 }
 
 test "an open period is refused as it was written, whatever the threshold and census day" {
@@ -67,7 +75,7 @@ test "an open period is refused as it was written, whatever the threshold and ce
     ("2020 to 9999", "ends after census day"),
   )
   threshold = each("any", "most", "all", "90 days", "half")
-  expect period_refusal(each("2021-03-21", "9999-12-31"), period, threshold)
+  expect refusal(source_of(period, threshold, census_date: each("2021-03-21", end_of_calendar)))
     == "definition \"d\": the period \"{period}\" {reason}"
 }
 
@@ -77,7 +85,7 @@ test "a period may run from the calendar's second day to census day, and no furt
   last = each(first..dates.size)
   period = "{dates[first]} to {dates[last]}"
   start = "definition \"d\": the period \"{period}\""
-  expect period_refusal(dates[census], period, "any")
+  expect refusal(source_of(period, "any", census_date: dates[census]))
     == if first == 0 {
       "{start} has no first day"
     } else if last > census {
@@ -88,31 +96,37 @@ test "a period may run from the calendar's second day to census day, and no furt
 }
 
 test "a mistake is refused, with where it is" {
-  expect refusal("last year", "lately") == `definition "d": "lately" isn't a known date or period`
-  expect refusal(`["work"], "period"`, `["wrok"], "period"`)
+  expect refusal(source_of("lately", "most"))
+    == `definition "d": "lately" isn't a known date or period`
+  expect refusal(sample.replace(`["work"], "period"`, `["wrok"], "period"`))
     == `definition "d": "wrok" isn't one of the questionnaire's kinds`
-  expect refusal(`["work"], "period"`, `[], "period"`)
+  expect refusal(sample.replace(`["work"], "period"`, `[], "period"`))
     == `"definitions[0].counts": must name a kind of spell`
   expect refusal(
-    "}]",
-    `}, {"name": "d", "counts": ["work"], "period": "2020", "threshold": "any"}]`,
+    sample.replace(
+      "}]",
+      `}, {"name": "d", "counts": ["work"], "period": "2020", "threshold": "any"}]`,
+    )
   ) == `more than one definition is named "d"`
-  expect refusal("03-21", "02-30").contains("census_date")
-  expect refusal(`"kinds"`, `"week_start": "sunday", "kinds"`).contains("week_start")
+  expect refusal(sample.replace("03-21", "02-30")).contains("census_date")
+  expect refusal(sample.replace(`"kinds"`, `"week_start": "sunday", "kinds"`))
+    .contains("week_start")
   expect refusal(
-    `"kinds"`,
-    `"seasons": [{"name": "long rains", "first_month": 3, "last_month": 5}], "kinds"`,
+    sample.replace(
+      `"kinds"`,
+      `"seasons": [{"name": "long rains", "first_month": 3, "last_month": 5}], "kinds"`,
+    )
   ) == `"seasons[0].name": must be one word`
 }
 
 test "a repeated kind or season is refused" {
-  expect refusal(`"kinds": ["work"]`, `"kinds": ["work", "work"]`)
+  expect refusal(sample.replace(`"kinds": ["work"]`, `"kinds": ["work", "work"]`))
     == `more than one kind is named "work"`
-  expect refusal(`"counts": ["work"]`, `"counts": ["work", "work"]`)
+  expect refusal(sample.replace(`"counts": ["work"]`, `"counts": ["work", "work"]`))
     == `definition "d": more than one kind is named "work"`
   seasons = `"seasons": [{"name": "wet", "first_month": 3, "last_month": 5},`
     + `{"name": "Wet", "first_month": 9, "last_month": 11}], "kinds"`
-  expect refusal(`"kinds"`, seasons) == `more than one season is named "wet"`
+  expect refusal(sample.replace(`"kinds"`, seasons)) == `more than one season is named "wet"`
 }
 
 // Returns the sample's settings, with these members added to its definition.
@@ -128,11 +142,6 @@ test "the two settings are optional, and work alone or together" {
   expect settings(`, "in_a_row": true, "gaps_up_to": " 366  DAYS"`) == (true, 366)
 }
 
-// Returns the message for the sample with this period, threshold and gap.
-fn gap_refusal(period: Str, threshold: Str, gap: Str) -> Text {
-  period_refusal("9999-12-31", period, "{threshold}\", \"gaps_up_to\": \"{gap}")
-}
-
 test "a gap has to be from 1 to 366 days, which is checked before the calendar's ends" {
   gap = each(
     "0 days",
@@ -144,16 +153,19 @@ test "a gap has to be from 1 to 366 days, which is checked before the calendar's
     "any",
     "",
   )
-  expect gap_refusal(each("2020", "0000-01-02"), "any", gap)
+  expect refusal(source_of(each("2020", "0000-01-02"), "any", gap, end_of_calendar))
     == "definition \"d\": the gap \"{gap}\" isn't from 1 to 366 days"
 }
 
 test "a gap is checked after the threshold" {
-  expect gap_refusal("2020", "half", "3 months").starts_with(`definition "d": the threshold "half"`)
+  expect refusal(source_of("2020", "half", "3 months", end_of_calendar))
+    .starts_with(`definition "d": the threshold "half"`)
 }
 
 test "a gap mustn't reach either end of the calendar" {
-  expect gap_refusal("0000-02-01 to 9999-11-30", "any", "30 Days") == "accepted"
-  expect gap_refusal(each("0000-01-31 to 2020", "2020 to 9999-12-01"), "any", "30 Days")
-    == `definition "d": the gap "30 Days" reaches an end of the calendar`
+  expect refusal(source_of("0000-02-01 to 9999-11-30", "any", "30 Days", end_of_calendar))
+    == "accepted"
+  expect refusal(
+    source_of(each("0000-01-31 to 2020", "2020 to 9999-12-01"), "any", "30 Days", end_of_calendar)
+  ) == `definition "d": the gap "30 Days" reaches an end of the calendar`
 }
