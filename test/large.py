@@ -1,22 +1,12 @@
 #!/usr/bin/env python3
 """Runs the built program on many histories, on long ones, and on the longest period."""
-import json
-import os
 import random
-import subprocess
+
+from program import definition, run
 
 
-def run(period, histories, exit_code=0, seconds=60, census_date="2021-03-21"):
-    definition = {"name": "q", "counts": ["home"], "period": period, "threshold": "most"}
-    with open("questionnaire.json", "w") as file:
-        json.dump({"census_date": census_date, "kinds": ["home"], "definitions": [definition]}, file)
-
-    ran = subprocess.run(
-        [os.environ["PROGRAM"], "questionnaire.json", "-"],
-        input=json.dumps(histories), capture_output=True, text=True, timeout=seconds,
-    )
-    assert (ran.returncode, ran.stderr) == (exit_code, ""), ran.stderr
-    return ran.stdout
+def most_of(period):
+    return definition(["home"], period, "most")
 
 
 def mover(name, phrases):
@@ -43,43 +33,37 @@ def drawn_history(rng):
     return {"name": "drawn", "dates": dates, "spells": spells}
 
 
-report = run("last year", [mover(str(number), ["summer 2020"]) for number in range(50_000)])
-assert report.count("q: uncertain (123 to 214 days)") == 50_000
+last_year = most_of("last year")
 
-report = run("last year", [many_moves(200, "January 2020", "mid 2020 to late 2020")])
-assert 'q: uncertain (91 to 365 days)\n      Ask when "200" was\n' in report
+ran = run(last_year, [mover(str(number), ["summer 2020"]) for number in range(50_000)])
+assert ran.report.count("q: uncertain (123 to 214 days)") == 50_000
 
-report = run("last year", [many_moves(1000, "late 2020", "early 2020")], exit_code=1)
-assert report.count("a spell of home") == 1000 and report.count('" was ') == 2
+ran = run(last_year, [many_moves(200, "January 2020", "mid 2020 to late 2020")])
+assert 'q: uncertain (91 to 365 days)\n      Ask when "200" was\n' in ran.report
 
-report = run("0000-01-02 to census day", [mover("undated", [])], census_date="9999-12-30")
-assert "q: uncertain (0 to 3,652,423 days)" in report
+ran = run(last_year, [many_moves(1000, "late 2020", "early 2020")], exit_code=1)
+assert ran.report.count("a spell of home") == 1000 and ran.report.count('" was ') == 2
+
+ran = run(most_of("0000-01-02 to census day"), [mover("undated", [])], census_date="9999-12-30")
+assert "q: uncertain (0 to 3,652,423 days)" in ran.report
 
 # Whatever a small history's shape, a long period mustn't make it slow. Each takes 0.1 s or less.
 rng = random.Random(1)
 for _ in range(300):
-    run("1961 to 2020", [drawn_history(rng)], seconds=4)
+    run(most_of("1961 to 2020"), [drawn_history(rng)], timeout=4)
 
 newest_first = many_moves(200, "January 2020", "mid 2020 to late 2020")
 newest_first["spells"].reverse()
-assert "q: uncertain (91 to 365 days)" in run("last year", [newest_first], seconds=15)
-
-
-def timed(history, exit_code):
-    """Returns the report's lines in no particular order, and the processor time that it took."""
-    start = os.times().children_user
-    lines = sorted(run("last year", [history], exit_code).splitlines())
-    return lines, os.times().children_user - start
-
+assert "q: uncertain (91 to 365 days)" in run(last_year, [newest_first], timeout=15).report
 
 # However a history's spells are listed, it gets the same report in about the same time.
 for history, exit_code in [
     (many_moves(600, "late 2020", "early 2020"), 1),
     (many_moves(80, "January 2020", "mid 2020 to late 2020"), 0),
 ]:
-    expected, usual_seconds = timed(history, exit_code)
+    usual = run(last_year, [history], exit_code=exit_code)
     for reorder in [list.reverse, rng.shuffle, rng.shuffle]:
         reorder(history["spells"])
-        lines, seconds = timed(history, exit_code)
-        assert lines == expected
-        assert seconds < 4 * usual_seconds + 0.5, (reorder.__name__, seconds, usual_seconds)
+        ran = run(last_year, [history], exit_code=exit_code)
+        assert sorted(ran.report.splitlines()) == sorted(usual.report.splitlines())
+        assert ran.seconds < 4 * usual.seconds + 0.5, (reorder.__name__, ran.seconds, usual.seconds)

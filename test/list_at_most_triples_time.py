@@ -1,43 +1,30 @@
 #!/usr/bin/env python3
 """With any list, a life history takes at most three times as long as with none, or a second."""
-import json
-import os
 import random
-import subprocess
+
+from program import IN_A_ROW, PLAIN, WITH_GAPS, definition, run
+
+KINDS = ["abroad", "work"]
 
 
-def timed(definition, history):
-    """Returns the report, and the processor time that it took."""
-    census = {"census_date": "2021-03-21", "kinds": ["abroad", "work"], "definitions": [definition]}
-    with open("questionnaire.json", "w") as file:
-        json.dump(census, file)
-
-    start = os.times().children_user
-    ran = subprocess.run(
-        [os.environ["PROGRAM"], "questionnaire.json", "-"],
-        input=json.dumps([history]), capture_output=True, text=True, timeout=60,
-    )
-    assert (ran.returncode, ran.stderr) == (0, ""), ran.stderr
-    return ran.stdout, os.times().children_user - start
-
-
-def reports(definition, history, lists):
+def reports(question, history, lists):
     """Returns the report with each list, and checks its time. A yes or a no has none to check."""
-    fresh, usual_seconds = timed(definition, history)
-    if "uncertain" not in fresh:
+    fresh = run(question, [history], KINDS)
+    if "uncertain" not in fresh.report:
         return []
 
     found = []
     for asked in lists:
-        report, seconds = timed(definition, history | {"already_asked": asked})
-        assert seconds <= max(3 * usual_seconds, 1), (seconds, usual_seconds, definition, history, asked)
-        found.append(report)
+        ran = run(question, [history | {"already_asked": asked}], KINDS)
+        limit = max(3 * fresh.seconds, 1)
+        assert ran.seconds <= limit, (ran.seconds, fresh.seconds, question, history, asked)
+        found.append(ran.report)
 
     return found
 
 
 def ever(name, kinds, threshold):
-    return {"name": name, "counts": kinds, "period": "past 120 years", "threshold": threshold}
+    return definition(kinds, "past 120 years", threshold, name)
 
 
 def traveler(name, stays, jobs):
@@ -89,8 +76,6 @@ assert ending_of(report) == [
     "        if 1999-03-19 or later: yes",
 ]
 
-SETTINGS = [{}, {"in_a_row": True}, {"gaps_up_to": "30 days"}, {"in_a_row": True, "gaps_up_to": "30 days"}]
-
 
 def drawn_life(rng):
     """It has up to 37 dates. A job's are known to the year, and a stay's may not be known at all."""
@@ -114,7 +99,7 @@ def drawn_reports(rng, kinds, settings):
 
 
 rng = random.Random(1)
-for settings in SETTINGS:
+for settings in [PLAIN, IN_A_ROW, WITH_GAPS, IN_A_ROW | WITH_GAPS]:
     for kinds in [["abroad"], ["work"], ["abroad", "work"]] * 2:
         while not drawn_reports(rng, kinds, settings):
             pass
@@ -122,7 +107,7 @@ for settings in SETTINGS:
 # Seventeen jobs are counted, and so have to be searched, but none is long enough to matter.
 short_jobs = [([str(year)], [str(year + 1)]) for year in range(1970, 2021, 3)]
 history = traveler("restless", [(["1950"], ["1960"])], short_jobs)
-for settings in [SETTINGS[1], SETTINGS[3]]:
-    definition = ever("q", ["abroad", "work"], "3650 days") | settings
-    [report] = reports(definition, history, [["left 1", "back 1"]])
+for settings in [IN_A_ROW, IN_A_ROW | WITH_GAPS]:
+    question = ever("q", ["abroad", "work"], "3650 days") | settings
+    [report] = reports(question, history, [["left 1", "back 1"]])
     assert "Ask again when" in report
