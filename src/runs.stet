@@ -57,6 +57,7 @@ fn stretches_of(starts: [Int], ends: [Int], counted: [Spell]) -> List<Stretch> {
   }
 
   var stretches = List<Stretch>()
+  stretches.reserve(counted.size)
   for at, spell in counted {
     invariant every stretch in stretches {
       stretch.first <= stretch.last and every day in stretch.first..=stretch.last {
@@ -77,6 +78,11 @@ fn stretches_of(starts: [Int], ends: [Int], counted: [Spell]) -> List<Stretch> {
       ends[end.event] - Int(not end.is_included)
     } else {
       far_future
+    }
+
+    // One that's inside the one before it adds no day, and would only have to be sorted.
+    if stretches.last() is some(before) and before.first <= first and last <= before.last {
+      continue
     }
 
     if first <= last { stretches.push(Stretch { first, last }) }

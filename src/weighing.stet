@@ -23,6 +23,9 @@ pub data Candidate { event: Event, outcomes: List<Outcome> }
 
 data Weighed { candidate: Candidate, worth: Worth }
 
+// The count when every date is as early as it can be, and when every date is as late.
+data Extremes { at_earliest: Int, at_latest: Int }
+
 pub fn Candidate.could_settle(self) -> Bool { not settle_nothing(@outcomes) }
 
 // Returns a candidate for each vague date in the definition's reach.
@@ -34,6 +37,11 @@ pub fn worst_to_best(
   proved require every spell in counted { timeline.knows(spell) }
 
   claim lists_each_candidate(timeline, counted, definition, result)
+
+  extremes = Extremes {
+    at_earliest: counting.in_reading(timeline.earliest, counted, definition),
+    at_latest: counting.in_reading(timeline.latest, counted, definition),
+  }
 
   var weighed = List<Weighed>()
   for event in 0..timeline.earliest.size {
@@ -49,7 +57,7 @@ pub fn worst_to_best(
     }
 
     if timeline.is_vague_within(event, definition.reach()) {
-      weighed.push(weigh(timeline, counted, definition, event))
+      weighed.push(weigh(timeline, counted, definition, event, extremes))
     }
   }
 
@@ -62,7 +70,13 @@ fn Weighed.rank(self) -> (F64, F64, Int, Int) {
   (@worth.share_settled, -@worth.mean_width, @worth.swing, -@candidate.event)
 }
 
-fn weigh(timeline: Timeline, counted: [Spell], definition: Definition, event: Event) -> Weighed {
+fn weigh(
+  timeline: Timeline,
+  counted: [Spell],
+  definition: Definition,
+  event: Event,
+  extremes: Extremes,
+) -> Weighed {
   proved require every spell in counted { timeline.knows(spell) }
 
   claim result.candidate.event == event
@@ -77,7 +91,7 @@ fn weigh(timeline: Timeline, counted: [Spell], definition: Definition, event: Ev
   worth = Worth {
     share_settled: F64(answers.count(answer => answer != :uncertain)) / F64(ranges.size),
     mean_width: F64(ranges.sum(range => range.width())) / F64(ranges.size),
-    swing: swing(timeline, counted, definition, event),
+    swing: swing(timeline, counted, definition, event, extremes),
   }
 
   Weighed { candidate: Candidate { event, outcomes: outcomes_of(window, replies, answers) }, worth }
@@ -142,10 +156,14 @@ pub fn likely_replies(window: Span, reach: Span) -> Span {
 // With two equally vague jobs, no one reply need narrow the range at all. This still tells their
 // dates from those that don't matter: it's how far the count moves when the event crosses its
 // window, while the others stay as early, or as late, as they can.
-fn swing(timeline: Timeline, counted: [Spell], definition: Definition, event: Event) -> Int {
-  by_delay = counting.in_reading(timeline.most_delayed(event), counted, definition)
-    - counting.in_reading(timeline.earliest, counted, definition)
-  by_advance = counting.in_reading(timeline.most_advanced(event), counted, definition)
-    - counting.in_reading(timeline.latest, counted, definition)
-  max(by_delay.abs(), by_advance.abs())
+fn swing(
+  timeline: Timeline,
+  counted: [Spell],
+  definition: Definition,
+  event: Event,
+  extremes: Extremes,
+) -> Int {
+  delayed = counting.in_reading(timeline.most_delayed(event), counted, definition)
+  advanced = counting.in_reading(timeline.most_advanced(event), counted, definition)
+  max((delayed - extremes.at_earliest).abs(), (advanced - extremes.at_latest).abs())
 }
