@@ -31,7 +31,8 @@ These hold for days in a row, with gaps, and whatever is in `already_asked`.
 - A history is taken to be complete, so a day that no spell covers doesn't count, unless it's in a
   gap that the definition allows. Nothing else is assumed, so spells may overlap, even two homes.
 - A spell says that its start came before its end, whether or not any definition counts it. So
-  `assess` reports a spell with the same event at both ends as a clash, though the command refuses it.
+  `assess` reports a spell with the same event at both ends as a clash, though the command refuses
+  it.
 - If a history has several clashes, one is reported. The next shows once that's mended.
 
 ### Dates and periods

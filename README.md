@@ -1,34 +1,65 @@
 # Reference periods from vague dates
 
-A library, with a small command, that decides whether half-remembered spells of work and residence
-meet a census's time thresholds. It narrows the dates, finds the fewest and the most days that could
-fall in each period, and answers yes, no or uncertain. If it's uncertain, it picks the follow-up
-question.
+A census asks about set periods, such as last week or most of last year, but people may only remember
+that they moved in summer. This program decides whether such half-remembered spells of work and
+residence meet a census's time thresholds. It narrows the dates, finds the fewest and the most days
+that could count, and answers yes, no or uncertain. If the answer is uncertain, it picks the date
+that's most worth asking about. It's a library, with a small command for questionnaire teams.
 
-    stet build
-    tmp/main demo/questionnaire.json demo/histories.json
-
-That prints [demo/report.txt](demo/report.txt). This is part of it, for someone who moved in summer:
-
-    here most of last year: uncertain (123 to 214 days)
-      Ask when "moved" was
-        if 2020-06-01 to 2020-07-01: yes
-        if 2020-07-02 to 2020-08-31: no
-
-Give `-` to read the histories from standard input. The exit code is 0 if every history was
-classified, 1 if any contradicts itself (as one in the demo does), 2 for bad input, and 3 if output
-was lost. A closed pipe, as with `| head`, ends it quietly with 141.
-
-## The questionnaire
+## An example
+The command reads two files. Save this as `questionnaire.json`, to ask who lived here for most of
+last year:
 ```json
 {
   "census_date": "2021-03-21",
-  "kinds": ["work", "living here"],
+  "kinds": ["work", "home"],
   "definitions": [
-    {"name": "resident", "counts": ["living here"], "period": "last year", "threshold": "most"}
+    {"name": "resident", "counts": ["home"], "period": "last year", "threshold": "most"}
   ]
 }
 ```
+Save this as `histories.json`. Mia moved here in summer, and was hired after that, in June or July:
+```json
+[{
+  "name": "Mia",
+  "dates": {"moved": ["summer 2020"], "hired": ["June 2020 to July 2020"]},
+  "order": [["moved", "hired"]],
+  "spells": [
+    {"kind": "home", "from": "moved", "ongoing": true},
+    {"kind": "work", "from": "hired", "ongoing": true}
+  ]
+}]
+```
+Build the program with `stet build`, and then run it:
+```sh
+tmp/main questionnaire.json histories.json
+```
+It prints this report. Mia can't have moved in August, since she'd been hired by then, but the answer
+still depends on the day:
+```text
+Definitions
+  resident: at least 184 days of 366 (2020-01-01 to 2020-12-31)
+
+Mia
+  Dates
+    moved: 2020-06-01 to 2020-07-31
+    hired: 2020-06-01 to 2020-07-31
+  Answers
+    resident: uncertain (154 to 214 days)
+      Ask when "moved" was
+        if 2020-06-01 to 2020-07-01: yes
+        if 2020-07-02 to 2020-07-31: no
+```
+The folder [demo](demo) has a larger example, in which one history contradicts itself. Such a history
+isn't classified, and the report lists the statements that clash.
+
+Give `-` in place of the second file to read the histories from standard input. The exit code is 0 if
+every history was classified, 1 if any contradicts itself, 2 for bad input, and 3 if output was lost.
+A closed pipe, as with `| head`, ends it quietly with 141.
+
+## The questionnaire
+`kinds` lists every kind of spell that a history may have. Each definition names the kinds that it
+`counts`, a period and a threshold.
 - `threshold` is `any`, `most` (more than half), `all`, or a least number, such as `90 days`. The
   days needn't be in a row unless you ask for that, and a day that several spells cover counts once.
 - A `period` needs a first day, and has to end on or before census day. Otherwise the questionnaire
@@ -62,24 +93,17 @@ year at a stretch":
   included. Spells that meet or overlap make one run, even if they're of different counted kinds.
 
 ## The histories
-```json
-[{
-  "name": "Ben",
-  "dates": {"moved": ["summer 2020"], "hired": [], "quit": ["2020", "after August 2020"]},
-  "order": [["moved", "hired"]],
-  "spells": [
-    {"kind": "living here", "from": "moved", "ongoing": true},
-    {"kind": "work", "from": "hired", "through": "quit"}
-  ]
-}]
-```
-- `dates` lists each event, with all that was said of it. Add the reply to a follow-up question here.
+Each history has a `name` and its `spells`, and may have `dates`, `order` and `already_asked`.
+- `dates` lists each event, with all that was said of it. Add the reply to a follow-up question here,
+  as in `"quit": ["2020", "after August 2020"]`. If nothing is known of a date, its list is empty.
 - A date may be open, or after census day, since interviews often come later. Adding
   `census day or earlier` to a date rules out the later days, as in
   `"moved": ["this year", "census day or earlier"]`.
-- `order` lists chains of events, earliest first. Events in order may still share a day.
+- `order` lists chains of events, earliest first. Events in order may still share a day, but orders
+  and spells that go around in a circle are a contradiction.
 - A spell starts `from` an event, or has `"always": true`. It runs `through` an event (a last day at
-  work, which counts), or `until` one (a moving day, which doesn't), or has `"ongoing": true`.
+  work, which counts), or `until` one (a moving day, which doesn't), or has `"ongoing": true`. So a
+  spell that runs `until` the day it began covers no days.
 - A history can't state a length, and a spell's two ends have to be different events. So one shift
   "last week" counts as 1 to 7 days.
 
@@ -133,7 +157,7 @@ import census/refperiods
 
 const questionnaire = `{"census_date": "2021-03-21", "kinds": ["home"], "definitions": [`
   + `{"name": "resident", "counts": ["home"], "period": "last year", "threshold": "most"}]}`
-const histories = `[{"name": "Ben", "dates": {"moved": ["summer 2020"]},`
+const histories = `[{"name": "Mia", "dates": {"moved": ["summer 2020"]},`
   + `"spells": [{"kind": "home", "from": "moved", "ongoing": true}]}]`
 
 fn main() {
@@ -157,80 +181,68 @@ A `History` that you build yourself may have a list such as `already_asked: [0]`
 the follow-up's `needs_more_dates()`, which allows for the dates in that list too. A question is a
 repeat if its `event` is in the list.
 
-## What's proved, and what's tested
+## What's proved
 A *reading* gives every event an exact day, in a way that agrees with all that was said. A history
-*contradicts itself* if it has no reading, or if its orders and spells put events in a circle, even
-events that could share a day.
+*contradicts itself* if it has no reading, or if its orders and spells put events in a circle. Unless
+they say otherwise, these are proved of the library's `assess`, with any settings and any list.
 
-These are proved of the library's `assess`, with or without `in_a_row` and `gaps_up_to`:
-- A history that's classified gets an answer for every definition, in their order.
-- A yes or a no holds for every reading, and an answer is uncertain only if two readings disagree.
-- Every reading's count of days is in the range, and some reading reaches each end. The same goes
-  for each narrowed date.
-- If a history keeps its events and spells and allows no new reading, as after a more precise answer,
-  its range is no wider.
-- Allowing longer gaps never lowers either end of a range, and asking for days in a row never raises
-  either.
-- A history is classified exactly when it doesn't contradict itself. Otherwise the statements that
-  are reported are its own, they can't all be true, and without any one of them the others agree.
-- Every uncertain answer, and no other, names a date to ask about. It isn't known to the day, and it
-  bears on the answer: in some reading, moving it turns a yes to a no or a no to a yes, with no other
-  date moved unless the orders force that.
-- The replies under that question list each day that the date could be, once. Each day has exactly
-  the answer that it would give, so it's uncertain only if two readings with that day disagree.
-- `needs_more_dates()` is true exactly when no exact day of any one date would settle the question.
-- If a date outside `already_asked` could settle the question alone, the date asked about is one
-  that could, and it's outside that list too.
-- `already_asked` never changes a narrowed date, a range, an answer or the statements that are
-  reported as clashing.
+**The answers are right.** A classified history gets an answer for every definition, in their order.
+A yes or a no holds for every reading, and an answer is uncertain only if two readings disagree. Each
+range of days, and each narrowed date, takes in every reading, and some reading reaches each end.
 
-`assess` is also proved never to loop forever, though that sets no limit on its time.
+**The ranges move the right way.** A more precise history, which keeps its events and spells and
+allows no new reading, never has a wider range. Allowing longer gaps never lowers either end of a
+range, and asking for days in a row never raises either.
 
-These are proved of a questionnaire that's accepted:
-- Every period has a first and a last day, and ends on or before census day.
-- No period reaches an end of the calendar, even if it's made `gaps_up_to` days wider on each side.
-- Moving a date from one day after census day to another changes no count of days, unless gaps are
-  allowed and no counted spell covers census day. Even then it changes none if both days are more
-  than `gaps_up_to` days after census day.
-- A date beyond either end of the calendar would count just as that end does, so a longer calendar
-  would allow no new count.
+**Contradictions are caught.** A history is classified exactly when it doesn't contradict itself.
+Otherwise the statements that are reported are its own, they can't all be true, and without any one
+of them the others agree.
 
-Three other steps of reading the files are proved, for an entry that's accepted:
-- A definition keeps just the kinds that it lists, all of them known, and its threshold is from one
-  day to the length of its period. It keeps `in_a_row`, and allows gaps exactly when `gaps_up_to` is
-  given, and then of 1 to 366 days.
-- A spell keeps its kind and each end that it names, and an end is open only if that was stated.
-- `already_asked` keeps each event that it names, all of them known and none repeated.
+**A question is worth asking.** Every uncertain answer, and no other, names a date. It isn't known to
+the day, and in some reading, moving it turns the answer, with no other date moved unless the orders
+force that. The replies list each day that it could be, once, with exactly the answer that the day
+would give. `needs_more_dates()` is true exactly when no day of any one date would settle it.
+
+**An "I don't know" only changes the question.** `already_asked` never changes a narrowed date, a
+range, an answer or a clash. If a date outside the list could settle the question alone, such a date
+is asked about. In the command, a question's words begin "Ask again when" exactly when its date is
+in the list.
+
+**Far-off days don't count.** In a questionnaire that's accepted, every period ends by census day,
+and reaches neither end of the calendar, even with `gaps_up_to` days added on each side. A date
+beyond the calendar would count just as its nearest end does. Moving a date from one day after
+census day to another changes no count if a counted spell covers census day, or if both days are
+more than `gaps_up_to` days after it.
+
+**An entry that's accepted keeps what it says.** A definition keeps `in_a_row` and its kinds, all of
+them known. It needs from one day to its whole period, and allows gaps exactly when `gaps_up_to` is
+given, and then of 1 to 366 days. A spell keeps its kind and each end that it names, and an end is
+open only if that was stated. `already_asked` keeps its events, all known and none repeated.
 
 The library's functions are proved to give the same results and refusals as those that the command
-calls. So what's proved or tested of those holds for other projects too.
+calls. `assess` is proved never to loop forever, and the other proofs cover the calls that return.
+They take the meaning of a reading from [src/history.stet](src/history.stet), of a covered day from
+[src/spells.stet](src/spells.stet), and of a count from [src/definition.stet](src/definition.stet).
+With neither setting, that count is proved to be the number of covered days.
 
-The words of a question are proved to begin "Ask again when" exactly when its date is in
-`already_asked`. That the report prints those words is only tested.
+## What's only tested
+- **The choice of a date.** It's only tested that the date named is the best one to ask about. Among
+  dates that can't settle the question alone, it sometimes isn't, and one may be missed, as the table
+  above shows. It's also only tested that the order of `already_asked` means nothing, and that
+  neighboring replies with the same answer are joined.
+- **The rest of reading the files.** Tests check that phrases, thresholds and gaps become the right
+  days, that a period or a gap within the limits is accepted, and that every definition, date, order,
+  spell and list reaches `assess`.
+- **The report.** Tests check that it says what `assess` found, with the question's words, and that
+  the exit code is right.
+- **Time and panics.** No proof limits how long `assess` takes, or rules out a panic. Indexes,
+  arithmetic and that a `History` names only its own events are checked as it runs.
 
-The proofs stop there. They take the meaning of a reading and of a covered day from
-[src/history.stet](src/history.stet) and [src/spells.stet](src/spells.stet), and that of a reading's
-count, with its gaps and runs, from [src/definition.stet](src/definition.stet). With neither
-setting, that count is proved to be the number of covered days. The proofs cover the calls that
-return.
+The tests run the whole command on small random files, and compare its report with a model that lists
+every reading and shares no code with it. They draw everyday interviews for each mix of settings, and
+at most 1 in 400 may miss a date that random readings show to matter. They compare phrases with a
+calendar that's written out day by day.
 
-These are only tested:
-- that the date named is the best one to ask about. Among dates that can't settle the question alone,
-  it sometimes isn't, and one may be missed, as the table above shows
-- that the order of `already_asked` means nothing, and that neighboring replies with the same answer
-  are joined
-- that a period or a gap within the limits is accepted
-- that every definition, date, order, spell and `already_asked` list in the files reaches `assess`
-- the rest of reading the JSON, and turning phrases, thresholds and gaps into days
-- that the report says what `assess` found, and the exit code
-- that `assess` doesn't panic, and how long it takes
-
-Indexes, arithmetic and that a `History` names only its own events are checked as it runs.
-
-The tests run the whole command on small random files, and compare its report with a model that
-lists every reading and shares no code with it. Those files have open and missing dates, dates
-that have been asked about, and definitions that count several kinds, allow gaps and ask for days in
-a row. Everyday interviews are drawn for each mix of settings, and at most 1 in 400 may miss a date
-that random readings show to matter. Phrases are compared with a calendar that's written out day by
-day, and the scripts in test/ try large inputs, life histories with and without a list, a full disk
-and the example above.
+A module's tests are beside it in src/, and the command's are in src/main.tests and src/command/. The
+scripts in test/ try large inputs, limits on time, a full disk and this page's two examples. To check
+everything, run `stet prove --thorough` and then `stet test --thorough --scripts`.

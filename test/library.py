@@ -1,5 +1,5 @@
 #!/usr/bin/env python3
-"""Another project can add this one as a package, and run README.md's example."""
+"""Another project can add this one as a package, and run README.md's library example."""
 import pathlib
 import subprocess
 
@@ -16,4 +16,4 @@ def stet(*arguments):
 stet("new", ".", "tool", "empty")
 stet("add", project, "census/refperiods")
 pathlib.Path("src/main.stet").write_text(example)
-assert stet("run", "src/main.stet") == "Ben: uncertain, so ask about moved\n"
+assert stet("run", "src/main.stet") == "Mia: uncertain, so ask about moved\n"
