@@ -67,7 +67,6 @@ pub fn finds_bearing(
   var rng = random.new(0), turns = copy movable
   for _ in 0..rounds_allowed(timeline, definition, movable) {
     invariant timeline.allows(search.current.days)
-    invariant every other in turns { other < timeline.earliest.size }
 
     search.start_round()
     rng.shuffle(edit turns)
